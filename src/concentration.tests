@@ -1,0 +1,45 @@
+import ./fraction { power_of_ten, ratio }
+
+fn share(part: Str, whole: Str) -> Fraction? {
+  (try Concentration.read(part)).share_of(try Concentration.read(whole))
+}
+
+expect Concentration.read("2.5 nM") == Concentration { amount: ratio(5, 2), unit: "nM" }
+
+test "a concentration needs an amount above zero and a unit" {
+  expect Concentration.read(each("", "5", "5 ", "5nM", "5  nM", "0 nM", "0.0 nM", "-1 nM")) is none
+}
+
+test "each molar unit is a thousandth of the one before" {
+  for at, unit in ["M", "mM", "uM", "nM", "pM", "fM"] {
+    expect share("1 {unit}", "1 M") == power_of_ten(-3 * at)
+  }
+}
+
+test "a mass unit is what its prefixes say" {
+  prefixes = Map.of_pairs([("", 0), ("m", -3), ("u", -6), ("n", -9), ("p", -12)])
+  (mass, volume) = each(
+    ("", ""),
+    ("m", "m"),
+    ("u", "u"),
+    ("m", ""),
+    ("u", "m"),
+    ("n", "u"),
+    ("u", ""),
+    ("n", "m"),
+    ("p", "u"),
+    ("n", ""),
+    ("p", "m"),
+  )
+
+  expect share("1 {mass}g/{volume}L", "1 g/L") == power_of_ten(prefixes[mass] - prefixes[volume])
+}
+
+expect share("250 nM", "10 mM") == ratio(1, 40_000)
+expect share("1 \u{b5}M", "2 \u{3bc}M") == ratio(1, 2)
+
+// Any other unit works, as long as both are spelled the same way.
+expect share("5 U/mL", "1000 U/mL") == ratio(1, 200)
+expect share("5 mU/mL", "1000 U/mL") is none
+expect share("1 nM", "1 mg/mL") is none
+expect share("1 nm", "1 mM") is none
