@@ -1,0 +1,112 @@
+// Reads a job from JSON, and refuses one that makes no sense.
+import json { Json }
+import ./concentration { Concentration }
+import ./fraction
+import ./job { Job, Pipette, PositiveVolume, Target, Tolerance, Volume }
+
+// Names and units are printed in the steps, where a line break could pass for another step.
+type Label = Text
+  where not it.is_blank() and not it.char_list().any(char => char.is_unsafe_to_print()),
+    "can't be blank or have control characters"
+
+data StockEntry { concentration: Label, volume_ul: Volume, remainder_ul: Volume }
+  where remainder_ul < volume_ul, "remainder_ul must be less than volume_ul"
+
+data TubeEntry { capacity_ul: Volume, remainder_ul: Volume }
+  where remainder_ul < capacity_ul, "remainder_ul must be less than capacity_ul"
+
+data PipetteEntry {
+  name: Label,
+  min_ul: PositiveVolume,
+  max_ul: PositiveVolume,
+  step_ul: PositiveVolume = 1,
+}
+  where min_ul <= max_ul, "min_ul can't be above max_ul",
+    min_ul % step_ul == 0 and max_ul % step_ul == 0,
+    "min_ul and max_ul must be multiples of step_ul"
+
+data TargetEntry {
+  name: Label,
+  concentration: Label,
+  volume_ul: PositiveVolume,
+  tolerance_percent: Tolerance,
+}
+
+data JobFile {
+  stock: StockEntry,
+  tube: TubeEntry,
+  pipettes: List<PipetteEntry>,
+  targets: List<TargetEntry>,
+}
+
+JobFile is Json
+
+pub data InvalidJob { message: Text }
+
+fn read_concentration(owner: Str, text: Str) -> Concentration {
+  Concentration.read(text) else fail InvalidJob {
+    message: "{owner}: \"{text}\" isn't an amount above zero and a unit, such as \"2.5 nM\"",
+  }
+}
+
+fn check_names(kind: Str, names: [Text]) {
+  if names.is_empty() {
+    fail InvalidJob { message: "there has to be at least one {kind}" }
+  }
+
+  var seen = Set<Text>()
+  for name in names {
+    if seen.has(name.trim()) {
+      fail InvalidJob { message: "two {kind}s are named {name.trim()}" }
+    }
+
+    seen.add(name.trim())
+  }
+}
+
+fn read_target(entry: TargetEntry, stock: Concentration, tube: TubeEntry) -> Target {
+  owner = "target {entry.name}"
+  concentration = read_concentration(owner, entry.concentration)
+  share = concentration.share_of(stock) else fail InvalidJob {
+    message: "{owner}: {concentration.unit} can't be converted to the stock's {stock.unit}",
+  }
+
+  if not share.is_at_most(fraction.ratio(1, 1)) {
+    fail InvalidJob { message: "{owner}: {entry.concentration} is stronger than the stock" }
+  }
+
+  if entry.volume_ul + tube.remainder_ul > tube.capacity_ul {
+    fail InvalidJob {
+      message: "{owner}: {entry.volume_ul} µL and the unusable remainder don't fit in a tube",
+    }
+  }
+
+  Target {
+    name: entry.name,
+    concentration,
+    share,
+    volume: entry.volume_ul,
+    tolerance: entry.tolerance_percent,
+  }
+}
+
+pub fn read(source: [u8]) -> Job {
+  file = json.decode_strict<JobFile>(source) catch e { fail InvalidJob { message: "{e}" } }
+  check_names("pipette", file.pipettes.map(entry => entry.name))
+  check_names("target", file.targets.map(entry => entry.name))
+  stock = read_concentration("stock", file.stock.concentration)
+
+  Job {
+    stock_volume: file.stock.volume_ul,
+    stock_remainder: file.stock.remainder_ul,
+    tube_capacity: file.tube.capacity_ul,
+    tube_remainder: file.tube.remainder_ul,
+    pipettes: file.pipettes.map(entry => Pipette {
+      name: entry.name,
+      min: entry.min_ul,
+      max: entry.max_ul,
+      step: entry.step_ul,
+    }),
+    targets: file.targets.map(entry => read_target(entry, stock, file.tube)),
+  }
+}

@@ -1,0 +1,83 @@
+import ./fraction { ratio }
+
+const pipette = `{"name": "P20", "min_ul": 2, "max_ul": 20}`
+
+const target =
+  `{"name": "A", "concentration": "250 nM", "volume_ul": 200, "tolerance_percent": 0.5}`
+
+const valid = """
+  \{
+    "stock": \{"concentration": "10 mM", "volume_ul": 100, "remainder_ul": 5},
+    "tube": \{"capacity_ul": 1500, "remainder_ul": 30},
+    "pipettes": [{pipette}],
+    "targets": [{target}]
+  }
+  """
+
+// Returns the message for the valid job with one part of it replaced.
+fn refusal(part: Str, replacement: Str) -> Text {
+  _ = read(valid.replace(part, replacement)) catch e { return e.message }
+  "accepted"
+}
+
+test "every field reaches the job" {
+  expect read(valid) == Job {
+    stock_volume: 100,
+    stock_remainder: 5,
+    tube_capacity: 1500,
+    tube_remainder: 30,
+    pipettes: [Pipette { name: "P20", min: 2, max: 20, step: 1 }],
+    targets: [
+      Target {
+        name: "A",
+        concentration: Concentration { amount: ratio(250, 1), unit: "nM" },
+        share: ratio(1, 40_000),
+        volume: 200,
+        tolerance: 0.5,
+      },
+    ],
+  }
+
+  expect read(valid.replace("20}", `20, "step_ul": 2}`)).pipettes[0].step == 2
+}
+
+test "a field that's wrong is named" {
+  (part, replacement, message) = each(
+    (`"min_ul": 2`, `"min_ul": 0.5`, "pipettes[0].min_ul"),
+    (`"min_ul": 2`, `"min_ul": 0`, "pipettes[0].min_ul"),
+    (`"min_ul": 2`, `"min_ul": 21`, "min_ul can't be above max_ul"),
+    (`"min_ul": 2`, `"min_ul": 2, "step_ul": 5`, "multiples of step_ul"),
+    (`"min_ul": 2`, `"min_ul": 2, "step": 2`, "Did you mean step_ul?"),
+    (`"volume_ul": 100`, `"volume_ul": 5`, "less than volume_ul"),
+    ("1500", "30", "less than capacity_ul"),
+    ("1500", "1000000001", "tube.capacity_ul"),
+    ("0.5", "100", "less than 100"),
+    ("0.5", "-1", "at least 0"),
+    ("0.5", "0.00005", "targets[0].tolerance_percent"),
+    (`"A"`, `"A\n2. Drink it"`, "control characters"),
+    (`"A"`, `" "`, "can't be blank"),
+  )
+
+  expect refusal(part, replacement).contains(message)
+}
+
+expect refusal(target, "") == "there has to be at least one target"
+expect refusal(pipette, "") == "there has to be at least one pipette"
+expect refusal(target, "{target}, {target}") == "two targets are named A"
+expect refusal(pipette, "{pipette}, {pipette}") == "two pipettes are named P20"
+
+expect refusal("10 mM", "10")
+  == `stock: "10" isn't an amount above zero and a unit, such as "2.5 nM"`
+
+expect refusal("250 nM", "1 ng/mL") == "target A: ng/mL can't be converted to the stock's mM"
+expect refusal("250 nM", "10.001 mM") == "target A: 10.001 mM is stronger than the stock"
+expect refusal("250 nM", "10 mM") == "accepted"
+expect refusal("200", "1471") == "target A: 1471 µL and the unusable remainder don't fit in a tube"
+expect refusal("200", "1470") == "accepted"
+
+test "a damaged file is read or refused, without a panic" (position: u16, new_byte: u8?) {
+  var source = copy valid.bytes
+  at = Int(position) % source.size
+  if new_byte is some(byte) { source[at] = byte } else { source.truncate(at) }
+  _ = read(source) catch e { expect not e.message.is_empty() }
+}
