@@ -1,0 +1,99 @@
+// Checks a plan from any builder. The claims tie the check to safety_rules.stet.
+import big { Integer }
+import ./job { Job, Target, hundred_percent }
+import ./plan { Plan, Transfer, Tube, volume_of }
+import ./safety_rules as rules
+
+pub type SafePlan { pub readonly job: Job, pub readonly plan: Plan }
+  // **Safe.** No code can make one of these from a plan that breaks a rule.
+  claim rules.keeps_all(@job, @plan)
+
+pub type Violation =
+  | wrong_target_count
+  | bad_intermediate(Size)
+  | bad_target(Size)
+  | too_little_stock(needed: Int)
+
+fn is_measurable(job: Job, transfer: Transfer) -> Bool {
+  pipette = job.pipettes.get(transfer.pipette) else return false
+  pipette.min <= transfer.volume <= pipette.max and transfer.volume % pipette.step == 0
+}
+
+fn is_fillable(job: Job, tube: Tube, made: Int) -> Bool {
+  claim result == rules.can_be_filled(job, tube, made)
+
+  if tube.source is :intermediate(at) and at >= made { return false }
+
+  tube.diluent.all(transfer => is_measurable(job, transfer))
+    and tube.solution.all(transfer => is_measurable(job, transfer))
+    and volume_of(tube.solution) > 0
+    and tube.volume() <= job.tube_capacity
+}
+
+// Returns the numerator and the denominator of a tube's concentration over the stock's.
+fn share_in(tube: Tube, earlier: [Tube]) -> (Integer, Integer) {
+  claim result.0.value() == rules.numerator(tube, earlier)
+  claim result.1.value() == rules.denominator(tube, earlier)
+
+  if tube.source is :intermediate(at) and at < earlier.size {
+    (numerator, denominator) = share_in(earlier[at], earlier[..at])
+    return (numerator.mul_int(volume_of(tube.solution)), denominator.mul_int(tube.volume()))
+  }
+
+  (Integer.from_int(volume_of(tube.solution)), Integer.from_int(tube.volume()))
+}
+
+fn is_on_target(target: Target, tube: Tube, intermediates: [Tube]) -> Bool {
+  claim result == rules.is_within_tolerance(target, tube, intermediates)
+
+  (numerator, denominator) = share_in(tube, intermediates)
+  actual = numerator.mul(target.share.denominator.to_integer())
+  wanted = target.share.numerator.to_integer().mul(denominator)
+  error = actual.sub(wanted).abs()
+  error.mul_int(hundred_percent).compare(wanted.mul_int(target.tolerance.units)) <= 0
+}
+
+fn accepts_intermediate(job: Job, plan: Plan, at: Size) -> Bool {
+  require at < plan.intermediates.size
+  claim result == rules.intermediate_is_right(job, plan, at)
+
+  tube = plan.intermediates[at]
+  is_fillable(job, tube, at)
+    and plan.drawn_from(:intermediate(at)) + job.tube_remainder <= tube.volume()
+}
+
+fn accepts_target(job: Job, plan: Plan, target: Target, tube: Tube) -> Bool {
+  claim result == rules.target_is_right(job, plan, target, tube)
+
+  is_fillable(job, tube, plan.intermediates.size)
+    and target.volume + job.tube_remainder <= tube.volume()
+    and is_on_target(target, tube, plan.intermediates)
+}
+
+pub fn check(job: Job, plan: Plan) -> SafePlan fails Violation {
+  // **Exact.** A plan is refused if it breaks a rule, and only then.
+  claim succeeds == rules.keeps_all(job, plan)
+  claim if succeeds { result.job == job and result.plan == plan }
+
+  if plan.targets.size != job.targets.size { fail Violation.wrong_target_count }
+
+  for at in 0..plan.intermediates.size {
+    invariant every done in 0..at { rules.intermediate_is_right(job, plan, done) }
+
+    if not accepts_intermediate(job, plan, at) { fail Violation.bad_intermediate(at) }
+  }
+
+  for at, target in job.targets {
+    invariant every done in 0..at {
+      rules.target_is_right(job, plan, job.targets[done], plan.targets[done])
+    }
+
+    if not accepts_target(job, plan, target, plan.targets[at]) { fail Violation.bad_target(at) }
+  }
+
+  // This comes last, so that it means that more stock is all that the plan lacks.
+  needed = plan.drawn_from(:stock) + job.stock_remainder
+  if needed > job.stock_volume { fail Violation.too_little_stock(needed) }
+
+  SafePlan { job, plan }
+}

@@ -1,0 +1,81 @@
+// The rules that a plan has to keep, in exact arithmetic. Only claims use them.
+import ./job { Job, Target }
+import ./plan { Plan, Source, Transfer, Tube }
+
+pub spec fn moved(transfers: [Transfer]) -> Int {
+  transfers.sum(transfer => transfer.volume * transfer.times)
+}
+
+pub spec fn filled(tube: Tube) -> Int { moved(tube.diluent) + moved(tube.solution) }
+
+pub spec fn taken_by(tubes: [Tube], source: Source) -> Int {
+  tubes.sum(tube => if tube.source == source { moved(tube.solution) } else { 0 })
+}
+
+pub spec fn taken(plan: Plan, source: Source) -> Int {
+  taken_by(plan.intermediates, source) + taken_by(plan.targets, source)
+}
+
+pub spec fn can_be_measured(job: Job, transfer: Transfer) -> Bool {
+  job.pipettes.get(transfer.pipette) is some(pipette)
+    and pipette.min <= transfer.volume <= pipette.max
+    and transfer.volume % pipette.step == 0
+}
+
+// `made` is how many intermediates there are when this tube is filled.
+pub spec fn can_be_filled(job: Job, tube: Tube, made: Int) -> Bool {
+  (every transfer in tube.diluent { can_be_measured(job, transfer) })
+    and (every transfer in tube.solution { can_be_measured(job, transfer) })
+    and moved(tube.solution) > 0
+    and filled(tube) <= job.tube_capacity
+    and match tube.source {
+      :stock => true
+      :intermediate(at) => at < made
+    }
+}
+
+// A tube's concentration is the stock's, times `numerator` over `denominator`.
+pub spec fn numerator(tube: Tube, earlier: [Tube]) -> Int {
+  if tube.source is :intermediate(at) and at < earlier.size {
+    moved(tube.solution) * numerator(earlier[at], earlier[..at])
+  } else {
+    moved(tube.solution)
+  }
+}
+
+pub spec fn denominator(tube: Tube, earlier: [Tube]) -> Int {
+  if tube.source is :intermediate(at) and at < earlier.size {
+    filled(tube) * denominator(earlier[at], earlier[..at])
+  } else {
+    filled(tube)
+  }
+}
+
+// This is |actual - wanted| <= wanted * percent / 100, with the denominators multiplied out. A
+// percentage is counted in ten-thousandths.
+pub spec fn is_within_tolerance(target: Target, tube: Tube, intermediates: [Tube]) -> Bool {
+  actual = numerator(tube, intermediates) * target.share.denominator.value()
+  wanted = target.share.numerator.value() * denominator(tube, intermediates)
+  (actual - wanted).abs() * 100 * 10_000 <= wanted * target.tolerance.units
+}
+
+pub spec fn intermediate_is_right(job: Job, plan: Plan, at: Int) -> Bool {
+  plan.intermediates.get(at) is some(tube)
+    and can_be_filled(job, tube, at)
+    and filled(tube) - taken(plan, :intermediate(at)) >= job.tube_remainder
+}
+
+pub spec fn target_is_right(job: Job, plan: Plan, target: Target, tube: Tube) -> Bool {
+  can_be_filled(job, tube, plan.intermediates.size)
+    and filled(tube) - job.tube_remainder >= target.volume
+    and is_within_tolerance(target, tube, plan.intermediates)
+}
+
+pub spec fn keeps_all(job: Job, plan: Plan) -> Bool {
+  plan.targets.size == job.targets.size
+    and (every at in 0..plan.intermediates.size { intermediate_is_right(job, plan, at) })
+    and (every at in 0..job.targets.size {
+      target_is_right(job, plan, job.targets[at], plan.targets[at])
+    })
+    and job.stock_volume - taken(plan, :stock) >= job.stock_remainder
+}
