@@ -1,0 +1,53 @@
+// These tests call the real Python, in its sandbox.
+import ./job { PositiveVolume }
+import ./safety
+import ./samples { Flaw, once, tight_job, tight_plan, with_flaw }
+
+test "the old checker passes a plan at the limit of every rule, and counts what it uses" {
+  expect OldModule.replay(tight_job(), tight_plan())
+    == Replay { problems: [], stock_used: 2, tubes_used: 3 }
+}
+
+table first_problem(flaw: Flaw) -> Str {
+  :below_pipette   => "the pipette can't measure 2 µL for tube 1"
+  :above_pipette   => "the pipette can't measure 1000 µL for target 89/75750"
+  :between_steps   => "the pipette can't measure 999 µL for target 89/75750"
+  :missing_pipette => "the pipette can't measure 198 µL for target 1/9900"
+  :overflow        => "target 89/75750 overflows"
+  :overdrawn_tube  => "tube 1 is drawn below its remainder"
+  :overdrawn_stock => "stock is drawn below its remainder"
+  :too_weak        => "target 1/9900 is outside its tolerance"
+  :too_strong      => "target 89/75750 is outside its tolerance"
+  :too_little      => "there's too little of target 1/9900"
+  :missing_target  => "there's too little of target 89/75750"
+  :own_source      => "tube 1 is drawn below its remainder"
+  :missing_source  => "tube 2 is drawn below its remainder"
+  :empty_tube      => "tube 1 is drawn below its remainder"
+}
+
+test "the old checker reports each broken rule" {
+  flaw = each(Flaw.all)
+  (job, plan) = with_flaw(flaw)
+  expect OldModule.replay(job, plan).problems[0] == first_problem(flaw)
+}
+
+type Nudge = Int where -2 <= it <= 2
+
+fn is_safe(job: Job, plan: Plan) -> Bool {
+  _ = safety.check(job, plan) catch _ { return false }
+  true
+}
+
+test "the old checker and the proved one agree on plans near the limits" (nudges: [(u8, Nudge)]) {
+  var volumes: List<PositiveVolume> = [2, 198, 2, 198, 178, 322], plan = tight_plan()
+  for (position, nudge) in nudges.first_items(3) {
+    edit volume = volumes[position % 6]
+    volume = max(volume + nudge, 1)
+  }
+
+  plan.intermediates[0] = samples.tube(:stock, volumes[0], volumes[1])
+  plan.targets[0] = samples.tube(:intermediate(0), volumes[2], volumes[3])
+  plan.targets[1].solution = once(volumes[4])
+  plan.targets[1].diluent = once(1000) + once(volumes[5])
+  expect OldModule.replay(tight_job(), plan).problems.is_empty() == is_safe(tight_job(), plan)
+}
