@@ -4,6 +4,7 @@ Volumes are in microliters. Concentrations are Fractions of the stock's.
 """
 from collections import defaultdict, namedtuple
 from fractions import Fraction
+from math import ceil, floor
 
 STOCK = "stock"
 DILUENT = "diluent"
@@ -17,6 +18,13 @@ Target = namedtuple("Target", "tube concentration volume tolerance")
 # `source` and `destination` name tubes. A tube is empty until something is put in it.
 Transfer = namedtuple("Transfer", "source destination pipette volume times")
 Result = namedtuple("Result", "problems stock_used tubes_used")
+
+# One tube of a chain. Each field is a list of (pipette, volume, times).
+Link = namedtuple("Link", "diluent solution")
+
+
+class NoChain(Exception):
+    """No chain of dilutions was found for the target."""
 
 
 def _can_measure(pipette, volume):
@@ -60,3 +68,62 @@ def check_transfers(bench, targets, transfers):
             problems.append(f"{target.tube} is outside its tolerance")
 
     return Result(list(dict.fromkeys(problems)), stock_used, len(tubes))
+
+
+def _measure(bench, volume):
+    """Splits a volume evenly over the fewest fills of one pipette, or returns None."""
+    if volume == 0:
+        return []
+    for pipette in sorted(bench.pipettes, key=lambda each: (-(-volume // each.max), each.max)):
+        fills = -(-volume // pipette.max)
+        steps, larger = divmod(volume // pipette.step, fills)
+        each = steps * pipette.step
+        if volume % pipette.step == 0 and each >= pipette.min:
+            parts = [(pipette, each + pipette.step, larger), (pipette, each, fills - larger)]
+            return [part for part in parts if part[2] > 0]
+    return None
+
+
+def _link(bench, ratio, tolerance, needed):
+    """Dilutes by `ratio` with the least solution, to give at least `needed`, or returns None."""
+    low, high = ratio * (1 - tolerance), min(ratio * (1 + tolerance), 1)
+    least = needed + bench.remainder
+    stride = ratio.numerator if tolerance == 0 else 1
+    for aliquot in range(ceil(least * low / stride) * stride, floor(bench.capacity * high) + 1, stride):
+        solution = _measure(bench, aliquot)
+        if solution is None:
+            continue
+        for total in range(max(least, ceil(aliquot / high)), min(bench.capacity, floor(aliquot / low)) + 1):
+            diluent = _measure(bench, total - aliquot)
+            if diluent is not None:
+                return Link(diluent, solution)
+    return None
+
+
+def _chain_ending_in(bench, last, exponents):
+    """Puts a 1 in 10**exponent dilution before `last` for each exponent, or returns None."""
+    chain = [last]
+    for exponent in exponents:
+        needed = sum(volume * times for _, volume, times in chain[-1].solution)
+        link = _link(bench, Fraction(1, 10**exponent), 0, needed)
+        if link is None:
+            return None
+        chain.append(link)
+    return chain[::-1]
+
+
+def build_chain(bench, target):
+    """Returns the tubes that lead from the stock to one target, each made from the one before.
+
+    It dilutes by powers of ten, as little as it can, and then makes the target in one step.
+    """
+    ratio, decades = target.concentration, 0
+    while ratio * (1 - target.tolerance) <= 1:
+        last = _link(bench, ratio, target.tolerance, target.volume)
+        for largest in (3, 2, 1) if last else ():
+            count, rest = divmod(decades, largest)
+            chain = _chain_ending_in(bench, last, [largest] * count + ([rest] if rest else []))
+            if chain:
+                return chain
+        ratio, decades = ratio * 10, decades + 1
+    raise NoChain(target.tube)

@@ -2,7 +2,7 @@
 from fractions import Fraction
 
 import dilution
-from stet import Replay, Source
+from stet import NoChain, Plan, Replay, Source, Transfer, Tube
 
 
 def old_bench(job):
@@ -51,3 +51,26 @@ def replay(job, plan):
     bench, targets = old_bench(job), old_targets(job)
     result = dilution.check_transfers(bench, targets, old_transfers(bench, targets, plan))
     return Replay(result.problems, result.stock_used, result.tubes_used)
+
+
+def new_tube(bench, source, link):
+    def new_transfers(parts):
+        return [Transfer(bench.pipettes.index(pipette), volume, times) for pipette, volume, times in parts]
+
+    return Tube(source, new_transfers(link.diluent), new_transfers(link.solution))
+
+
+def build_chains(job):
+    bench, plan = old_bench(job), Plan([], [])
+    for target, old_target in zip(job.targets, old_targets(job)):
+        try:
+            *links, last = dilution.build_chain(bench, old_target)
+        except dilution.NoChain:
+            raise NoChain(target.name) from None
+
+        source = Source.stock
+        for link in links:
+            plan.intermediates.append(new_tube(bench, source, link))
+            source = Source.intermediate(len(plan.intermediates) - 1)
+        plan.targets.append(new_tube(bench, source, last))
+    return plan

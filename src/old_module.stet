@@ -6,6 +6,11 @@ import ./plan { Plan }
 // What the old checker found when it carried out a plan, a transfer at a time.
 pub data Replay { problems: List<Text>, stock_used: Int, tubes_used: Int }
 
+pub data NoChain { target: Text }
+
 pub port OldModule {
+  // Makes a separate chain of dilutions for each target, whether or not the stock is enough.
+  build_chains(job: Job) readonly -> Plan fails NoChain | glue.LibraryError
+
   replay(job: Job, plan: Plan) readonly -> Replay fails glue.LibraryError
 }

@@ -1,7 +1,8 @@
 // These tests call the real Python, in its sandbox.
+import ./fraction { ratio }
 import ./job { PositiveVolume }
 import ./safety
-import ./samples { Flaw, once, tight_job, tight_plan, with_flaw }
+import ./samples { Flaw, bench, once, target, tight_job, tight_plan, tube, with_flaw }
 
 test "the old checker passes a plan at the limit of every rule, and counts what it uses" {
   expect OldModule.replay(tight_job(), tight_plan())
@@ -45,9 +46,27 @@ test "the old checker and the proved one agree on plans near the limits" (nudges
     volume = max(volume + nudge, 1)
   }
 
-  plan.intermediates[0] = samples.tube(:stock, volumes[0], volumes[1])
-  plan.targets[0] = samples.tube(:intermediate(0), volumes[2], volumes[3])
+  plan.intermediates[0] = tube(:stock, volumes[0], volumes[1])
+  plan.targets[0] = tube(:intermediate(0), volumes[2], volumes[3])
   plan.targets[1].solution = once(volumes[4])
   plan.targets[1].diluent = once(1000) + once(volumes[5])
   expect OldModule.replay(tight_job(), plan).problems.is_empty() == is_safe(tight_job(), plan)
+}
+
+test "the old builder gives each target its own chain" {
+  job = bench([target(ratio(1, 10_000), tolerance: 0), target(ratio(1, 20_000), tolerance: 0)])
+  expect OldModule.build_chains(job) == Plan {
+    intermediates: [tube(:stock, 2, 198), tube(:stock, 2, 198)],
+    targets: [tube(:intermediate(0), 2, 198), tube(:intermediate(1), 2, 398)],
+  }
+}
+
+test "the old builder's chains are safe, from undiluted stock to a trillionth" {
+  job = bench(List.filled_by(26, at => target(ratio(1, 3.pow(at)), volume: 1200)))
+  expect is_safe(job, OldModule.build_chains(job))
+}
+
+test "the old builder names a target that it can't reach" {
+  job = bench([target(ratio(1, 2)), target(ratio(1, 1511), tolerance: 0)])
+  expect OldModule.build_chains(job) fails NoChain { target: "1/1511" }
 }
