@@ -104,3 +104,13 @@ pub fn with_flaw(flaw: Flaw) -> (Job, Plan) {
 
   (job, plan)
 }
+
+type Few = Int where 1 <= it <= 6
+type Spread = Int where 0 <= it <= 12
+
+// A small pipette for generated tests, which may have a coarse dial or a fixed volume.
+pub data AnyPipette { step: Few, lowest: Few, spread: Spread }
+
+pub fn AnyPipette.pipette(self) -> Pipette {
+  pipette(@lowest * @step, (@lowest + @spread) * @step, @step)
+}
