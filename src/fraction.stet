@@ -56,3 +56,8 @@ pub fn Fraction.div(self, divisor: Fraction) -> Fraction {
 
   Fraction.reduced(@numerator.mul(divisor.denominator), @denominator.mul(divisor.numerator))
 }
+
+// Returns the nearest float, which may be 0 or infinite.
+pub fn Fraction.to_float(self) -> F64 {
+  @numerator.to_integer().divide_to_float(@denominator.to_integer()) else F64.infinity()
+}

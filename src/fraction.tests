@@ -18,3 +18,6 @@ test "fractions agree with integer arithmetic" (a: Small, b: Small, c: Small, d:
   expect ratio(a, b).div(ratio(c, d)) == ratio(a * d, b * c)
   expect ratio(a, b).is_at_most(ratio(c, d)) == (a * d <= c * b)
 }
+
+expect ratio(1, 8).to_float() == 0.125
+expect power_of_ten(-400).to_float() == 0 and power_of_ten(400).to_float() == F64.infinity()
