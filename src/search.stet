@@ -1,0 +1,77 @@
+// Searches for the levels whose layout uses the least stock, and then the fewest tubes.
+//
+// This is late-acceptance hill climbing: a random change is kept if it's no worse than the current
+// choice, or than the one from a fixed number of changes ago. It can miss the best plan.
+import random { Rng }
+import ./job { Job }
+import ./layout { Choice, Layout }
+import ./levels { Menu }
+import ./plan { Plan }
+
+// The targets that the search found no way to make.
+pub data Unreachable { targets: List<Size> }
+
+// The search starts once from each of these.
+const space_prices: [F64] = [1e-1, 1e-2, 1e-3, 1e-4, 1e-5, 1e-6, 1e-8, 1e-12]
+
+// How many changes each start tries. It isn't a time, so that a job always gets the same plan.
+const default_effort = 8000
+
+const history_size = 100
+
+type Change = add | drop | move | move_with_weaker | reprice
+
+fn change(edit choice: Choice, menu: Menu, edit rng: Rng) {
+  kind = if choice.levels.size == 1 { Change.add } else { Change.all[rng.below(Change.all.size)] }
+  at = 1 + rng.below(max(choice.levels.size - 1, 1))
+  distance = rng.below(2 * levels.per_decade + 1) - levels.per_decade
+  match kind {
+    :add => choice.levels.push(rng.below(menu.levels.size))
+    :drop => _ = choice.levels.remove(at)
+    :move => choice.levels[at] += distance
+    :move_with_weaker => for edit level in choice.levels[at..] { level += distance }
+    :reprice => choice.space_price = space_prices[rng.below(space_prices.size)]
+  }
+
+  choice.levels.retain(level => 0 <= level < menu.levels.size)
+  choice.levels.sort()
+  choice.levels.dedup()
+}
+
+fn every_level(menu: Menu, space_price: F64) -> Choice {
+  Choice { levels: List.filled_by(menu.levels.size, level => level), space_price }
+}
+
+fn climb(job: Job, menu: Menu, space_price: F64, effort: Int, edit rng: Rng) -> Layout {
+  var best = Layout(job, menu, every_level(menu, space_price))
+  var current = Choice { levels: best.used_levels, space_price }, cost = best.cost()
+  var history = List.filled(history_size, cost)
+
+  for step in 0..effort {
+    var choice = copy current
+    for _ in 0..=rng.below(3) { change(edit choice, menu, edit rng) }
+
+    tried = Layout(job, menu, choice)
+    if tried.cost() <= cost or tried.cost() <= history[step % history_size] {
+      current = Choice { ..choice, levels: tried.used_levels }
+      cost = tried.cost()
+      if cost < best.cost() { best = tried }
+    }
+
+    history[step % history_size] = cost
+  }
+
+  best
+}
+
+// The plan may need more stock than there is.
+pub fn shared_plan(job: Job, effort: Int = default_effort) -> Plan {
+  menu = Menu(job, levels.round_shares(job))
+  unserved = Layout(job, menu, every_level(menu, 0)).unserved
+  if not unserved.is_empty() { fail Unreachable { targets: unserved } }
+
+  var rng = random.new(1)
+  layouts = space_prices.map(space_price => climb(job, menu, space_price, effort, edit rng))
+  best = layouts.min_by(each => each.cost()) else panic("there's a layout for each price")
+  best.plan(job)
+}
