@@ -3,6 +3,7 @@
 // This is late-acceptance hill climbing: a random change is kept if it's no worse than the current
 // choice, or than the one from a fixed number of changes ago. It can miss the best plan.
 import random { Rng }
+import ./bridges
 import ./job { Job }
 import ./layout { Choice, Layout }
 import ./levels { Menu }
@@ -64,10 +65,30 @@ fn climb(job: Job, menu: Menu, space_price: F64, effort: Int, edit rng: Rng) -> 
   best
 }
 
+fn unserved_by(job: Job, menu: Menu) -> List<Size> {
+  Layout(job, menu, every_level(menu, 0)).unserved
+}
+
+// Returns a menu of the round levels, with bridges to any targets that those can't reach.
+fn menu_for(job: Job) -> Menu {
+  var shares = levels.round_shares(job)
+  round_menu = Menu(job, shares)
+  unserved = unserved_by(job, round_menu)
+  if unserved.is_empty() { return round_menu }
+
+  for target in unserved {
+    if bridges.shares_for(job, job.targets[target]) is some(bridge) { shares.append(bridge) }
+  }
+
+  shares.sort_with((a, b) => not a.is_at_most(b))
+  shares.dedup()
+  Menu(job, shares)
+}
+
 // The plan may need more stock than there is.
 pub fn shared_plan(job: Job, effort: Int = default_effort) -> Plan {
-  menu = Menu(job, levels.round_shares(job))
-  unserved = Layout(job, menu, every_level(menu, 0)).unserved
+  menu = menu_for(job)
+  unserved = unserved_by(job, menu)
   if not unserved.is_empty() { fail Unreachable { targets: unserved } }
 
   var rng = random.new(1)

@@ -42,6 +42,13 @@ test "it does as well as trying every pair of levels" {
   }
 }
 
+test "it makes an exact series that has no round concentrations" {
+  fold = each(2, 3, 7)
+  job = bench(List.filled_by(12, at => target(ratio(1, fold.pow(at + 8)), tolerance: 0)))
+  (stock, tubes) = usage(job)
+  expect stock <= 3 and tubes <= 24
+}
+
 test "a job always gets the same plan" {
   job = bench(List.filled_by(8, at => target(ratio(1, 5.pow(at + 1)))))
   expect shared_plan(job, effort: 200) == shared_plan(job, effort: 200)
