@@ -1,0 +1,116 @@
+// Plans a job both ways, replays both plans through the old checker, and picks the one to follow.
+import glue
+import ./job { Job }
+import ./old_module { OldModule, Replay }
+import ./plan { Plan }
+import ./safety { SafePlan }
+import ./safety_rules as rules
+import ./search
+
+pub type Builder = shared_tree | separate_chains
+
+// A builder that gives up names the targets that stopped it.
+pub type Attempt = planned(Plan, Replay) | gave_up(List<Text>)
+
+pub data Comparison { chosen: SafePlan, builder: Builder, tree: Attempt, chains: Attempt }
+
+pub type Refusal =
+  | unreachable(targets: List<Text>)
+  | too_little_stock(needed: Int)
+  | rejected_by_old_checker(problems: List<Text>)
+
+spec fn costs_no_more(plan: Plan, other: Plan) -> Bool {
+  stock = rules.taken(plan, :stock)
+  other_stock = rules.taken(other, :stock)
+  stock < other_stock
+    or (stock == other_stock and plan.intermediates.size <= other.intermediates.size)
+}
+
+fn is_cheaper(plan: Plan, other: Plan) -> Bool {
+  claim result == not costs_no_more(other, plan)
+
+  (plan.drawn_from(:stock), plan.intermediates.size)
+    < (other.drawn_from(:stock), other.intermediates.size)
+}
+
+fn try_tree(job: Job) -> Attempt {
+  plan = search.shared_plan(job) catch e {
+    return :gave_up(e.targets.map(at => job.targets[at].name))
+  }
+
+  :planned(plan, OldModule.replay(job, plan))
+}
+
+fn try_chains(job: Job) -> Attempt {
+  plan = OldModule.build_chains(job) catch old_module.NoChain(e) { return :gave_up([e.target]) }
+  :planned(plan, OldModule.replay(job, plan))
+}
+
+fn safe_tree(job: Job, tree: Attempt) -> SafePlan fails Refusal {
+  match tree {
+    :gave_up(targets) => fail Refusal.unreachable(targets)
+    :planned(plan, _) => safety.check(job, plan) catch violation {
+      :too_little_stock(needed) = violation else panic("the search broke a rule: {violation}")
+      fail Refusal.too_little_stock(needed)
+    }
+  }
+}
+
+fn safe_chains(job: Job, chains: Attempt) -> SafePlan? {
+  :planned(plan, _) = chains else return none
+  safety.check(job, plan) catch _ { return none }
+}
+
+// The search can miss a plan, so the chains are used if they're safe and it has nothing as cheap.
+fn choose(job: Job, tree: Attempt, chains: Attempt) -> (SafePlan, Builder) fails Refusal {
+  claim if chains is :planned(plan, _) and rules.keeps_all(job, plan) {
+    succeeds and costs_no_more(result.0.plan, plan)
+  }
+
+  claim if tree is :planned(plan, _) and rules.keeps_all(job, plan) {
+    succeeds and costs_no_more(result.0.plan, plan)
+  }
+
+  fallback = safe_chains(job, chains)
+  found = safe_tree(job, tree) catch refusal {
+    return (fallback else fail refusal, :separate_chains)
+  }
+
+  if fallback is some(other) and is_cheaper(other.plan, found.plan) {
+    return (other, :separate_chains)
+  }
+
+  (found, :shared_tree)
+}
+
+pub fn compare(job: Job) -> Comparison fails Refusal | glue.LibraryError {
+  claim if succeeds { result.chosen.job == job }
+
+  // **Replayed.** The old checker was given the chosen plan, and found nothing wrong with it.
+  claim if succeeds {
+    any OldModule.replay(replayed_job, plan) returned replay {
+      replayed_job == job and plan == result.chosen.plan and replay.problems.is_empty()
+    }
+  }
+
+  // **No dearer.** The chosen plan takes no more stock than the old chains, if those are safe.
+  claim if succeeds { OldModule.build_chains(job) called }
+  claim if succeeds {
+    every OldModule.build_chains(_) returned chains {
+      if rules.keeps_all(job, chains) { costs_no_more(result.chosen.plan, chains) }
+    }
+  }
+
+  tree = try_tree(job)
+  chains = try_chains(job)
+  (chosen, builder) = choose(job, tree, chains)
+  attempt = match builder {
+    :shared_tree => tree
+    :separate_chains => chains
+  }
+
+  :planned(_, replay) = attempt else panic("the chosen builder made a plan")
+  if not replay.problems.is_empty() { fail Refusal.rejected_by_old_checker(replay.problems) }
+
+  Comparison { chosen, builder, tree, chains }
+}
