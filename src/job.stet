@@ -1,5 +1,4 @@
 // What the laboratory has, and what it wants made.
-import ./concentration { Concentration }
 import ./fraction { Fraction }
 
 // In microliters. The product of two volumes fits in an Int.
@@ -18,8 +17,8 @@ pub data Pipette { name: Text, min: PositiveVolume, max: PositiveVolume, step: P
 
 pub data Target {
   name: Text,
-  concentration: Concentration,  // as it was asked for
-  share: Fraction,               // the same, divided by the stock's
+  concentration: Text,  // as it was written
+  share: Fraction,      // the same, divided by the stock's
   volume: PositiveVolume,
   tolerance: Tolerance,
 }

@@ -83,7 +83,7 @@ fn read_target(entry: TargetEntry, stock: Concentration, tube: TubeEntry) -> Tar
 
   Target {
     name: entry.name,
-    concentration,
+    concentration: entry.concentration,
     share,
     volume: entry.volume_ul,
     tolerance: entry.tolerance_percent,

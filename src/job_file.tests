@@ -30,7 +30,7 @@ test "every field reaches the job" {
     targets: [
       Target {
         name: "A",
-        concentration: Concentration { amount: ratio(250, 1), unit: "nM" },
+        concentration: "250 nM",
         share: ratio(1, 40_000),
         volume: 200,
         tolerance: 0.5,

@@ -1,5 +1,4 @@
 // Jobs and plans that several modules' tests use.
-import ./concentration { Concentration }
 import ./fraction { Fraction, ratio }
 import ./job { Job, Pipette, PositiveVolume, Target, Tolerance }
 import ./plan { Plan, Source, Transfer, Tube }
@@ -11,13 +10,7 @@ pub fn pipette(min: PositiveVolume, max: PositiveVolume, step: PositiveVolume = 
 // The stock is 1 M.
 pub fn target(share: Fraction, volume: PositiveVolume = 100, tolerance: Tolerance = 1) -> Target {
   name = "{share.numerator}/{share.denominator}"
-  Target {
-    name,
-    concentration: Concentration { amount: share, unit: "M" },
-    share,
-    volume,
-    tolerance,
-  }
+  Target { name, concentration: "{name} M", share, volume, tolerance }
 }
 
 pub fn bench(targets: [Target]) -> Job {
