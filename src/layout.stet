@@ -21,7 +21,7 @@ pub type Layout {
   // The targets come first, and each intermediate comes after all that draw from it.
   drafts: List<Draft> = [],
   pub readonly unserved: List<Size> = [],  // the targets that none of the levels can make
-  pub readonly used_levels: List<Int> = [],
+  pub readonly used: Choice,               // the choice, without the levels that nothing draws from
   stock_used: Int = 0,
 }
 
@@ -81,7 +81,8 @@ fn Layout.pack(edit self, supply: Supply) -> List<Int> {
 }
 
 pub fn Layout.new(job: Job, menu: Menu, choice: Choice) -> Layout {
-  var layout = Layout {}, supplies = supplies_for(job, menu, choice)
+  var layout = Layout { used: Choice { levels: [], space_price: choice.space_price } }
+  var supplies = supplies_for(job, menu, choice)
   for target, options in menu.targets {
     if not layout.order(edit supplies, level => options.get(level)) { layout.unserved.push(target) }
   }
@@ -89,7 +90,7 @@ pub fn Layout.new(job: Job, menu: Menu, choice: Choice) -> Layout {
   while supplies.size > 1 and supplies.pop() is some(supply) {
     if supply.orders.is_empty() { continue }
 
-    layout.used_levels.push(supply.level)
+    layout.used.levels.push(supply.level)
     sources = menu.levels[supply.level].sources
     for load in layout.pack(supply) {
       is_ordered =
@@ -101,8 +102,8 @@ pub fn Layout.new(job: Job, menu: Menu, choice: Choice) -> Layout {
   }
 
   layout.stock_used = supplies[0].orders.sum(order => layout.drafts[order].mix.solution)
-  layout.used_levels.push(levels.stock)
-  layout.used_levels.reverse()
+  layout.used.levels.push(levels.stock)
+  layout.used.levels.reverse()
   layout
 }
 

@@ -34,7 +34,7 @@ test "the price of space trades stock against tubes" {
 
 test "a level that nothing draws from isn't made" {
   job = bench([target(ratio(1, 10_000))])
-  expect lay_out(job, [ratio(1, 100), ratio(1, 50_000)]).used_levels == [0, 1]
+  expect lay_out(job, [ratio(1, 100), ratio(1, 50_000)]).used.levels == [0, 1]
 }
 
 test "a level that can't be made serves nothing" {

@@ -16,7 +16,8 @@ pub const per_decade = round_numbers.size
 pub const stock = 0
 
 pub data Level {
-  strength: F64,           // roughly its share of the stock
+  share: Fraction,
+  strength: F64,           // the share, roughly
   sources: Map<Int, Mix>,  // the dilution from each stronger level, in lowest terms
 }
 
@@ -67,8 +68,18 @@ pub fn Menu.new(job: Job, shares: [Fraction]) -> Menu {
   for at, share in shares {
     sources =
       mixes_for(job, shares[..at], share, source => mixes.lowest_terms(job, share.div(source)))
-    levels.push(Level { strength: share.to_float(), sources })
+    levels.push(Level { share, strength: share.to_float(), sources })
   }
 
   Menu { levels, targets: job.targets.map(target => mixes_for_target(job, shares, target)) }
+}
+
+// Returns a target's mixes from just these levels.
+pub fn Menu.mixes_from(self, job: Job, chosen: [Int], target: Target) -> Map<Int, Mix> {
+  var found = Map<Int, Mix>()
+  for level in chosen {
+    if mixes.for_target(job, target, @levels[level].share) is some(mix) { found[level] = mix }
+  }
+
+  found
 }

@@ -4,7 +4,7 @@
 // choice, or than the one from a fixed number of changes ago. It can miss the best plan.
 import random { Rng }
 import ./bridges
-import ./job { Job }
+import ./job { Job, Target }
 import ./layout { Choice, Layout }
 import ./levels { Menu }
 import ./plan { Plan }
@@ -45,7 +45,7 @@ fn every_level(menu: Menu, space_price: F64) -> Choice {
 
 fn climb(job: Job, menu: Menu, space_price: F64, effort: Int, edit rng: Rng) -> Layout {
   var best = Layout(job, menu, every_level(menu, space_price))
-  var current = Choice { levels: best.used_levels, space_price }, cost = best.cost()
+  var current = best.used, cost = best.cost()
   var history = List.filled(history_size, cost)
 
   for step in 0..effort {
@@ -54,12 +54,33 @@ fn climb(job: Job, menu: Menu, space_price: F64, effort: Int, edit rng: Rng) -> 
 
     tried = Layout(job, menu, choice)
     if tried.cost() <= cost or tried.cost() <= history[step % history_size] {
-      current = Choice { ..choice, levels: tried.used_levels }
+      current = tried.used
       cost = tried.cost()
       if cost < best.cost() { best = tried }
     }
 
     history[step % history_size] = cost
+  }
+
+  best
+}
+
+// Taking the least solution can leave a target at the edge of its tolerance, with no room for a
+// pipette's own error. This moves each one closer, where that costs no stock and no tube.
+fn sharpen(job: Job, take menu: Menu, take best: Layout) -> Layout {
+  for at, target in job.targets {
+    for divisor in [10, 3] {
+      stricter = Target { ..target, tolerance: target.tolerance.div(divisor, :down) }
+      options = menu.mixes_from(job, best.used.levels, stricter)
+      before = replace(edit menu.targets[at], options)
+      tried = Layout(job, menu, best.used)
+      if tried.cost() <= best.cost() {
+        best = tried
+        break
+      }
+
+      menu.targets[at] = before
+    }
   }
 
   best
@@ -94,5 +115,5 @@ pub fn shared_plan(job: Job, effort: Int = default_effort) -> Plan {
   var rng = random.new(1)
   layouts = space_prices.map(space_price => climb(job, menu, space_price, effort, edit rng))
   best = layouts.min_by(each => each.cost()) else panic("there's a layout for each price")
-  best.plan(job)
+  sharpen(job, menu, best).plan(job)
 }

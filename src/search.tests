@@ -2,7 +2,7 @@ import ./fraction { ratio }
 import ./job { Tolerance, max_volume }
 import ./old_module { OldModule }
 import ./safety
-import ./samples { AnyPipette, bench, target }
+import ./samples { AnyPipette, bench, target, tube }
 
 // Returns the stock and the tubes that the plan uses, once it has passed the check.
 fn usage(job: Job) -> (Int, Int) {
@@ -47,6 +47,20 @@ test "it makes an exact series that has no round concentrations" {
   job = bench(List.filled_by(12, at => target(ratio(1, fold.pow(at + 8)), tolerance: 0)))
   (stock, tubes) = usage(job)
   expect stock <= 3 and tubes <= 24
+}
+
+test "a target's tolerance is only used where that saves something" {
+  // 19 µL in 200 is 5% low, and saves 1 µL of stock.
+  strong = shared_plan(bench([target(ratio(1, 10), 180, 5)]))
+  expect strong.targets == [tube(:stock, 19, 181)]
+
+  // These take 2 µL of stock and one intermediate, however close they are.
+  job = bench(List.filled_by(6, at => target(ratio(1, 2100 + 370 * at), 180, 5)))
+  plan = shared_plan(job)
+  expect plan.drawn_from(:stock) == 2 and plan.intermediates.size == 1
+
+  stricter = bench(job.targets.map(each => Target { ..each, tolerance: 0.5 }))
+  expect safety.check(stricter, plan).plan == plan
 }
 
 test "a job always gets the same plan" {
