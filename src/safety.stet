@@ -97,3 +97,49 @@ pub fn check(job: Job, plan: Plan) -> SafePlan fails Violation {
 
   SafePlan { job, plan }
 }
+
+// **Never dry.** Wherever someone stops among the targets, the stock and each intermediate still
+// hold their remainders, so no pipette draws air.
+pub proof fn nothing_runs_dry_partway(safe: SafePlan, done: Size, at: Size) {
+  require done <= safe.plan.targets.size
+
+  spec plan = safe.plan
+
+  claim safe.job.stock_volume
+      - rules.taken_by(plan.intermediates, :stock)
+      - rules.taken_by(plan.targets[..done], :stock)
+    >= safe.job.stock_remainder
+
+  claim if at < plan.intermediates.size {
+    rules.filled(plan.intermediates[at])
+        - rules.taken_by(plan.intermediates, :intermediate(at))
+        - rules.taken_by(plan.targets[..done], :intermediate(at))
+      >= safe.job.tube_remainder
+  }
+}
+
+// **Never blank.** Every target has some of the stock in it, and is no stronger than the stock. So
+// none meets its tolerance by having a concentration of zero over zero.
+pub proof fn every_target_has_stock_in_it(safe: SafePlan, at: Size) {
+  require at < safe.plan.targets.size
+
+  claim 0
+    < rules.numerator(safe.plan.targets[at], safe.plan.intermediates)
+    <= rules.denominator(safe.plan.targets[at], safe.plan.intermediates)
+
+  prove every i in 0..safe.plan.intermediates.size {
+    rules.moved(safe.plan.intermediates[i].solution) > 0
+  }
+
+  has_stock_in_it(safe.plan.targets[at], safe.plan.intermediates)
+}
+
+proof fn has_stock_in_it(tube: Tube, earlier: [Tube]) {
+  require rules.moved(tube.solution) > 0
+  require every other in earlier { rules.moved(other.solution) > 0 }
+  claim 0 < rules.numerator(tube, earlier) <= rules.denominator(tube, earlier)
+
+  if tube.source is :intermediate(at) and at < earlier.size {
+    has_stock_in_it(earlier[at], earlier[..at])
+  }
+}
