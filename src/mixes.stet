@@ -1,18 +1,13 @@
 // Chooses the volumes for one dilution.
 import ./fraction { Fraction, ratio }
 import ./job { Job, PositiveVolume, Target, hundred_percent }
-import ./pipetting { can_measure }
+import ./pipetting { can_measure, grain, least_volume }
 
 // `solution` is diluted to `total`.
 pub data Mix { solution: PositiveVolume, total: PositiveVolume } where solution <= total
 
 fn is_measurable(job: Job, solution: Int, total: Int) -> Bool {
   can_measure(job.pipettes, solution) and can_measure(job.pipettes, total - solution)
-}
-
-fn least_transfer(job: Job) -> Int {
-  smallest = job.pipettes.min_by(pipette => pipette.min) else panic("a job has a pipette")
-  smallest.min
 }
 
 // Returns a dilution in lowest terms, if that fits in a tube. Every exact mix is a multiple of it.
@@ -30,19 +25,30 @@ fn Mix.times(self, job: Job, count: Int) -> Mix? {
   Mix { solution: @solution * count, total: @total * count }
 }
 
-// Returns the smallest measurable multiple that fits in a tube and leaves `usable` to be drawn.
+// Returns the fewest multiples that make both the solution and any diluent large enough to measure.
+fn Mix.least_count(self, job: Job) -> Int {
+  smaller = if @solution == @total { @solution } else { min(@solution, @total - @solution) }
+  least_volume(job.pipettes).ceil_div(smaller)
+}
+
+// Returns the smallest measurable multiple that fits in a tube and leaves `usable` to be drawn. The
+// mix has to be in lowest terms, so only counts that are multiples of the grain can work.
 pub fn Mix.smallest_multiple(self, job: Job, usable: PositiveVolume) -> Mix? {
-  for count in (usable + job.tube_remainder).ceil_div(@total)..=job.tube_capacity / @total {
+  stride = grain(job.pipettes)
+  first = max((usable + job.tube_remainder).ceil_div(@total), @least_count(job))
+  for count in first.round_up(stride)..=job.tube_capacity / @total by stride {
     if @times(job, count) is some(mix) { return mix }
   }
 
   none
 }
 
-// Returns the largest measurable multiple that fits in a tube and takes at most `available`.
+// The same for the largest that takes at most `available`.
 pub fn Mix.largest_multiple(self, job: Job, available: Int) -> Mix? {
-  for count in reverse 1..min(job.tube_capacity / @total, available / @solution) + 1 {
-    if @times(job, count) is some(mix) { return mix }
+  stride = grain(job.pipettes)
+  last = min(job.tube_capacity / @total, available / @solution)
+  for strides in reverse @least_count(job).ceil_div(stride)..last / stride + 1 {
+    if @times(job, strides * stride) is some(mix) { return mix }
   }
 
   none
@@ -100,7 +106,7 @@ pub fn for_target(job: Job, target: Target, source: Fraction) -> Mix? {
   least = target.volume + job.tube_remainder
   first = (F64(least) * window.rough_low).to_int_clamped(0, job.tube_capacity)
   last = (F64(job.tube_capacity) * window.rough_high).to_int_clamped(0, job.tube_capacity)
-  for solution in max(first, least_transfer(job))..=last {
+  for solution in max(first, least_volume(job.pipettes))..=last {
     if best_total(job, window, solution, least) is some(total) { return Mix { solution, total } }
   }
 

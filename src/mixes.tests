@@ -58,3 +58,19 @@ test "a target takes the least solution that any pair of volumes does" (
   found = for_target(job, wanted, ratio(1, 1))
   expect found?.solution == least_solution(job, wanted, numerator, denominator)
 }
+
+test "skipping counts misses no multiple" (
+  first: AnyPipette,
+  second: AnyPipette,
+  a: Small,
+  b: Small,
+) {
+  job = Job { ..bench([]), pipettes: [first.pipette(), second.pipette()] }
+  lowest = lowest_terms(job, ratio(min(a, b), max(a, b))) else panic("that fits in a tube")
+  multiples = List
+    .filled_by(job.tube_capacity / lowest.total, at => at + 1)
+    .filter_map(count => lowest.times(job, count))
+
+  expect lowest.smallest_multiple(job, 30) == multiples.first_where(each => each.total >= 50)
+  expect lowest.largest_multiple(job, 200) == multiples.last_where(each => each.solution <= 200)
+}

@@ -95,3 +95,20 @@ pub fn transfers_for(pipettes: [Pipette], volume: Volume) -> List<Transfer>? {
   bulk = transfers_of(pipettes, best.bulk)
   if best.rest is some(rest) { bulk + transfers_of(pipettes, rest) } else { bulk }
 }
+
+// No smaller volume can be measured, apart from none at all.
+pub fn least_volume(pipettes: [Pipette]) -> PositiveVolume {
+  smallest = pipettes.min_by(pipette => pipette.min) else panic("a job has a pipette")
+  smallest.min
+}
+
+// Every volume that can be measured is a multiple of this.
+pub fn grain(pipettes: [Pipette]) -> PositiveVolume {
+  var common = 0
+  for pipette in pipettes {
+    common = common.gcd(if pipette.min == pipette.max { pipette.min } else { pipette.step })
+    if common == 1 { break }
+  }
+
+  common
+}
