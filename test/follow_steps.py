@@ -114,3 +114,7 @@ for _ in range(20):
 # three intermediates: with two, the second would have to give more than a tube holds.
 tree, chains = check(job_for([f"{(at + 1) / 10} nM" for at in range(384)]))
 assert tree == (2, 387) and chains[0] >= 2 * 384, (tree, chains)
+
+# The largest tube that a job can have, and a target as weak as 10^-60 of the stock.
+check(job_for(random_concentrations(24), tolerance=0.0001, capacity=1_000_000_000))
+check(job_for(["1 mM", f"0.{'0' * 58}1 mM"], tolerance=0))
