@@ -127,10 +127,6 @@ pub proof fn every_target_has_stock_in_it(safe: SafePlan, at: Size) {
     < rules.numerator(safe.plan.targets[at], safe.plan.intermediates)
     <= rules.denominator(safe.plan.targets[at], safe.plan.intermediates)
 
-  prove every i in 0..safe.plan.intermediates.size {
-    rules.moved(safe.plan.intermediates[i].solution) > 0
-  }
-
   has_stock_in_it(safe.plan.targets[at], safe.plan.intermediates)
 }
 
