@@ -14,3 +14,17 @@
 5. I get every target that I asked for, and enough of it. Otherwise I get no steps at all.
 6. I'm never given steps that the old checker rejects.
 7. The steps never use more stock than the old separate chains would, if those keep rules 1 to 5.
+
+## Other rules
+- If the search has nothing as cheap as the old chains, and those keep the rules, their steps are printed, and the output says so.
+- If the old builder has no chain for a target, or its chains overdraw the stock, the comparison says so, and the tree's steps are still printed.
+- The same job always gets the same steps.
+- There's one kind of tube, and as much diluent and as many tubes as the plan needs. The count of tubes includes the targets, and not the stock's.
+- A volume may take several fills of one pipette, and one fill of a second. A volume that needs more than that counts as unmeasurable.
+- A target may be made in a larger volume than was asked for, where the pipettes need that or it comes closer.
+- A target's error is printed rounded up, to four decimal places.
+- A job is refused if it has an unknown field, no pipette or no target, or a name that's blank, repeated or has control characters.
+- A job is refused if a target is stronger than the stock, even within its tolerance, or doesn't fit in a tube with the remainder.
+- A pipette's `min_ul` and `max_ul` have to be multiples of its `step_ul`.
+- A tolerance has to be under 100%, so that plain diluent never passes as a target.
+- No volume may be over 1,000 liters, which keeps the arithmetic on volumes in range.
