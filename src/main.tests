@@ -41,6 +41,42 @@ test "a job is read from a file or from standard input" with scenarios {
   })
 }
 
+// Four dilutions of 1 in 1000 are the fewest that reach this target, and the search misses them.
+test "the chains' steps are printed if the search has nothing as cheap" with scenarios {
+  input = job_text.replace("1 mM", "1 M").replace("5 uM", "1 pM").replace("1500", "2000")
+  with_tool(() => {
+    expect run_command("", input) == CommandResult {
+      stdout: """
+        Use a new tube for each step, and mix it well before you go on.
+
+        1. Make tube 1: 2000 µL of stock diluted 1 in 1,000
+            Add 8 × 200 µL of diluent with P200.
+            Add 2 × 199 µL of diluent with P200.
+            Add 2 µL of stock with P200.
+        2. Make tube 2: 2000 µL of stock diluted 1 in 1,000,000
+            Add 8 × 200 µL of diluent with P200.
+            Add 2 × 199 µL of diluent with P200.
+            Add 2 µL of tube 1 with P200.
+        3. Make tube 3: 2000 µL of stock diluted 1 in 1,000,000,000
+            Add 8 × 200 µL of diluent with P200.
+            Add 2 × 199 µL of diluent with P200.
+            Add 2 µL of tube 2 with P200.
+        4. Make target A: 2000 µL of 1 pM (exact)
+            Add 8 × 200 µL of diluent with P200.
+            Add 2 × 199 µL of diluent with P200.
+            Add 2 µL of tube 3 with P200.
+
+        Plan             Stock  Tubes  Old checker
+        Shared tree       2 µL      5  passed
+        Separate chains   2 µL      4  passed
+
+        The steps above are the separate chains', since the search found nothing as cheap.
+
+        """,
+    }
+  })
+}
+
 test "a job with no plan prints no steps" with scenarios {
   with_tool(() => {
     expect run_command("", input: job_text.replace(`"volume_ul": 50`, `"volume_ul": 6`)) == refused(

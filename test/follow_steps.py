@@ -8,23 +8,33 @@ import os
 import random
 import re
 import subprocess
+from decimal import Decimal
 from fractions import Fraction
 
-MOLAR = {"mM": Fraction(1, 10**3), "uM": Fraction(1, 10**6), "nM": Fraction(1, 10**9)}
+PREFIXES = {"": 0, "m": -3, "u": -6, "\u00b5": -6, "\u03bc": -6, "n": -9, "p": -12, "f": -15}
+MOLAR = ["M", "mM", "uM", "\u00b5M", "\u03bcM", "nM", "pM", "fM"]
+MASS = "g/L mg/mL ug/uL mg/L ug/mL ng/\u00b5L \u03bcg/L ng/mL pg/uL ng/L pg/mL".split()
 MAKE = re.compile(r"\d+\. Make (tube \d+|target \w+): (\d+) µL of (.+)")
 ADD = re.compile(r"    Add (?:(\d+) × )?(\d+) µL of (diluent|stock|tube \d+) with (\w+)\.")
 
 
-def molar(text):
+def exponent_of(unit):
+    """Works a unit's power of ten out from its prefixes, where the program has a table."""
+    if parts := re.fullmatch(r"(.?)(?:M|g/(.?)L)", unit):
+        return PREFIXES[parts[1]] - PREFIXES[parts[2] or ""]
+    return 0
+
+
+def strength_of(text):
     amount, unit = text.split()
-    return Fraction(amount) * MOLAR[unit]
+    return Fraction(amount) * Fraction(10) ** exponent_of(unit)
 
 
 def follow(job, lines):
     """Returns each tube's volume at the end, its concentration and its label."""
     pipettes = {pipette["name"]: pipette for pipette in job["pipettes"]}
     volumes = {"stock": job["stock"]["volume_ul"]}
-    strengths = {"stock": molar(job["stock"]["concentration"]), "diluent": 0}
+    strengths = {"stock": strength_of(job["stock"]["concentration"]), "diluent": 0}
     labels = {}
     for line in lines:
         if make := MAKE.fullmatch(line):
@@ -51,15 +61,23 @@ def follow(job, lines):
     return volumes, strengths, labels
 
 
+def dilute(job):
+    command = [os.environ["PROGRAM"]]
+    return subprocess.run(command, input=json.dumps(job), capture_output=True, encoding="utf-8")
+
+
 def check(job):
-    """Returns the stock and the tubes used by the tree, and then by the chains."""
-    run = subprocess.run([os.environ["PROGRAM"]], input=json.dumps(job).encode(), capture_output=True)
+    """Returns the stock and the tubes used by the tree, and then by the chains.
+
+    Either is None if that builder has no plan, or the old checker didn't pass it.
+    """
+    run = dilute(job)
     assert run.returncode == 0, (run.stderr, job)
-    _, steps, table, _ = run.stdout.decode().split("\n\n")
+    _, steps, table, conclusion = run.stdout.split("\n\n")
     volumes, strengths, labels = follow(job, steps.splitlines())
 
     for target in job["targets"]:
-        tube, wanted = f"target {target['name']}", molar(target["concentration"])
+        tube, wanted = f"target {target['name']}", strength_of(target["concentration"])
         error = 100 * (strengths[tube] - wanted) / wanted
         assert abs(error) <= Fraction(str(target["tolerance_percent"])), target
         assert volumes[tube] >= target["volume_ul"] + job["tube"]["remainder_ul"], target
@@ -74,9 +92,23 @@ def check(job):
         part, whole = label.removeprefix("stock diluted ").replace(",", "").split(" in ")
         assert strengths[tube] == strengths["stock"] * Fraction(int(part), int(whole)), label
 
-    tree, chains = [tuple(map(int, row)) for row in re.findall(r"(\d+) µL +(\d+)  passed", table)]
-    assert min(tree, chains) == (job["stock"]["volume_ul"] - volumes["stock"], len(volumes) - 1)
+    rows = [re.search(r"(\d+) µL +(\d+)  passed$", row) for row in table.splitlines()[1:]]
+    tree, chains = [row and (int(row[1]), int(row[2])) for row in rows]
+    used = (job["stock"]["volume_ul"] - volumes["stock"], len(volumes) - 1)
+    assert used == min(filter(None, [tree, chains])), job
+    assert ("shared tree's" if used == tree else "separate chains'") in conclusion, job
     return tree, chains
+
+
+def check_to_the_last_drop(job):
+    """Checks a job, then with only the stock that it took, and then with a microliter less."""
+    used = min(filter(None, check(job)))
+    needed = used[0] + job["stock"]["remainder_ul"]
+    assert used in check({**job, "stock": {**job["stock"], "volume_ul": needed}}), job
+
+    run = dilute({**job, "stock": {**job["stock"], "volume_ul": needed - 1}})
+    assert (run.returncode, run.stdout) == (1, ""), job
+    assert f"needs {needed} µL of stock" in run.stderr, (run.stderr, job)
 
 
 def job_for(concentrations, tolerance=1, capacity=1500, smallest=2):
@@ -99,6 +131,50 @@ def random_concentrations(count):
     return [f"{random.randint(1, 9999) / 10} {random.choice(['uM', 'nM'])}" for _ in range(count)]
 
 
+# Each pipette is its least volume, its most and its step.
+PIPETTE_SETS = [
+    [(2, 20, 1), (20, 200, 1), (100, 1000, 2)],
+    [(2, 10, 1)],
+    [(10, 100, 1), (100, 1000, 5)],
+    [(5, 50, 5), (200, 1000, 10)],
+    [(3, 3, 1), (50, 50, 1), (20, 200, 2)],
+    [(500, 5000, 50), (4, 40, 1)],
+]
+
+
+def random_job(units):
+    """Returns a job in which everything varies, with far more stock than it needs."""
+    stock = Decimal(random.randint(1, 9999)).scaleb(random.randint(-12, 0))
+    capacity, remainder = random.choice([600, 1500, 5000]), random.choice([0, 1, 20, 150])
+
+    def written(strength):
+        unit = random.choice(units)
+        return f"{strength.scaleb(-exponent_of(unit)):f} {unit}"
+
+    def random_target(name):
+        share = Decimal(random.randint(1, 900)).scaleb(-random.randint(3, 9))
+        return {
+            "name": name,
+            "concentration": written(stock * share),
+            "volume_ul": random.randint(1, capacity * 2 // 3),
+            "tolerance_percent": random.choice([0.5, 1.2345, 5, 30]),
+        }
+
+    return {
+        "stock": {
+            "concentration": written(stock),
+            "volume_ul": 1_000_000,
+            "remainder_ul": random.choice([0, 3, 40, 700]),
+        },
+        "tube": {"capacity_ul": capacity, "remainder_ul": remainder},
+        "pipettes": [
+            {"name": f"P{most}", "min_ul": least, "max_ul": most, "step_ul": step}
+            for least, most, step in random.choice(PIPETTE_SETS)
+        ],
+        "targets": [random_target(f"t{at}") for at in range(random.choice([1, 2, 4, 10]))],
+    }
+
+
 random.seed(1)
 for _ in range(20):
     job = job_for(
@@ -109,6 +185,15 @@ for _ in range(20):
     )
     tree, chains = check(job)
     assert tree <= chains, job
+
+for at in range(45):
+    check_to_the_last_drop(random_job([MOLAR, MASS, ["U/mL"]][at % 3]))
+
+# Six dilutions of 1 in 100 are the fewest that reach this target, and the search misses them.
+job = job_for(["10 fM"], tolerance=0, capacity=200)
+job["targets"][0]["volume_ul"] = 100
+assert check(job) == ((2, 7), (2, 6)), "this job is here to have the chains' steps printed"
+check_to_the_last_drop(job)
 
 # A 384-well plate of weak solutions takes the least stock that a pipette can measure. It needs
 # three intermediates: with two, the second would have to give more than a tube holds.
