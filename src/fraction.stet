@@ -4,14 +4,48 @@ import big { Nat }
 // `ratio`, `mul` and `div` give lowest terms, so that `==` compares the values of their results.
 pub data Fraction { numerator: Nat, denominator: Nat } where not denominator.is_zero()
 
+pub spec fn Fraction.top(self) -> Int {
+  claim result >= 0
+
+  @numerator.value()
+}
+
+pub spec fn Fraction.bottom(self) -> Int {
+  claim result > 0
+
+  @denominator.value()
+}
+
+// Whether this is `top` over `bottom`, in any terms.
+pub spec fn Fraction.equals(self, top: Int, bottom: Int) -> Bool {
+  bottom > 0 and @top() * bottom == top * @bottom()
+}
+
 pub fn ratio(numerator: Int, denominator: Int) -> Fraction {
   require numerator >= 0 and denominator > 0
+  claim result.equals(numerator, denominator)
 
   Fraction.reduced(Nat.from_u64(u64(numerator)), Nat.from_u64(u64(denominator)))
 }
 
+fn ten_to_the(exponent: Size) -> Nat {
+  claim result.value() == 10.power(exponent)
+
+  proof powers_agree(10, exponent)
+  Nat.from_u64(10).pow(exponent)
+}
+
+proof fn powers_agree(base: Int, exponent: Int) {
+  claim big.power(base, exponent) == base.power(exponent)
+
+  if exponent > 0 { powers_agree(base, exponent - 1) }
+}
+
 pub fn power_of_ten(exponent: Int) -> Fraction {
-  power = Nat.from_u64(10).pow(exponent.abs())
+  claim result.top() == 10.power(max(exponent, 0))
+  claim result.bottom() == 10.power(max(-exponent, 0))
+
+  power = ten_to_the(exponent.abs())
   one = Nat.from_u64(1)
   if exponent >= 0 {
     Fraction { numerator: power, denominator: one }
@@ -20,39 +54,72 @@ pub fn power_of_ten(exponent: Int) -> Fraction {
   }
 }
 
-fn quotient(dividend: Nat, divisor: Nat) -> Nat {
-  division = dividend.div_rem(divisor) else panic("a fraction's denominator isn't zero")
+// The library's gcd is only tested, so this checks that it leaves no remainder.
+fn without_factor(number: Nat, factor: Nat) -> Nat {
+  claim factor.value() > 0 and result.value() * factor.value() == number.value()
+
+  division = number.div_rem(factor) else panic("a fraction's denominator isn't zero")
+  if not division.remainder.is_zero() { panic("a gcd divides both numbers") }
   division.quotient
 }
 
 fn Fraction.reduced(numerator: Nat, denominator: Nat) -> Fraction {
+  claim result.equals(numerator.value(), denominator.value())
+
   common = numerator.gcd(denominator)
-  Fraction { numerator: quotient(numerator, common), denominator: quotient(denominator, common) }
+  Fraction {
+    numerator: without_factor(numerator, common),
+    denominator: without_factor(denominator, common),
+  }
+}
+
+spec fn is_digits(text: [u8]) -> Bool {
+  text.size > 0 and every byte in text { '0' <= byte <= '9' }
+}
+
+// The value of a decimal, as its digits over a power of ten. So "0.25" is (25, 100).
+pub spec fn decimal_value(text: [u8]) -> (Int, Int)? {
+  match text.cut('.') {
+    (whole, some(places)) if is_digits(whole) and is_digits(places) =>
+      (value_of_digits(whole + places, 10), 10.power(places.size))
+    (whole, none) if is_digits(whole) => (value_of_digits(whole, 10), 1)
+    else => none
+  }
 }
 
 // Reads digits with an optional decimal point between them, such as "12" or "0.25".
 pub fn Fraction.read_decimal(text: Str) -> Fraction? {
+  claim (result is none) == (decimal_value(text) is none)
+  claim if result is some(number) and decimal_value(text) is some((top, bottom)) {
+    number.equals(top, bottom)
+  }
+
   (whole, after_point) = text.cut('.')
   if whole.is_empty() or after_point == "" { return none }
 
   places = after_point else ""
   digits = "{whole}{places}"
   numerator = try Nat.parse_decimal(digits, digits.size)
-  Fraction.reduced(numerator, Nat.from_u64(10).pow(places.size))
+  Fraction.reduced(numerator, ten_to_the(places.size))
 }
 
 pub fn Fraction.is_zero(self) -> Bool { @numerator.is_zero() }
 
 pub fn Fraction.is_at_most(self, other: Fraction) -> Bool {
+  claim result == (@top() * other.bottom() <= other.top() * @bottom())
+
   @numerator.mul(other.denominator).compare(other.numerator.mul(@denominator)) <= 0
 }
 
 pub fn Fraction.mul(self, other: Fraction) -> Fraction {
+  claim result.equals(@top() * other.top(), @bottom() * other.bottom())
+
   Fraction.reduced(@numerator.mul(other.numerator), @denominator.mul(other.denominator))
 }
 
 pub fn Fraction.div(self, divisor: Fraction) -> Fraction {
   require not divisor.is_zero()
+  claim result.equals(@top() * divisor.bottom(), @bottom() * divisor.top())
 
   Fraction.reduced(@numerator.mul(divisor.denominator), @denominator.mul(divisor.numerator))
 }
