@@ -1,12 +1,18 @@
 // Concentrations as people write them, such as "250 nM".
+import ./concentration_rules as rules
 import ./fraction { Fraction }
 
-pub data Concentration { amount: Fraction, unit: Text }
+pub type Concentration { pub readonly text: Text, amount: Fraction, pub readonly unit: Text }
+  claim rules.amount_in(@text) is some(written)
+    and @amount.equals(written.top, written.bottom)
+    and @unit == written.unit
 
-type Measure = molar | mass
+pub type Measure = molar | mass
 
 // The units that can be converted to each other. Each is 10^exponent mol/L or g/L.
 fn scale_of(unit: Str) -> (Measure, Int)? {
+  claim if result is not none { result == rules.scale_of(unit) }
+
   // Keyboards give the micro sign, the Greek letter or a plain u.
   match unit.replace("\u{b5}", "u").replace("\u{3bc}", "u") {
     "M" => (:molar, 0)
@@ -25,21 +31,50 @@ fn scale_of(unit: Str) -> (Measure, Int)? {
 
 // Reads an amount above zero, a space and a unit.
 pub fn Concentration.read(text: Str) -> Concentration? {
+  claim if result is some(found) { found.text == text }
+
   (number, some(unit)) = text.cut(' ') else return none
   amount = try Fraction.read_decimal(number)
   if amount.is_zero() or unit.is_empty() or unit != unit.trim() { return none }
 
-  Concentration { amount, unit }
+  Concentration { text, amount, unit }
 }
 
 // Returns this concentration divided by `whole`, or none if their units can't be converted.
 pub fn Concentration.share_of(self, whole: Concentration) -> Fraction? {
-  share = @amount.div(whole.amount)
-  if @unit == whole.unit { return share }
+  // **Converted exactly.**
+  claim if result is some(share) { rules.is_share(share, @text, whole.text) }
 
-  (measure, exponent) = try scale_of(@unit)
-  (whole_measure, whole_exponent) = try scale_of(whole.unit)
-  if measure != whole_measure { return none }
+  exponent = try conversion(@unit, whole.unit)
+  amounts = @amount.div(whole.amount)
+  scale = fraction.power_of_ten(exponent)
+  share = amounts.mul(scale)
 
-  share.mul(fraction.power_of_ten(exponent - whole_exponent))
+  prove rules.is_share(share, @text, whole.text) by {
+    if rules.amount_in(@text) is some(a) and rules.amount_in(whole.text) is some(b) {
+      fraction.divides(amounts, @amount, whole.amount, a.top, a.bottom, b.top, b.bottom)
+      fraction.multiplies(
+        share,
+        amounts,
+        scale,
+        a.top * b.bottom,
+        a.bottom * b.top,
+        scale.top(),
+        scale.bottom(),
+      )
+    }
+  }
+
+  share
+}
+
+// Returns the power of ten of `other` that one `unit` is.
+fn conversion(unit: Str, other: Str) -> Int? {
+  claim if result is not none { result == rules.conversion(unit, other) }
+
+  if unit == other { return 0 }
+
+  (measure, exponent) = try scale_of(unit)
+  (other_measure, other_exponent) = try scale_of(other)
+  if measure == other_measure { exponent - other_exponent } else { none }
 }

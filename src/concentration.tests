@@ -4,7 +4,8 @@ fn share(part: Str, whole: Str) -> Fraction? {
   (try Concentration.read(part)).share_of(try Concentration.read(whole))
 }
 
-expect Concentration.read("2.5 nM") == Concentration { amount: ratio(5, 2), unit: "nM" }
+expect Concentration.read("2.5 nM")
+  == Concentration { text: "2.5 nM", amount: ratio(5, 2), unit: "nM" }
 
 test "a concentration needs an amount above zero and a unit" {
   expect Concentration.read(each("", "5", "5 ", "5nM", "5  nM", "0 nM", "0.0 nM", "-1 nM")) is none

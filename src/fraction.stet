@@ -128,3 +128,56 @@ pub fn Fraction.div(self, divisor: Fraction) -> Fraction {
 pub fn Fraction.to_float(self) -> F64 {
   @numerator.to_integer().divide_to_float(@denominator.to_integer()) else F64.infinity()
 }
+
+// If `x` is a/b and `y` is c/d, their product is ac/bd.
+pub proof fn multiplies(
+  product: Fraction,
+  x: Fraction,
+  y: Fraction,
+  a: Int,
+  b: Int,
+  c: Int,
+  d: Int,
+) {
+  require x.equals(a, b) and y.equals(c, d)
+  require product.equals(x.top() * y.top(), x.bottom() * y.bottom())
+  claim product.equals(a * c, b * d)
+
+  prove (x.top() * b) * (y.top() * d) == (a * x.bottom()) * (c * y.bottom())
+
+  same_value(
+    product.top(),
+    product.bottom(),
+    x.top() * y.top(),
+    x.bottom() * y.bottom(),
+    a * c,
+    b * d,
+  )
+}
+
+// Their quotient is ad/bc.
+pub proof fn divides(quotient: Fraction, x: Fraction, y: Fraction, a: Int, b: Int, c: Int, d: Int) {
+  require x.equals(a, b) and y.equals(c, d)
+  require quotient.equals(x.top() * y.bottom(), x.bottom() * y.top())
+  claim quotient.equals(a * d, b * c)
+
+  prove c > 0
+  prove (x.top() * b) * (c * y.bottom()) == (a * x.bottom()) * (y.top() * d)
+
+  same_value(
+    quotient.top(),
+    quotient.bottom(),
+    x.top() * y.bottom(),
+    x.bottom() * y.top(),
+    a * d,
+    b * c,
+  )
+}
+
+// If a/b is c/d, and that's e/f, then a/b is e/f.
+pub proof fn same_value(a: Int, b: Int, c: Int, d: Int, e: Int, f: Int) {
+  require d > 0 and a * d == c * b and c * f == e * d
+  claim a * f == e * b
+
+  prove (a * f) * d == (e * b) * d
+}

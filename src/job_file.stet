@@ -1,6 +1,7 @@
 // Reads a job from JSON, and refuses one that makes no sense.
 import json { Json }
 import ./concentration { Concentration }
+import ./concentration_rules { is_share }
 import ./fraction
 import ./job { Job, Pipette, PositiveVolume, Target, Tolerance, Volume }
 
@@ -43,6 +44,34 @@ JobFile is Json
 
 pub data InvalidJob { message: Text }
 
+spec fn is_target_as_written(target: Target, entry: TargetEntry, stock: [u8]) -> Bool {
+  target.name == entry.name
+    and target.concentration == entry.concentration
+    and is_share(target.share, entry.concentration, stock)
+    and target.volume == entry.volume_ul
+    and target.tolerance == entry.tolerance_percent
+}
+
+spec fn is_pipette_as_written(pipette: Pipette, entry: PipetteEntry) -> Bool {
+  pipette.name == entry.name
+    and pipette.min == entry.min_ul
+    and pipette.max == entry.max_ul
+    and pipette.step == entry.step_ul
+}
+
+spec fn is_as_written(job: Job, file: JobFile) -> Bool {
+  job.stock_volume == file.stock.volume_ul
+    and job.stock_remainder == file.stock.remainder_ul
+    and job.tube_capacity == file.tube.capacity_ul
+    and job.tube_remainder == file.tube.remainder_ul
+    and job.pipettes.size == file.pipettes.size
+    and (every at, entry in file.pipettes { is_pipette_as_written(job.pipettes[at], entry) })
+    and job.targets.size == file.targets.size
+    and (every at, entry in file.targets {
+      is_target_as_written(job.targets[at], entry, file.stock.concentration)
+    })
+}
+
 fn read_concentration(owner: Str, text: Str) -> Concentration {
   Concentration.read(text) else fail InvalidJob {
     message: "{owner}: \"{text}\" isn't an amount above zero and a unit, such as \"2.5 nM\"",
@@ -65,6 +94,8 @@ fn check_names(kind: Str, names: [Text]) {
 }
 
 fn read_target(entry: TargetEntry, stock: Concentration, tube: TubeEntry) -> Target {
+  claim if succeeds { is_target_as_written(result, entry, stock.text) }
+
   owner = "target {entry.name}"
   concentration = read_concentration(owner, entry.concentration)
   share = concentration.share_of(stock) else fail InvalidJob {
@@ -91,6 +122,12 @@ fn read_target(entry: TargetEntry, stock: Concentration, tube: TubeEntry) -> Tar
 }
 
 pub fn read(source: [u8]) -> Job {
+  // **As written.** The job has every volume, pipette and target in the file, and no other. Each
+  // target's share is exactly its written concentration over the stock's.
+  claim if succeeds {
+    json.decode_strict<JobFile>(source) returns file and is_as_written(result, file)
+  }
+
   file = json.decode_strict<JobFile>(source) catch e { fail InvalidJob { message: "{e}" } }
   check_names("pipette", file.pipettes.map(entry => entry.name))
   check_names("target", file.targets.map(entry => entry.name))
