@@ -37,6 +37,9 @@ pub fn Concentration.read(text: Str) -> Concentration? {
   amount = try Fraction.read_decimal(number)
   if amount.is_zero() or unit.is_empty() or unit != unit.trim() { return none }
 
+  // In "1 500 U/mL" or "1 1/2 X", the amount goes on after the space, and would pass for a unit.
+  if unit[0].is_digit() and not unit.starts_with("10^") { return none }
+
   Concentration { text, amount, unit }
 }
 

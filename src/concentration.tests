@@ -44,3 +44,8 @@ expect share("5 U/mL", "1000 U/mL") == ratio(1, 200)
 expect share("5 mU/mL", "1000 U/mL") is none
 expect share("1 nM", "1 mg/mL") is none
 expect share("1 nm", "1 mM") is none
+
+// Read as 1 and 2 of the unit "500 U/mL", these would give a half, and not three fifths.
+expect share("1 500 U/mL", "2 500 U/mL") is none
+expect share("1 1/2 X", "2 1/2 X") is none
+expect share("1 10^6/mL", "4 10^6/mL") == ratio(1, 4)
