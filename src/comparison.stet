@@ -3,7 +3,7 @@ import glue
 import ./job { Job }
 import ./old_module { OldModule, Replay }
 import ./plan { Plan }
-import ./safety { SafePlan }
+import ./safety { SafePlan, Violation }
 import ./safety_rules as rules
 import ./search
 
@@ -46,19 +46,19 @@ fn try_chains(job: Job) -> Attempt {
   :planned(plan, OldModule.replay(job, plan))
 }
 
-fn safe_tree(job: Job, tree: Attempt) -> SafePlan fails Refusal {
-  match tree {
-    :gave_up(targets) => fail Refusal.unreachable(targets)
-    :planned(plan, _) => safety.check(job, plan) catch violation {
-      :too_little_stock(needed) = violation else panic("the search broke a rule: {violation}")
-      fail Refusal.too_little_stock(needed)
-    }
-  }
-}
+type Verdict = safe(SafePlan) | needs_stock(Int) | broken(Violation) | missing(List<Text>)
 
-fn safe_chains(job: Job, chains: Attempt) -> SafePlan? {
-  :planned(plan, _) = chains else return none
-  safety.check(job, plan) catch _ { return none }
+fn judge(job: Job, attempt: Attempt) -> Verdict {
+  match attempt {
+    :gave_up(targets) => :missing(targets)
+    :planned(plan, _) => :safe(safety.check(job, plan) catch violation {
+      return if violation is :too_little_stock(needed) {
+        :needs_stock(needed)
+      } else {
+        :broken(violation)
+      }
+    })
+  }
 }
 
 // The search can miss a plan, so the chains are used if they're safe and it has nothing as cheap.
@@ -71,16 +71,15 @@ fn choose(job: Job, tree: Attempt, chains: Attempt) -> (SafePlan, Builder) fails
     succeeds and costs_no_more(result.0.plan, plan)
   }
 
-  fallback = safe_chains(job, chains)
-  found = safe_tree(job, tree) catch refusal {
-    return (fallback else fail refusal, :separate_chains)
+  match (judge(job, tree), judge(job, chains)) {
+    (:broken(violation), _) => panic("the search broke a rule: {violation}")
+    (:safe(found), :safe(other)) if is_cheaper(other.plan, found.plan) => (other, :separate_chains)
+    (:safe(found), _) => (found, :shared_tree)
+    (_, :safe(other)) => (other, :separate_chains)
+    (:needs_stock(needed), :needs_stock(other)) => fail Refusal.too_little_stock(min(needed, other))
+    (:needs_stock(needed), _) | (_, :needs_stock(needed)) => fail Refusal.too_little_stock(needed)
+    (:missing(targets), _) => fail Refusal.unreachable(targets)
   }
-
-  if fallback is some(other) and is_cheaper(other.plan, found.plan) {
-    return (other, :separate_chains)
-  }
-
-  (found, :shared_tree)
 }
 
 pub fn compare(job: Job) -> Comparison fails Refusal | glue.LibraryError {

@@ -71,3 +71,17 @@ test "chains that break a rule are never chosen, however cheap" {
   chains.targets.clear()
   expect choose(tight_job(), planned(tight_plan()), planned(chains)).1 == :shared_tree
 }
+
+test "a refusal asks for no more stock than the chains would need" {
+  job = Job { ..tight_job(), stock_volume: 6 }
+  tree = each(planned(wasteful_plan()), Attempt.gave_up(["a"]))
+  expect choose(job, tree, planned(tight_plan())) fails Refusal.too_little_stock(7)
+}
+
+test "a refusal doesn't count on chains that break a rule" {
+  var chains = tight_plan()
+  chains.targets.clear()
+  job = Job { ..tight_job(), stock_volume: 6 }
+  expect choose(job, planned(wasteful_plan()), planned(chains)) fails Refusal.too_little_stock(9)
+  expect choose(job, :gave_up(["a"]), planned(chains)) fails Refusal.unreachable(["a"])
+}
