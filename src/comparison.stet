@@ -49,6 +49,18 @@ fn try_chains(job: Job) -> Attempt {
 type Verdict = safe(SafePlan) | needs_stock(Int) | broken(Violation) | missing(List<Text>)
 
 fn judge(job: Job, attempt: Attempt) -> Verdict {
+  claim match attempt {
+    :gave_up(targets) => result == :missing(targets)
+    :planned(plan, _) => match result {
+      :safe(safe) => safe.job == job and safe.plan == plan
+      :needs_stock(needed) => rules.is_workable(job, plan)
+        and needed == rules.stock_needed(job, plan)
+        and needed > job.stock_volume
+      :broken(_) => not rules.is_workable(job, plan)
+      :missing(_) => false
+    }
+  }
+
   match attempt {
     :gave_up(targets) => :missing(targets)
     :planned(plan, _) => :safe(safety.check(job, plan) catch violation {
@@ -82,6 +94,12 @@ fn choose(job: Job, tree: Attempt, chains: Attempt) -> (SafePlan, Builder) fails
   }
 }
 
+// Whether the search or the old builder has proposed this plan for the job.
+spec fn was_proposed(job: Job, plan: Plan) -> Bool {
+  (any search.shared_plan(asked, _) returned tree { asked == job and tree == plan })
+    or (any OldModule.build_chains(asked) returned chains { asked == job and chains == plan })
+}
+
 pub fn compare(job: Job) -> Comparison fails Refusal | glue.LibraryError {
   claim if succeeds { result.chosen.job == job }
 
@@ -92,8 +110,58 @@ pub fn compare(job: Job) -> Comparison fails Refusal | glue.LibraryError {
     }
   }
 
+  // **Both asked.** Unless the old module fails, both builders get the job.
+  claim if not fails glue.LibraryError(_) {
+    search.shared_plan(job, _) called and OldModule.build_chains(job) called
+  }
+
+  // **Answered.** If either proposes a safe plan, only the old module can stop the job being
+  // answered, by failing or by reporting a problem.
+  claim every plan: Plan {
+    if was_proposed(job, plan) and rules.keeps_all(job, plan) {
+      (succeeds and costs_no_more(result.chosen.plan, plan))
+        or fails Refusal.rejected_by_old_checker(_)
+        or fails glue.LibraryError(_)
+    }
+  }
+
+  claim if fails glue.LibraryError(_) {
+    OldModule.replay failed _ or OldModule.build_chains failed glue.LibraryError(_)
+  }
+
+  claim if fails Refusal.rejected_by_old_checker(problems) {
+    any OldModule.replay(replayed_job, plan) returned replay {
+      replayed_job == job
+        and rules.keeps_all(job, plan)
+        and replay.problems == problems
+        and not problems.is_empty()
+    }
+  }
+
+  // **Truly too little.** The stock that a refusal asks for is more than there is. One of the
+  // plans would be safe with exactly that much, and neither would be with less.
+  claim if fails Refusal.too_little_stock(needed) {
+    needed > job.stock_volume
+      and (any plan: Plan {
+        was_proposed(job, plan)
+          and rules.is_workable(job, plan)
+          and rules.stock_needed(job, plan) == needed
+      })
+      and (every plan: Plan {
+        if was_proposed(job, plan) and rules.is_workable(job, plan) {
+          needed <= rules.stock_needed(job, plan)
+        }
+      })
+  }
+
+  // **Truly not found.** A target is only blamed if more stock would help neither builder.
+  claim if fails Refusal.unreachable(_) {
+    every plan: Plan {
+      if was_proposed(job, plan) { not rules.is_workable(job, plan) }
+    }
+  }
+
   // **No dearer.** The chosen plan takes no more stock than the old chains, if those are safe.
-  claim if succeeds { OldModule.build_chains(job) called }
   claim if succeeds {
     every OldModule.build_chains(_) returned chains {
       if rules.keeps_all(job, chains) { costs_no_more(result.chosen.plan, chains) }

@@ -75,6 +75,10 @@ pub fn check(job: Job, plan: Plan) -> SafePlan fails Violation {
   claim succeeds == rules.keeps_all(job, plan)
   claim if succeeds { result.job == job and result.plan == plan }
 
+  // It's refused for too little stock only if that's all that it lacks.
+  claim rules.is_workable(job, plan) == (succeeds or fails :too_little_stock(_))
+  claim if fails :too_little_stock(needed) { needed == rules.stock_needed(job, plan) }
+
   if plan.targets.size != job.targets.size { fail Violation.wrong_target_count }
 
   for at in 0..plan.intermediates.size {

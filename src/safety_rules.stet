@@ -71,11 +71,17 @@ pub spec fn target_is_right(job: Job, plan: Plan, target: Target, tube: Tube) ->
     and is_within_tolerance(target, tube, plan.intermediates)
 }
 
-pub spec fn keeps_all(job: Job, plan: Plan) -> Bool {
+// The plan keeps every rule, as long as there's enough stock.
+pub spec fn is_workable(job: Job, plan: Plan) -> Bool {
   plan.targets.size == job.targets.size
     and (every at in 0..plan.intermediates.size { intermediate_is_right(job, plan, at) })
     and (every at in 0..job.targets.size {
       target_is_right(job, plan, job.targets[at], plan.targets[at])
     })
-    and job.stock_volume - taken(plan, :stock) >= job.stock_remainder
+}
+
+pub spec fn stock_needed(job: Job, plan: Plan) -> Int { taken(plan, :stock) + job.stock_remainder }
+
+pub spec fn keeps_all(job: Job, plan: Plan) -> Bool {
+  is_workable(job, plan) and stock_needed(job, plan) <= job.stock_volume
 }
