@@ -14,6 +14,17 @@ pub type Attempt = planned(Plan, Replay) | gave_up(List<Text>)
 
 pub data Comparison { chosen: SafePlan, builder: Builder, tree: Attempt, chains: Attempt }
 
+pub spec fn Comparison.attempt_by(self, builder: Builder) -> Attempt {
+  if builder == :shared_tree { @tree } else { @chains }
+}
+
+// Whether the chosen plan is the one that's listed under its builder, where it passed.
+pub spec fn Comparison.is_consistent(self) -> Bool {
+  @attempt_by(@builder) is :planned(plan, replay)
+    and plan == @chosen.plan
+    and replay.problems.is_empty()
+}
+
 pub type Refusal =
   | unreachable(targets: List<Text>)
   | too_little_stock(needed: Int)
@@ -100,6 +111,12 @@ spec fn was_proposed(job: Job, plan: Plan) -> Bool {
     or (any OldModule.build_chains(asked) returned chains { asked == job and chains == plan })
 }
 
+spec fn was_replayed(job: Job, plan: Plan, replay: Replay) -> Bool {
+  any OldModule.replay(asked, given) returned answer {
+    asked == job and given == plan and answer == replay
+  }
+}
+
 pub fn compare(job: Job) -> Comparison fails Refusal | glue.LibraryError {
   claim if succeeds { result.chosen.job == job }
 
@@ -108,6 +125,18 @@ pub fn compare(job: Job) -> Comparison fails Refusal | glue.LibraryError {
     any OldModule.replay(replayed_job, plan) returned replay {
       replayed_job == job and plan == result.chosen.plan and replay.problems.is_empty()
     }
+  }
+
+  // **Credited.** Each plan is listed under the builder that proposed it, with its own replay.
+  claim if succeeds { result.is_consistent() }
+  claim if succeeds and result.tree is :planned(plan, replay) {
+    (any search.shared_plan(_, _) returned tree { tree == plan })
+      and was_replayed(job, plan, replay)
+  }
+
+  claim if succeeds and result.chains is :planned(plan, replay) {
+    (any OldModule.build_chains(_) returned chains { chains == plan })
+      and was_replayed(job, plan, replay)
   }
 
   // **Both asked.** Unless the old module fails, both builders get the job.

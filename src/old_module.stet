@@ -3,7 +3,8 @@ import glue
 import ./job { Job }
 import ./plan { Plan }
 
-// What the old checker found when it carried out a plan, a transfer at a time.
+// What the old checker found when it carried out a plan, a transfer at a time. Tests compare its
+// counts with the plan's own, which are the ones shown.
 pub data Replay { problems: List<Text>, stock_used: Int, tubes_used: Int }
 
 pub data NoChain { target: Text }

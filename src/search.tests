@@ -1,6 +1,6 @@
 import ./fraction { ratio }
 import ./job { Tolerance, max_volume }
-import ./old_module { OldModule }
+import ./old_module { OldModule, Replay }
 import ./safety
 import ./samples { AnyPipette, bench, target, tube }
 
@@ -114,5 +114,6 @@ test "any plan that it finds is safe, and it finds one if the old builder does" 
   }
 
   expect safety.check(job, plan).plan == plan
-  expect OldModule.replay(job, plan).problems == []
+  expect OldModule.replay(job, plan)
+    == Replay { problems: [], stock_used: plan.drawn_from(:stock), tubes_used: plan.tube_count() }
 }

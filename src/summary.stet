@@ -1,23 +1,37 @@
-// Sets the two plans side by side, with the old checker's own counts.
+// Sets the two plans side by side, with the old checker's verdict on each.
 import unicode
 import ./comparison { Attempt, Builder, Comparison }
+import ./plan { Plan }
+import ./safety_rules as rules
 
 table title(builder: Builder) -> Str {
   :shared_tree     => "Shared tree"
   :separate_chains => "Separate chains"
 }
 
+// Whether a row has the builder's title, and then the stock and the tubes that this plan uses.
+spec fn shows_usage(cells: [Text], builder: Builder, plan: Plan) -> Bool {
+  cells is [name, stock, tubes, _]
+    and name == title(builder)
+    and stock == signed_decimal(rules.taken(plan, :stock)) + " µL"
+    and tubes == signed_decimal(plan.intermediates.size + plan.targets.size)
+}
+
 fn row(builder: Builder, attempt: Attempt) -> List<Text> {
+  claim if attempt is :planned(plan, replay) {
+    shows_usage(result, builder, plan) and (result[3] == "passed") == replay.problems.is_empty()
+  }
+
   match attempt {
     :gave_up(targets) => [title(builder), "-", "-", "no plan for {targets.join(", ")}"]
-    :planned(_, replay) => {
+    :planned(plan, replay) => {
       verdict = if replay.problems.is_empty() {
         "passed"
       } else {
         "FAILED: {replay.problems.join("; ")}"
       }
 
-      [title(builder), "{replay.stock_used} µL", "{replay.tubes_used}", verdict]
+      [title(builder), "{plan.drawn_from(:stock)} µL", "{plan.tube_count()}", verdict]
     }
   }
 }
@@ -28,6 +42,20 @@ table conclusion(builder: Builder) -> Str {
 }
 
 pub fn describe(comparison: Comparison) -> Text {
+  proved require comparison.is_consistent()
+
+  // **Counted.** Each row has its own plan's stock and tubes. The last line names a builder, and
+  // that builder's row has those of the chosen plan.
+  claim any unicode.format_table(rows, _) returned laid_out {
+    result == laid_out + "\n" + conclusion(comparison.builder) + "\n"
+      and rows.size == 3
+      and (if comparison.tree is :planned(plan, _) { shows_usage(rows[1], :shared_tree, plan) })
+      and (if comparison.chains is :planned(plan, _) {
+        shows_usage(rows[2], :separate_chains, plan)
+      })
+      and rows.any(cells => shows_usage(cells, comparison.builder, comparison.chosen.plan))
+  }
+
   rows: List<List<Text>> = [
     ["Plan", "Stock", "Tubes", "Old checker"],
     row(:shared_tree, comparison.tree),

@@ -1,9 +1,10 @@
 import ./old_module { Replay }
 import ./safety
-import ./samples { tight_job, tight_plan }
+import ./samples { tight_job, tight_plan, tube }
 
-fn replayed(stock_used: Int, tubes_used: Int, problems: [Text] = []) -> Attempt {
-  :planned(tight_plan(), Replay { problems: copy problems, stock_used, tubes_used })
+// The old checker's counts are wrong, since they aren't the ones to show.
+fn replayed(plan: Plan, problems: [Text] = []) -> Attempt {
+  :planned(plan, Replay { problems: copy problems, stock_used: 0, tubes_used: 0 })
 }
 
 fn summary(builder: Builder, tree: Attempt, chains: Attempt) -> Text {
@@ -11,7 +12,12 @@ fn summary(builder: Builder, tree: Attempt, chains: Attempt) -> Text {
 }
 
 test "a plan that the old checker rejects is shown with its problems" {
-  expect summary(:shared_tree, replayed(2, 3), replayed(140, 12, ["one", "two"])) == """
+  chains = Plan {
+    intermediates: List.filled(10, tube(:stock, 12, 188)),
+    targets: List.filled(2, tube(:stock, 10, 190)),
+  }
+
+  expect summary(:shared_tree, replayed(tight_plan()), replayed(chains, ["one", "two"])) == """
     Plan              Stock  Tubes  Old checker
     Shared tree        2 µL      3  passed
     Separate chains  140 µL     12  FAILED: one; two
@@ -22,7 +28,7 @@ test "a plan that the old checker rejects is shown with its problems" {
 }
 
 test "it says when the steps are the old builder's" {
-  expect summary(:separate_chains, :gave_up(["A", "B"]), replayed(2, 3)) == """
+  expect summary(:separate_chains, :gave_up(["A", "B"]), replayed(tight_plan())) == """
     Plan             Stock  Tubes  Old checker
     Shared tree          -      -  no plan for A, B
     Separate chains   2 µL      3  passed
