@@ -1,72 +1,173 @@
-// Writes a plan as numbered pipetting steps.
+// Writes a plan as numbered pipetting steps. The claims tie the text to steps_rules.stet.
+import big { is_rounded_quotient }
 import ./fraction { Fraction, ratio }
 import ./job { Job, Percent, Target, hundred_percent }
-import ./plan { Source, Transfer, Tube, volume_of }
+import ./plan { Plan, Source, Transfer, Tube, volume_of }
 import ./safety { SafePlan }
+import ./safety_rules { denominator, filled, moved, numerator }
+import ./steps_rules as rules
 
 fn name_of(source: Source) -> Text {
+  claim result == rules.name_of(source)
+
   match source {
     :stock => "stock"
     :intermediate(at) => "tube {at + 1}"
   }
 }
 
-// `shares` has those of the intermediates so far.
-fn share_in(tube: Tube, shares: [Fraction]) -> Fraction {
-  dilution = ratio(volume_of(tube.solution), tube.volume())
-  match tube.source {
-    :stock => dilution
-    :intermediate(at) => dilution.mul(shares[at])
-  }
+spec fn is_share_in(share: Fraction, tube: Tube, earlier: [Tube]) -> Bool {
+  share.equals(numerator(tube, earlier), denominator(tube, earlier))
 }
 
-// Rounds the error up, so that a target never looks closer than it is.
-fn describe_error(target: Target, share: Fraction) -> Text {
-  if share == target.share { return "exact" }
+// `shares` has those of the `earlier` tubes.
+fn share_in(tube: Tube, earlier: [Tube], shares: [Fraction]) -> Fraction {
+  proved require shares.size == earlier.size
+  proved require every at, share in shares { is_share_in(share, earlier[at], earlier[..at]) }
+  claim is_share_in(result, tube, earlier)
 
-  relative = share.div(target.share)
-  wanted = relative.denominator.to_integer()
-  error = relative.numerator.to_integer().sub(wanted)
-  units = error.abs().mul_int(hundred_percent).div_rounded(wanted, :ceiling)?.to_int()
+  dilution = ratio(volume_of(tube.solution), tube.volume())
+  :intermediate(at) = tube.source else return dilution
+  share = dilution.mul(shares[at])
+  proof fraction.multiplies(
+    share,
+    dilution,
+    shares[at],
+    moved(tube.solution),
+    filled(tube),
+    numerator(earlier[at], earlier[..at]),
+    denominator(earlier[at], earlier[..at]),
+  )
+  share
+}
+
+// `error` is in ten-thousandths of a percent, and is negative if the share is too low.
+spec fn is_error_of(error: Int, target: Target, share: Fraction) -> Bool {
+  wanted = target.share.top() * share.bottom()
+  actual = share.top() * target.share.bottom()
+  wanted > 0 and is_rounded_quotient(error, (actual - wanted) * 100 * 10_000, wanted, :up)
+}
+
+// Rounds away from zero, so that a target never looks closer than it is.
+fn error_of(target: Target, share: Fraction) -> Int {
+  claim is_error_of(result, target, share)
+
+  wanted = target.share.numerator.mul(share.denominator).to_integer()
+  actual = share.numerator.mul(target.share.denominator).to_integer()
+  actual.sub(wanted).mul_int(hundred_percent).div_rounded(wanted, :up)?.to_int()
     else panic("a safe plan's error is less than 100%")
-  percent = Percent.units(units).text().without_trailing_zeros()
-  "{percent}% {if error.negative { "low" } else { "high" }}"
+}
+
+fn describe_error(error: Int) -> Text {
+  if error == 0 { return "exact" }
+
+  percent = Percent.units(error.abs()).text().without_trailing_zeros()
+  "{percent}% {if error < 0 { "low" } else { "high" }}"
+}
+
+fn intermediate_label(share: Fraction) -> Text {
+  claim result
+    == "stock diluted " + decimal(share.top()) + " in " + decimal_with_commas(share.bottom())
+
+  "stock diluted {share.numerator.decimal()} in {share.denominator.decimal().with_commas()}"
+}
+
+fn target_label(target: Target, share: Fraction) -> Text {
+  "{target.concentration} ({describe_error(error_of(target, share))})"
+}
+
+// Returns the share of the stock in each tube, in the order that they're made.
+fn shares_in(plan: Plan) -> List<Fraction> {
+  claim result.size == plan.intermediates.size + plan.targets.size
+  claim every at, tube in plan.intermediates {
+    is_share_in(result[at], tube, plan.intermediates[..at])
+  }
+
+  claim every at, tube in plan.targets {
+    is_share_in(result[plan.intermediates.size + at], tube, plan.intermediates)
+  }
+
+  var shares = List<Fraction>()
+  for at, tube in plan.intermediates {
+    invariant shares.size == at
+    invariant every done, share in shares {
+      is_share_in(share, plan.intermediates[done], plan.intermediates[..done])
+    }
+
+    shares.push(share_in(tube, plan.intermediates[..at], shares))
+  }
+
+  shares + plan.targets.map(tube => share_in(tube, plan.intermediates, shares))
+}
+
+// Says what each tube holds, in the order that they're made.
+fn labels_for(safe: SafePlan) -> List<Text> {
+  claim result.size == safe.plan.intermediates.size + safe.plan.targets.size
+  claim every at in 0..safe.plan.intermediates.size {
+    result[at] == intermediate_label(shares_in(safe.plan)[at])
+  }
+
+  claim every at, target in safe.job.targets {
+    result[safe.plan.intermediates.size + at]
+      == target_label(target, shares_in(safe.plan)[safe.plan.intermediates.size + at])
+  }
+
+  shares = shares_in(safe.plan)
+  made = safe.plan.intermediates.size
+  List.filled_by(shares.size, at => if at < made {
+    intermediate_label(shares[at])
+  } else {
+    target_label(safe.job.targets[at - made], shares[at])
+  })
 }
 
 fn describe_transfer(job: Job, transfer: Transfer, liquid: Str) -> Text {
+  claim result == rules.instruction(job, transfer, liquid)
+
   repeats = if transfer.times == 1 { "" } else { "{transfer.times} × " }
   "Add {repeats}{transfer.volume} µL of {liquid} with {job.pipettes[transfer.pipette].name}."
 }
 
-fn describe_step(job: Job, number: Int, heading: Str, tube: Tube) -> Text {
-  var text = "{number}. {heading}\n"
-  for transfer in tube.diluent {
-    text.add("    {describe_transfer(job, transfer, "diluent")}\n")
-  }
+fn describe_transfers(job: Job, transfers: [Transfer], liquid: Str) -> Text {
+  claim result == rules.instructions(job, transfers, liquid)
 
-  for transfer in tube.solution {
-    text.add("    {describe_transfer(job, transfer, name_of(tube.source))}\n")
-  }
-
+  var text = ""
+  for transfer in transfers { text.add("    {describe_transfer(job, transfer, liquid)}\n") }
   text
 }
 
+fn describe_step(job: Job, number: Int, name: Str, tube: Tube, label: Str) -> Text {
+  claim result == rules.step(job, number, name, tube, label)
+
+  diluent = describe_transfers(job, tube.diluent, "diluent")
+  solution = describe_transfers(job, tube.solution, name_of(tube.source))
+  "{number}. Make {name}: {tube.volume()} µL of {label}\n{diluent}{solution}"
+}
+
 pub fn describe(safe: SafePlan) -> Text {
+  // **Faithful.** There's a step for each tube, in the plan's order, and a line for each transfer,
+  // with its volume, liquid and pipette. There's nothing else.
+  claim result == rules.steps(
+    safe.job,
+    safe.plan,
+    labels_for(safe),
+    safe.plan.intermediates.size + safe.plan.targets.size,
+  )
+
+  labels = labels_for(safe)
   var text = "Use a new tube for each step, and mix it well before you go on.\n\n"
-  var shares = List<Fraction>()
   for at, tube in safe.plan.intermediates {
-    share = share_in(tube, shares)
-    strength = "{share.numerator} in {share.denominator.decimal().with_commas()}"
-    heading = "Make {name_of(:intermediate(at))}: {tube.volume()} µL of stock diluted {strength}"
-    text.add(describe_step(safe.job, at + 1, heading, tube))
-    shares.push(share)
+    invariant text == rules.steps(safe.job, safe.plan, labels, at)
+
+    text.add(describe_step(safe.job, at + 1, name_of(:intermediate(at)), tube, labels[at]))
   }
 
+  made = safe.plan.intermediates.size
   for at, tube in safe.plan.targets {
-    target = safe.job.targets[at]
-    error = describe_error(target, share_in(tube, shares))
-    heading = "Make target {target.name}: {tube.volume()} µL of {target.concentration} ({error})"
-    text.add(describe_step(safe.job, shares.size + at + 1, heading, tube))
+    invariant text == rules.steps(safe.job, safe.plan, labels, made + at)
+
+    name = "target {safe.job.targets[at].name}"
+    text.add(describe_step(safe.job, made + at + 1, name, tube, labels[made + at]))
   }
 
   text

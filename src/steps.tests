@@ -21,6 +21,8 @@ test "each tube is a step, with a line for each transfer" {
 expect describe_transfer(bench([]), Transfer { pipette: 2, volume: 700, times: 2 }, "diluent")
   == "Add 2 × 700 µL of diluent with P1000."
 
-expect describe_error(target(ratio(1, 300)), ratio(2, 600)) == "exact"
-expect describe_error(target(ratio(1, 300)), ratio(1, 301)) == "0.3323% low"
-expect describe_error(target(ratio(1, 1_000_000_000)), ratio(1, 999_999_999)) == "0.0001% high"
+expect describe_error(error_of(target(ratio(1, 300)), ratio(2, 600))) == "exact"
+expect describe_error(error_of(target(ratio(1, 300)), ratio(1, 301))) == "0.3323% low"
+
+expect describe_error(error_of(target(ratio(1, 1_000_000_000)), ratio(1, 999_999_999)))
+  == "0.0001% high"
