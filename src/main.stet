@@ -71,6 +71,30 @@ fn run(options: Options) {
 }
 
 fn main() -> u8 {
+  // **End to end.** Nothing is written but the steps and the comparison for the job that was read.
+  claim before io.write_stdout(text) {
+    any io.Reader.read_all(_, _) returned source {
+      any job_file.read(parsed) returned job {
+        any comparison.compare(planned) returned compared {
+          parsed == source
+            and planned == job
+            and compared.chosen.job == job
+            and text == steps.describe(compared.chosen) + "\n" + summary.describe(compared)
+        }
+      }
+    }
+  }
+
+  claim io.write_stdout.calls.size <= 1
+  claim never uses Stdout except [io.write_stdout, cli.read, cli.report]
+
+  // A job that's read is planned, and a plan that's chosen is written.
+  claim after job_file.read(_) returned _ { comparison.compare called }
+  claim after comparison.compare(_) returned _ { io.write_stdout called }
+
+  // It reports success only once that's written, or for an option such as --help.
+  claim if result == 0 { io.write_stdout returned _ or cli.report called }
+
   options = cli.read<Options>("dilute") catch e { return cli.report(e) }
   run(options) catch failure {
     return io.report(failure.problem.exit_code, "dilute: {system.unquoted_line(failure.message)}")

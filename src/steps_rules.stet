@@ -22,14 +22,9 @@ pub spec fn instructions(job: Job, transfers: [Transfer], liquid: [u8]) -> [u8] 
 }
 
 pub spec fn step(job: Job, number: Int, name: [u8], tube: Tube, label: [u8]) -> [u8] {
-  signed_decimal(number)
-    + ". Make "
-    + name
-    + ": "
-    + signed_decimal(filled(tube))
-    + " µL of "
-    + label
-    + "\n"
+  contents = signed_decimal(filled(tube)) + " µL of " + label
+  heading = signed_decimal(number) + ". Make " + name + ": " + contents + "\n"
+  heading
     + instructions(job, tube.diluent, "diluent")
     + instructions(job, tube.solution, name_of(tube.source))
 }
