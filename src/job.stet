@@ -14,6 +14,7 @@ pub const hundred_percent = 1_000_000
 
 // A pipette measures the multiples of `step` from `min` to `max`.
 pub data Pipette { name: Text, min: PositiveVolume, max: PositiveVolume, step: PositiveVolume }
+  where min <= max, min % step == 0 and max % step == 0
 
 pub data Target {
   name: Text,

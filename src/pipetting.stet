@@ -1,6 +1,38 @@
 // Turns a volume into transfers that the pipettes can measure.
 import ./job { Pipette, PositiveVolume, Volume }
 import ./plan { Transfer }
+import ./safety_rules { can_be_measured, moved }
+
+// Whether this many fills of the pipette can add up to the volume.
+spec fn can_fill(pipette: Pipette, fills: Int, volume: Int) -> Bool {
+  fills > 0 and fills * pipette.min <= volume <= fills * pipette.max and volume % pipette.step == 0
+}
+
+spec fn can_move(pipette: Pipette, volume: Int) -> Bool {
+  any fills in 1..=volume { can_fill(pipette, fills, volume) }
+}
+
+spec fn can_share(bulk: Pipette, other: Pipette, volume: Int) -> Bool {
+  any rest in 1..=volume { can_fill(other, 1, rest) and can_move(bulk, volume - rest) }
+}
+
+// Whether the pipette at this index can move the bulk of the volume.
+spec fn can_lead(pipettes: [Pipette], at: Int, volume: Int) -> Bool {
+  pipettes.get(at) is some(bulk)
+    and (can_move(bulk, volume)
+      or any other_at, other in pipettes { other_at != at and can_share(bulk, other, volume) })
+}
+
+// A volume may take several fills of one pipette, and one fill of a second.
+pub spec fn is_measurable(pipettes: [Pipette], volume: Int) -> Bool {
+  opaque
+  volume == 0 or any at in 0..pipettes.size { can_lead(pipettes, at, volume) }
+}
+
+// Whether the transfers can all be measured, and add up to the volume.
+pub spec fn are_transfers_for(transfers: [Transfer], pipettes: [Pipette], volume: Int) -> Bool {
+  moved(transfers) == volume and every transfer in transfers { can_be_measured(pipettes, transfer) }
+}
 
 // `volume` is shared evenly among `fills` fills of one pipette.
 data Portion { pipette: Size, volume: PositiveVolume, fills: PositiveVolume }
@@ -8,15 +40,30 @@ data Portion { pipette: Size, volume: PositiveVolume, fills: PositiveVolume }
 // One pipette moves the bulk of a volume, and a second may add what's left in one fill.
 data Split { bulk: Portion, rest: Portion? }
 
+spec fn Portion.is_right(self, pipettes: [Pipette]) -> Bool {
+  pipettes.get(@pipette) is some(pipette) and can_fill(pipette, @fills, @volume)
+}
+
+spec fn Split.is_right(self, pipettes: [Pipette], volume: Int) -> Bool {
+  @bulk.is_right(pipettes)
+    and (if @rest is some(rest) { rest.is_right(pipettes) })
+    and @bulk.volume + (@rest?.volume else 0) == volume
+}
+
 fn Split.fills(self) -> Int { @bulk.fills + (@rest?.fills else 0) }
 
 fn portion(pipettes: [Pipette], at: Size, volume: Int) -> Portion? {
+  require at < pipettes.size
+  claim (result is not none) == can_move(pipettes[at], volume)
+  claim if result is some(found) { found.is_right(pipettes) and found.volume == volume }
+
   pipette = pipettes[at]
   if volume < pipette.min or volume % pipette.step != 0 { return none }
 
   fills = volume.ceil_div(pipette.max)
   if fills * pipette.min > volume { return none }
 
+  prove can_fill(pipette, fills, volume) and fills <= volume
   Portion { pipette: at, volume, fills }
 }
 
@@ -28,9 +75,25 @@ fn split_with_rest(
   volume: Volume,
   least: Int,
 ) -> Split? {
+  require bulk_at < pipettes.size and rest_at < pipettes.size
+  claim if result is some(split) {
+    split.is_right(pipettes, volume) and can_share(pipettes[bulk_at], pipettes[rest_at], volume)
+  }
+
+  claim if result is none and least == 0 {
+    not can_share(pipettes[bulk_at], pipettes[rest_at], volume)
+  }
+
   other = pipettes[rest_at]
   most = min(other.max, volume - pipettes[bulk_at].min)
   for rest in max(other.min, least.round_up(other.step))..=most by other.step {
+    invariant rest % other.step == 0
+    invariant if least == 0 {
+      every less in 1..rest {
+        not (can_fill(other, 1, less) and can_move(pipettes[bulk_at], volume - less))
+      }
+    }
+
     if portion(pipettes, bulk_at, volume - rest) is some(bulk) {
       return Split { bulk, rest: Portion { pipette: rest_at, volume: rest, fills: 1 } }
     }
@@ -40,6 +103,10 @@ fn split_with_rest(
 }
 
 fn split_between(pipettes: [Pipette], bulk_at: Size, rest_at: Size, volume: Volume) -> Split? {
+  require bulk_at < pipettes.size and rest_at < pipettes.size
+  claim (result is not none) == can_share(pipettes[bulk_at], pipettes[rest_at], volume)
+  claim if result is some(split) { split.is_right(pipettes, volume) }
+
   // A rest that covers the bulk's last, partial fill saves that fill.
   partial_fill = volume % pipettes[bulk_at].max
   split_with_rest(pipettes, bulk_at, rest_at, volume, partial_fill)
@@ -51,19 +118,59 @@ fn rank(pipettes: [Pipette], split: Split) -> (Int, Bool, Int) {
   (split.fills(), split.rest is not none, pipettes[split.bulk.pipette].max)
 }
 
-fn each_split(pipettes: [Pipette], volume: Volume, visit: fn(Split)) {
+fn all_splits(pipettes: [Pipette], volume: Volume) -> List<Split> {
+  claim every split in result { split.is_right(pipettes, volume) }
+  claim (result.size > 0) == any at in 0..pipettes.size { can_lead(pipettes, at, volume) }
+
+  var splits = List<Split>()
   for at in 0..pipettes.size {
-    if portion(pipettes, at, volume) is some(bulk) { visit(Split { bulk, rest: none }) }
+    invariant every split in splits { split.is_right(pipettes, volume) }
+    invariant (splits.size > 0) == any done in 0..at { can_lead(pipettes, done, volume) }
+
+    if portion(pipettes, at, volume) is some(bulk) { splits.push(Split { bulk, rest: none }) }
+    spec had_some = splits.size > 0
     for other in 0..pipettes.size {
-      if other != at and split_between(pipettes, at, other, volume) is some(split) { visit(split) }
+      invariant every split in splits { split.is_right(pipettes, volume) }
+      invariant (splits.size > 0)
+        == (had_some or any done in 0..other {
+          done != at and can_share(pipettes[at], pipettes[done], volume)
+        })
+
+      if other != at and split_between(pipettes, at, other, volume) is some(split) {
+        splits.push(split)
+      }
     }
   }
+
+  splits
+}
+
+// Shared as evenly as the dial allows, a volume puts every fill within the pipette's range.
+proof fn even_shares(pipette: Pipette, fills: Int, volume: Int) {
+  require can_fill(pipette, fills, volume)
+
+  spec step = pipette.step
+  spec each = volume / step / fills
+  spec larger = volume / step % fills
+
+  claim pipette.min <= each * step <= pipette.max
+  claim if larger > 0 { each * step + step <= pipette.max }
+  claim each * step * fills + step * larger == volume
+
+  prove fills * (pipette.min / step) <= volume / step <= fills * (pipette.max / step)
+  prove pipette.min / step <= each <= pipette.max / step
+  prove if larger > 0 { each + 1 <= pipette.max / step }
 }
 
 fn transfers_of(pipettes: [Pipette], part: Portion) -> List<Transfer> {
+  proved require part.is_right(pipettes)
+  claim are_transfers_for(result, pipettes, part.volume)
+
   step = pipettes[part.pipette].step
   volume = part.volume / step / part.fills * step
   larger = part.volume / step % part.fills
+
+  proof even_shares(pipettes[part.pipette], part.fills, part.volume)
 
   var transfers = List<Transfer>()
   if larger > 0 {
@@ -76,21 +183,41 @@ fn transfers_of(pipettes: [Pipette], part: Portion) -> List<Transfer> {
 
 // Whether `transfers_for` has an answer. The search asks this far more often, so it stops early.
 pub fn can_measure(pipettes: [Pipette], volume: Volume) -> Bool {
+  claim result == is_measurable(pipettes, volume)
+
   if volume == 0 { return true }
   for at in 0..pipettes.size {
-    if portion(pipettes, at, volume) is not none { return true }
+    invariant every done in 0..at { not can_move(pipettes[done], volume) }
+
+    if portion(pipettes, at, volume) is not none {
+      prove can_lead(pipettes, at, volume)
+      return true
+    }
   }
 
-  var is_found = false
-  each_split(pipettes, volume, _ => is_found = true)
-  is_found
+  for at in 0..pipettes.size {
+    invariant every done in 0..at { not can_lead(pipettes, done, volume) }
+
+    for other in 0..pipettes.size {
+      invariant every done in 0..other {
+        done == at or not can_share(pipettes[at], pipettes[done], volume)
+      }
+
+      if other != at and split_between(pipettes, at, other, volume) is not none { return true }
+    }
+  }
+
+  false
 }
 
 pub fn transfers_for(pipettes: [Pipette], volume: Volume) -> List<Transfer>? {
+  // **Agreed.** It has an answer exactly when `can_measure` says so, and the answer is right.
+  claim (result is not none) == is_measurable(pipettes, volume)
+  claim if result is some(transfers) { are_transfers_for(transfers, pipettes, volume) }
+
   if volume == 0 { return [] }
 
-  var splits = List<Split>()
-  each_split(pipettes, volume, split => splits.push(split))
+  splits = all_splits(pipettes, volume)
   best = try splits.min_by(split => rank(pipettes, split))
   bulk = transfers_of(pipettes, best.bulk)
   if best.rest is some(rest) { bulk + transfers_of(pipettes, rest) } else { bulk }

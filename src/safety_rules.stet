@@ -1,5 +1,5 @@
 // The rules that a plan has to keep, in exact arithmetic. Only claims use them.
-import ./job { Job, Target }
+import ./job { Job, Pipette, Target }
 import ./plan { Plan, Source, Transfer, Tube }
 
 pub spec fn moved(transfers: [Transfer]) -> Int {
@@ -16,16 +16,16 @@ pub spec fn taken(plan: Plan, source: Source) -> Int {
   taken_by(plan.intermediates, source) + taken_by(plan.targets, source)
 }
 
-pub spec fn can_be_measured(job: Job, transfer: Transfer) -> Bool {
-  job.pipettes.get(transfer.pipette) is some(pipette)
+pub spec fn can_be_measured(pipettes: [Pipette], transfer: Transfer) -> Bool {
+  pipettes.get(transfer.pipette) is some(pipette)
     and pipette.min <= transfer.volume <= pipette.max
     and transfer.volume % pipette.step == 0
 }
 
 // `made` is how many intermediates there are when this tube is filled.
 pub spec fn can_be_filled(job: Job, tube: Tube, made: Int) -> Bool {
-  (every transfer in tube.diluent { can_be_measured(job, transfer) })
-    and (every transfer in tube.solution { can_be_measured(job, transfer) })
+  (every transfer in tube.diluent { can_be_measured(job.pipettes, transfer) })
+    and (every transfer in tube.solution { can_be_measured(job.pipettes, transfer) })
     and moved(tube.solution) > 0
     and filled(tube) <= job.tube_capacity
     and match tube.source {
