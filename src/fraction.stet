@@ -181,3 +181,12 @@ pub proof fn same_value(a: Int, b: Int, c: Int, d: Int, e: Int, f: Int) {
 
   prove (a * f) * d == (e * b) * d
 }
+
+// If `x` is a/b, it compares with c/d as a/b does.
+pub proof fn same_order(x: Fraction, a: Int, b: Int, c: Int, d: Int) {
+  require x.equals(a, b)
+  claim (x.top() * d <= c * x.bottom()) == (a * d <= c * b)
+  claim (x.top() * d >= c * x.bottom()) == (a * d >= c * b)
+
+  prove (x.top() * d - c * x.bottom()) * b == (a * d - c * b) * x.bottom()
+}

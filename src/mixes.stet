@@ -1,10 +1,33 @@
 // Chooses the volumes for one dilution.
 import ./fraction { Fraction, ratio }
-import ./job { Job, PositiveVolume, Target, hundred_percent }
+import ./job { Job, PositiveVolume, Target, Tolerance, hundred_percent }
 import ./pipetting { can_measure, grain, least_volume }
+import ./safety_rules { is_close, is_near }
 
 // `solution` is diluted to `total`.
 pub data Mix { solution: PositiveVolume, total: PositiveVolume } where solution <= total
+
+pub spec fn Mix.can_be_made(self, job: Job) -> Bool {
+  @total <= job.tube_capacity
+    and pipetting.is_measurable(job.pipettes, @solution)
+    and pipetting.is_measurable(job.pipettes, @total - @solution)
+}
+
+// Whether this mix of `source` is exactly `share`. Both are shares of the stock.
+pub spec fn Mix.gives(self, share: Fraction, source: Fraction) -> Bool {
+  share.equals(@solution * source.top(), @total * source.bottom())
+}
+
+// Whether this mix of `source` is enough of the target, and within its tolerance.
+pub spec fn Mix.serves(self, job: Job, target: Target, source: Fraction) -> Bool {
+  @can_be_made(job)
+    and @total >= target.volume + job.tube_remainder
+    and is_near(target, @solution * source.top(), @total * source.bottom())
+}
+
+pub spec fn Mix.is_as_strong_as(self, other: Mix) -> Bool {
+  @solution * other.total == other.solution * @total
+}
 
 fn is_measurable(job: Job, solution: Int, total: Int) -> Bool {
   can_measure(job.pipettes, solution) and can_measure(job.pipettes, total - solution)
@@ -12,6 +35,10 @@ fn is_measurable(job: Job, solution: Int, total: Int) -> Bool {
 
 // Returns a dilution in lowest terms, if that fits in a tube. Every exact mix is a multiple of it.
 pub fn lowest_terms(job: Job, dilution: Fraction) -> Mix? {
+  claim if result is some(mix) {
+    mix.solution == dilution.top() and mix.total == dilution.bottom()
+  }
+
   solution = try dilution.numerator.to_u64()
   total = try dilution.denominator.to_u64()
   if solution > total or total > u64(job.tube_capacity) { return none }
@@ -34,6 +61,10 @@ fn Mix.least_count(self, job: Job) -> Int {
 // Returns the smallest measurable multiple that fits in a tube and leaves `usable` to be drawn. The
 // mix has to be in lowest terms, so only counts that are multiples of the grain can work.
 pub fn Mix.smallest_multiple(self, job: Job, usable: PositiveVolume) -> Mix? {
+  claim if result is some(mix) {
+    mix.can_be_made(job) and mix.is_as_strong_as(self) and mix.total >= usable + job.tube_remainder
+  }
+
   stride = grain(job.pipettes)
   first = max((usable + job.tube_remainder).ceil_div(@total), @least_count(job))
   for count in first.round_up(stride)..=job.tube_capacity / @total by stride {
@@ -58,9 +89,39 @@ pub fn Mix.largest_multiple(self, job: Job, available: Int) -> Mix? {
 // say where to look.
 type Window { low: Fraction, high: Fraction, rough_low: F64, rough_high: F64, ideal: F64 }
 
+spec fn Window.is_around(self, dilution: Fraction, tolerance: Tolerance) -> Bool {
+  bottom = dilution.bottom() * hundred_percent
+  @low.equals(dilution.top() * (hundred_percent - tolerance.units), bottom)
+    and @high.equals(dilution.top() * (hundred_percent + tolerance.units), bottom)
+}
+
+spec fn Window.covers(self, solution: Int, total: Int) -> Bool {
+  @low.top() * total <= solution * @low.bottom()
+    and solution * @high.bottom() <= @high.top() * total
+}
+
+fn percent_of(whole: Fraction, units: Int) -> Fraction {
+  claim result.equals(whole.top() * units, whole.bottom() * hundred_percent)
+
+  percent = ratio(units, hundred_percent)
+  part = whole.mul(percent)
+  proof fraction.multiplies(
+    part,
+    whole,
+    percent,
+    whole.top(),
+    whole.bottom(),
+    units,
+    hundred_percent,
+  )
+  part
+}
+
 fn Window.new(dilution: Fraction, target: Target) -> Window {
-  low = dilution.mul(ratio(hundred_percent - target.tolerance.units, hundred_percent))
-  high = dilution.mul(ratio(hundred_percent + target.tolerance.units, hundred_percent))
+  claim result.is_around(dilution, target.tolerance)
+
+  low = percent_of(dilution, hundred_percent - target.tolerance.units)
+  high = percent_of(dilution, hundred_percent + target.tolerance.units)
   Window {
     low,
     high,
@@ -76,6 +137,13 @@ fn Window.has(self, dilution: Fraction) -> Bool {
 
 // Returns the total, of at least `least`, that brings this much solution closest to the ideal.
 fn best_total(job: Job, window: Window, solution: PositiveVolume, least: Int) -> Int? {
+  claim if result is some(total) {
+    max(least, solution) <= total <= job.tube_capacity
+      and pipetting.is_measurable(job.pipettes, solution)
+      and pipetting.is_measurable(job.pipettes, total - solution)
+      and window.covers(solution, total)
+  }
+
   beyond = job.tube_capacity + 1
   first = max(least, (F64(solution) / window.rough_high).ceil().to_int_clamped(solution, beyond))
   last = (F64(solution) / window.rough_low).floor().to_int_clamped(0, job.tube_capacity)
@@ -97,9 +165,13 @@ fn best_total(job: Job, window: Window, solution: PositiveVolume, least: Int) ->
 
 // Returns the mix that makes a target from the least solution. `source` is a share of the stock.
 pub fn for_target(job: Job, target: Target, source: Fraction) -> Mix? {
+  claim if result is some(mix) { mix.serves(job, target, source) }
+
   dilution = target.share.div(source)
   if target.tolerance == 0 {
-    return (try lowest_terms(job, dilution)).smallest_multiple(job, target.volume)
+    mix = try (try lowest_terms(job, dilution)).smallest_multiple(job, target.volume)
+    proof close_dilution_is_near(target, source, dilution, mix.solution, mix.total)
+    return mix
   }
 
   window = Window(dilution, target)
@@ -107,8 +179,70 @@ pub fn for_target(job: Job, target: Target, source: Fraction) -> Mix? {
   first = (F64(least) * window.rough_low).to_int_clamped(0, job.tube_capacity)
   last = (F64(job.tube_capacity) * window.rough_high).to_int_clamped(0, job.tube_capacity)
   for solution in max(first, least_volume(job.pipettes))..=last {
-    if best_total(job, window, solution, least) is some(total) { return Mix { solution, total } }
+    if best_total(job, window, solution, least) is some(total) {
+      proof covered_is_close(window, dilution, target.tolerance, solution, total)
+      proof close_dilution_is_near(target, source, dilution, solution, total)
+      return Mix { solution, total }
+    }
   }
 
   none
+}
+
+proof fn covered_is_close(
+  window: Window,
+  dilution: Fraction,
+  tolerance: Tolerance,
+  solution: Int,
+  total: Int,
+) {
+  require window.is_around(dilution, tolerance) and window.covers(solution, total)
+  claim is_close(solution * dilution.bottom(), dilution.top() * total, tolerance)
+
+  spec bottom = dilution.bottom() * hundred_percent
+  fraction.same_order(
+    window.low,
+    dilution.top() * (hundred_percent - tolerance.units),
+    bottom,
+    solution,
+    total,
+  )
+  fraction.same_order(
+    window.high,
+    dilution.top() * (hundred_percent + tolerance.units),
+    bottom,
+    solution,
+    total,
+  )
+}
+
+// A mix that's close to the dilution that a target needs from a source makes that target.
+proof fn close_dilution_is_near(
+  target: Target,
+  source: Fraction,
+  dilution: Fraction,
+  solution: Int,
+  total: Int,
+) {
+  spec top = target.share.top() * source.bottom()
+  spec bottom = target.share.bottom() * source.top()
+
+  require dilution.equals(top, bottom)
+  require is_close(solution * dilution.bottom(), dilution.top() * total, target.tolerance)
+
+  claim is_near(target, solution * source.top(), total * source.bottom())
+
+  safety_rules.scaling_keeps_close(
+    solution * dilution.bottom(),
+    dilution.top() * total,
+    target.tolerance,
+    bottom,
+  )
+  prove dilution.top() * total * bottom == top * total * dilution.bottom()
+  safety_rules.scaling_keeps_close(
+    solution * bottom,
+    top * total,
+    target.tolerance,
+    dilution.bottom(),
+  )
 }

@@ -1,5 +1,5 @@
 // The rules that a plan has to keep, in exact arithmetic. Only claims use them.
-import ./job { Job, Pipette, Target }
+import ./job { Job, Pipette, Target, Tolerance }
 import ./plan { Plan, Source, Transfer, Tube }
 
 pub spec fn moved(transfers: [Transfer]) -> Int {
@@ -51,12 +51,18 @@ pub spec fn denominator(tube: Tube, earlier: [Tube]) -> Int {
   }
 }
 
-// This is |actual - wanted| <= wanted * percent / 100, with the denominators multiplied out. A
-// percentage is counted in ten-thousandths.
+// This is |actual - wanted| <= wanted * percent / 100. A percentage is counted in ten-thousandths.
+pub spec fn is_close(actual: Int, wanted: Int, tolerance: Tolerance) -> Bool {
+  (actual - wanted).abs() * 100 * 10_000 <= wanted * tolerance.units
+}
+
+// The same for a share of `top` over `bottom`, with the denominators multiplied out.
+pub spec fn is_near(target: Target, top: Int, bottom: Int) -> Bool {
+  is_close(top * target.share.bottom(), target.share.top() * bottom, target.tolerance)
+}
+
 pub spec fn is_within_tolerance(target: Target, tube: Tube, intermediates: [Tube]) -> Bool {
-  actual = numerator(tube, intermediates) * target.share.denominator.value()
-  wanted = target.share.numerator.value() * denominator(tube, intermediates)
-  (actual - wanted).abs() * 100 * 10_000 <= wanted * target.tolerance.units
+  is_near(target, numerator(tube, intermediates), denominator(tube, intermediates))
 }
 
 pub spec fn intermediate_is_right(job: Job, plan: Plan, at: Int) -> Bool {
@@ -84,4 +90,10 @@ pub spec fn stock_needed(job: Job, plan: Plan) -> Int { taken(plan, :stock) + jo
 
 pub spec fn keeps_all(job: Job, plan: Plan) -> Bool {
   is_workable(job, plan) and stock_needed(job, plan) <= job.stock_volume
+}
+
+// Scaling both amounts doesn't change whether they're close.
+pub proof fn scaling_keeps_close(actual: Int, wanted: Int, tolerance: Tolerance, scale: Int) {
+  require scale > 0
+  claim is_close(actual * scale, wanted * scale, tolerance) == is_close(actual, wanted, tolerance)
 }
