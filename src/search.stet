@@ -4,6 +4,7 @@
 // choice, or than the one from a fixed number of changes ago. It can miss the best plan.
 import random { Rng }
 import ./bridges
+import ./fraction { ratio }
 import ./job { Job, Target }
 import ./layout { Choice, Layout }
 import ./levels { Menu }
@@ -92,6 +93,8 @@ fn unserved_by(job: Job, menu: Menu) -> List<Size> {
 
 // Returns a menu of the round levels, with bridges to any targets that those can't reach.
 fn menu_for(job: Job) -> Menu {
+  claim result.is_right(job)
+
   var shares = levels.round_shares(job)
   round_menu = Menu(job, shares)
   unserved = unserved_by(job, round_menu)
@@ -103,7 +106,8 @@ fn menu_for(job: Job) -> Menu {
 
   shares.sort_with((a, b) => not a.is_at_most(b))
   shares.dedup()
-  Menu(job, shares)
+  whole = ratio(1, 1)
+  Menu(job, [whole].list() + shares.filter(share => share != whole))
 }
 
 // The plan may need more stock than there is.

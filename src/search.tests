@@ -1,4 +1,3 @@
-import ./fraction { ratio }
 import ./job { Tolerance, max_volume }
 import ./old_module { OldModule, Replay }
 import ./safety
