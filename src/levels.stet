@@ -46,6 +46,12 @@ pub spec fn Menu.is_right(self, job: Job) -> Bool {
     and every at, options in @targets { all_serve(options, job, job.targets[at], @levels) }
 }
 
+pub fn Menu.share_at(self, level: Int) -> ProofOnly<Fraction> {
+  require 0 <= level < @levels.size
+
+  proof_only(@levels[level].share)
+}
+
 // Returns the round shares from the stock's down to the weakest target's.
 pub fn round_shares(job: Job) -> List<Fraction> {
   claim if result.get(stock) is some(first) { first.equals(1, 1) }

@@ -246,3 +246,17 @@ proof fn close_dilution_is_near(
     dilution.bottom(),
   )
 }
+
+pub proof fn multiple_gives_the_same(multiple: Mix, mix: Mix, share: Fraction, source: Fraction) {
+  require mix.gives(share, source) and multiple.is_as_strong_as(mix)
+  claim multiple.gives(share, source)
+
+  fraction.same_value(
+    share.top(),
+    share.bottom(),
+    mix.solution * source.top(),
+    mix.total * source.bottom(),
+    multiple.solution * source.top(),
+    multiple.total * source.bottom(),
+  )
+}

@@ -9,6 +9,7 @@ import ./job { Job, Target }
 import ./layout { Choice, Layout }
 import ./levels { Menu }
 import ./plan { Plan }
+import ./safety_rules
 
 // The targets that the search found no way to make.
 pub data Unreachable { targets: List<Size> }
@@ -45,11 +46,16 @@ fn every_level(menu: Menu, space_price: F64) -> Choice {
 }
 
 fn climb(job: Job, menu: Menu, space_price: F64, effort: Int, edit rng: Rng) -> Layout {
+  proved require menu.is_right(job)
+  claim result.is_right(job)
+
   var best = Layout(job, menu, every_level(menu, space_price))
   var current = best.used, cost = best.cost()
   var history = List.filled(history_size, cost)
 
   for step in 0..effort {
+    invariant best.is_right(job)
+
     var choice = copy current
     for _ in 0..=rng.below(3) { change(edit choice, menu, edit rng) }
 
@@ -69,8 +75,15 @@ fn climb(job: Job, menu: Menu, space_price: F64, effort: Int, edit rng: Rng) -> 
 // Taking the least solution can leave a target at the edge of its tolerance, with no room for a
 // pipette's own error. This moves each one closer, where that costs no stock and no tube.
 fn sharpen(job: Job, take menu: Menu, take best: Layout) -> Layout {
+  proved require menu.is_right(job) and best.is_right(job)
+  claim result.is_right(job)
+
   for at, target in job.targets {
+    invariant menu.is_right(job) and best.is_right(job)
+
     for divisor in [10, 3] {
+      invariant menu.is_right(job) and best.is_right(job)
+
       stricter = Target { ..target, tolerance: target.tolerance.div(divisor, :down) }
       options = menu.mixes_from(job, best.used.levels, stricter)
       before = replace(edit menu.targets[at], options)
@@ -88,6 +101,8 @@ fn sharpen(job: Job, take menu: Menu, take best: Layout) -> Layout {
 }
 
 fn unserved_by(job: Job, menu: Menu) -> List<Size> {
+  proved require menu.is_right(job)
+
   Layout(job, menu, every_level(menu, 0)).unserved
 }
 
@@ -110,8 +125,10 @@ fn menu_for(job: Job) -> Menu {
   Menu(job, [whole].list() + shares.filter(share => share != whole))
 }
 
-// The plan may need more stock than there is.
 pub fn shared_plan(job: Job, effort: Int = default_effort) -> Plan {
+  // **Sound.** Whatever it finds keeps every rule, as long as there's enough stock.
+  claim if succeeds { safety_rules.is_workable(job, result) }
+
   menu = menu_for(job)
   unserved = unserved_by(job, menu)
   if not unserved.is_empty() { fail Unreachable { targets: unserved } }
