@@ -3,6 +3,7 @@ import glue
 import ./job { Job }
 import ./old_module { OldModule, Replay }
 import ./plan { Plan }
+import ./ruled_out { ruled_out }
 import ./safety { SafePlan, Violation }
 import ./safety_rules as rules
 import ./search
@@ -86,6 +87,8 @@ fn judge(job: Job, attempt: Attempt) -> Verdict {
 
 // The search can miss a plan, so the chains are used if they're safe and it has nothing as cheap.
 fn choose(job: Job, tree: Attempt, chains: Attempt) -> (SafePlan, Builder) fails Refusal {
+  proved require if tree is :planned(plan, _) { rules.is_workable(job, plan) }
+
   claim if chains is :planned(plan, _) and rules.keeps_all(job, plan) {
     succeeds and costs_no_more(result.0.plan, plan)
   }
@@ -95,7 +98,7 @@ fn choose(job: Job, tree: Attempt, chains: Attempt) -> (SafePlan, Builder) fails
   }
 
   match (judge(job, tree), judge(job, chains)) {
-    (:broken(violation), _) => panic("the search broke a rule: {violation}")
+    (:broken(violation), _) => ruled_out("the search broke a rule ({violation})")
     (:safe(found), :safe(other)) if is_cheaper(other.plan, found.plan) => (other, :separate_chains)
     (:safe(found), _) => (found, :shared_tree)
     (_, :safe(other)) => (other, :separate_chains)
@@ -205,7 +208,7 @@ pub fn compare(job: Job) -> Comparison fails Refusal | glue.LibraryError {
     :separate_chains => chains
   }
 
-  :planned(_, replay) = attempt else panic("the chosen builder made a plan")
+  :planned(_, replay) = attempt else ruled_out("the chosen builder has no plan")
   if not replay.problems.is_empty() { fail Refusal.rejected_by_old_checker(replay.problems) }
 
   Comparison { chosen, builder, tree, chains }

@@ -8,6 +8,7 @@ import ./levels { Level, Menu }
 import ./mixes { Mix }
 import ./pipetting
 import ./plan { Plan, Source, Transfer, Tube }
+import ./ruled_out { ruled_out }
 import ./safety_rules as rules
 
 part layout_proofs
@@ -35,13 +36,19 @@ data Supply { level: Int, price: F64, room: Int }
 // Returns the chosen levels that can be made, directly or not, from the stock.
 fn supplies_for(job: Job, menu: Menu, choice: Choice) -> List<Supply> {
   claim result.size > 0 and result[0].level == levels.stock
+  claim have_their_room(result, job, menu)
 
   var supplies = [Supply { level: levels.stock, price: 1, room: max_volume }].list()
   for level in choice.levels[1..] {
+    invariant have_their_room(supplies, job, menu)
+
     var room = 0
     for supply in supplies {
+      invariant room == 0 or any source in supplies { source.can_supply(job, menu, level, room) }
+
       dilution = menu.levels[level].sources.get(supply.level) else continue
       largest = dilution.largest_multiple(job, supply.room) else continue
+      prove supply.can_supply(job, menu, level, largest.total - job.tube_remainder)
       room = max(room, largest.total - job.tube_remainder)
     }
 
@@ -58,11 +65,17 @@ fn cheapest(supplies: [Supply], mix_from: fn(Int) -> Mix?) -> (Size, Mix)? {
     at < supplies.size and mix_from(supplies[at].level) == mix and mix.solution <= supplies[at].room
   }
 
+  claim if result is none {
+    every supply in supplies {
+      if mix_from(supply.level) is some(mix) { mix.solution > supply.room }
+    }
+  }
+
   var best: (Size, Mix)? = none, lowest_price = F64.infinity()
   for at, supply in supplies {
     mix = mix_from(supply.level) else continue
     price = F64(mix.solution) * supply.price
-    if mix.solution <= supply.room and price < lowest_price {
+    if mix.solution <= supply.room and (price < lowest_price or best is none) {
       best = (at, mix)
       lowest_price = price
     }
@@ -93,18 +106,32 @@ fn draft_intermediate(
   at: Size,
   load: PositiveVolume,
 ) -> Draft {
-  require at < supplies.size
-  proved require menu.is_right(job)
+  require 0 < at < supplies.size
+  proved require menu.is_right(job) and have_their_room(supplies, job, menu)
+  proved require load <= supplies[at].room
   claim result.is_new(job, menu, supplies) and result.supply < at
   claim result.mix.total >= load + job.tube_remainder
   claim menu.levels.get(supplies[at].level) is some(made)
     and result.mix.gives(made.share, result.source_share)
 
   level = menu.levels[supplies[at].level]
-  (supply, mix) = cheapest(
-    supplies[..at],
-    source => (try level.sources.get(source)).smallest_multiple(job, load),
-  ) else panic("a level's room is what one of its sources can supply")
+  found =
+    cheapest(supplies[..at], source => (try level.sources.get(source)).smallest_multiple(job, load))
+  prove any from in 0..at {
+    supplies[from].can_supply(job, menu, supplies[at].level, supplies[at].room)
+  }
+
+  prove every from in 0..at {
+    if supplies[from].can_supply(job, menu, supplies[at].level, supplies[at].room) {
+      found is not none
+    }
+  } by {
+    prove supplies[..at][from] == supplies[from]
+    prove level.sources[supplies[from].level].smallest_multiple(job, load) is some(mix)
+      and mix.solution <= supplies[from].room
+  }
+
+  (supply, mix) = found else ruled_out("no source can supply a level's room")
 
   source = supplies[supply].level
   proof mixes.multiple_gives_the_same(
@@ -139,6 +166,11 @@ fn pack(edit drafts: [Draft], supply: Size, room: Int) -> List<Int> {
     if draft.source is some(source) { source < drafts.size }
   }
 
+  proved require every draft in drafts {
+    if draft.supply == supply { draft.mix.solution <= room }
+  }
+
+  claim every load in result { load <= room }
   claim is_packed(drafts, old drafts, supply, result)
   claim every draft in drafts {
     if draft.supply == supply { draft.source is some(source) and source >= drafts.size }
@@ -148,6 +180,7 @@ fn pack(edit drafts: [Draft], supply: Size, room: Int) -> List<Int> {
   var loads = List<Int>()
   orders = orders_for(drafts, supply)
   for done, order in orders {
+    invariant every load in loads { load <= room }
     invariant is_packed(drafts, before, supply, loads)
     invariant every at in 0..done {
       drafts[orders[at]].source is some(source) and source >= drafts.size
@@ -172,8 +205,8 @@ fn draft_tubes(
   at: Size,
   targets: ProofOnly<Int>,
 ) -> Bool {
-  require at < supplies.size
-  proved require menu.is_right(job)
+  require 0 < at < supplies.size
+  proved require menu.is_right(job) and have_their_room(supplies, job, menu)
   proved require are_linked(drafts, job, targets)
     and are_open_below(drafts, job, menu, supplies, at + 1)
   claim are_linked(drafts, job, targets) and are_open_below(drafts, job, menu, supplies, at)
@@ -237,7 +270,7 @@ fn transfers_for(job: Job, volume: Int) -> List<Transfer> {
   proved require pipetting.is_measurable(job.pipettes, volume)
   claim pipetting.are_transfers_for(result, job.pipettes, volume)
 
-  pipetting.transfers_for(job.pipettes, volume) else panic("a mix's volumes can be measured")
+  pipetting.transfers_for(job.pipettes, volume) else ruled_out("a mix can't be measured")
 }
 
 fn Layout.tube(self, job: Job, draft: Draft) -> Tube {

@@ -9,6 +9,21 @@ spec fn drawn_from(drafts: [Draft], tube: Int) -> Int {
   })
 }
 
+spec fn Supply.can_supply(self, job: Job, menu: Menu, level: Int, room: Int) -> Bool {
+  menu.levels.get(level) is some(made)
+    and made.sources.get(@level) is some(dilution)
+    and dilution.can_leave(job, room, @room)
+}
+
+// Each supply's room is what one of the earlier ones can supply.
+spec fn have_their_room(supplies: [Supply], job: Job, menu: Menu) -> Bool {
+  every at in 1..supplies.size {
+    any source in 0..at {
+      supplies[source].can_supply(job, menu, supplies[at].level, supplies[at].room)
+    }
+  }
+}
+
 spec fn Draft.is_from(self, job: Job, menu: Menu, supplies: [Supply]) -> Bool {
   @mix.can_be_made(job)
     and supplies.get(@supply) is some(supply)

@@ -58,6 +58,25 @@ fn Mix.least_count(self, job: Job) -> Int {
   least_volume(job.pipettes).ceil_div(smaller)
 }
 
+// Whether one of the counts that are tried leaves `usable`, and takes at most `available`.
+pub spec fn Mix.can_leave(self, job: Job, usable: Int, available: Int) -> Bool {
+  opaque
+  any count in 1..=job.tube_capacity {
+    @is_tried(job, count)
+      and @total * count >= usable + job.tube_remainder
+      and @solution * count <= available
+  }
+}
+
+spec fn Mix.is_tried(self, job: Job, count: Int) -> Bool {
+  job.pipettes.size > 0
+    and count % grain(job.pipettes) == 0
+    and count >= @least_count(job)
+    and @total * count <= job.tube_capacity
+    and pipetting.is_measurable(job.pipettes, @solution * count)
+    and pipetting.is_measurable(job.pipettes, (@total - @solution) * count)
+}
+
 // Returns the smallest measurable multiple that fits in a tube and leaves `usable` to be drawn. The
 // mix has to be in lowest terms, so only counts that are multiples of the grain can work.
 pub fn Mix.smallest_multiple(self, job: Job, usable: PositiveVolume) -> Mix? {
@@ -65,9 +84,18 @@ pub fn Mix.smallest_multiple(self, job: Job, usable: PositiveVolume) -> Mix? {
     mix.can_be_made(job) and mix.is_as_strong_as(self) and mix.total >= usable + job.tube_remainder
   }
 
+  claim every room: Int, available: Int {
+    if usable <= room and @can_leave(job, room, available) {
+      result is some(mix) and mix.solution <= available
+    }
+  }
+
   stride = grain(job.pipettes)
   first = max((usable + job.tube_remainder).ceil_div(@total), @least_count(job))
   for count in first.round_up(stride)..=job.tube_capacity / @total by stride {
+    invariant count % stride == 0
+    invariant every less in first..count { not @is_tried(job, less) }
+
     if @times(job, count) is some(mix) { return mix }
   }
 
@@ -76,10 +104,15 @@ pub fn Mix.smallest_multiple(self, job: Job, usable: PositiveVolume) -> Mix? {
 
 // The same for the largest that takes at most `available`.
 pub fn Mix.largest_multiple(self, job: Job, available: Int) -> Mix? {
+  claim if result is some(mix) { @can_leave(job, mix.total - job.tube_remainder, available) }
+
   stride = grain(job.pipettes)
   last = min(job.tube_capacity / @total, available / @solution)
   for strides in reverse @least_count(job).ceil_div(stride)..last / stride + 1 {
-    if @times(job, strides * stride) is some(mix) { return mix }
+    if @times(job, strides * stride) is some(mix) {
+      prove @is_tried(job, strides * stride)
+      return mix
+    }
   }
 
   none
