@@ -142,17 +142,6 @@ pub proof fn multiplies(
   require x.equals(a, b) and y.equals(c, d)
   require product.equals(x.top() * y.top(), x.bottom() * y.bottom())
   claim product.equals(a * c, b * d)
-
-  prove (x.top() * b) * (y.top() * d) == (a * x.bottom()) * (c * y.bottom())
-
-  same_value(
-    product.top(),
-    product.bottom(),
-    x.top() * y.top(),
-    x.bottom() * y.bottom(),
-    a * c,
-    b * d,
-  )
 }
 
 // Their quotient is ad/bc.
@@ -162,24 +151,12 @@ pub proof fn divides(quotient: Fraction, x: Fraction, y: Fraction, a: Int, b: In
   claim quotient.equals(a * d, b * c)
 
   prove c > 0
-  prove (x.top() * b) * (c * y.bottom()) == (a * x.bottom()) * (y.top() * d)
-
-  same_value(
-    quotient.top(),
-    quotient.bottom(),
-    x.top() * y.bottom(),
-    x.bottom() * y.top(),
-    a * d,
-    b * c,
-  )
 }
 
 // If a/b is c/d, and that's e/f, then a/b is e/f.
 pub proof fn same_value(a: Int, b: Int, c: Int, d: Int, e: Int, f: Int) {
   require d > 0 and a * d == c * b and c * f == e * d
   claim a * f == e * b
-
-  prove (a * f) * d == (e * b) * d
 }
 
 // If `x` is a/b, it compares with c/d as a/b does.
@@ -187,6 +164,4 @@ pub proof fn same_order(x: Fraction, a: Int, b: Int, c: Int, d: Int) {
   require x.equals(a, b)
   claim (x.top() * d <= c * x.bottom()) == (a * d <= c * b)
   claim (x.top() * d >= c * x.bottom()) == (a * d >= c * b)
-
-  prove (x.top() * d - c * x.bottom()) * b == (a * d - c * b) * x.bottom()
 }

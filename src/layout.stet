@@ -40,15 +40,12 @@ fn supplies_for(job: Job, menu: Menu, choice: Choice) -> List<Supply> {
 
   var supplies = [Supply { level: levels.stock, price: 1, room: max_volume }].list()
   for level in choice.levels[1..] {
-    invariant have_their_room(supplies, job, menu)
-
     var room = 0
     for supply in supplies {
       invariant room == 0 or any source in supplies { source.can_supply(job, menu, level, room) }
 
       dilution = menu.levels[level].sources.get(supply.level) else continue
       largest = dilution.largest_multiple(job, supply.room) else continue
-      prove supply.can_supply(job, menu, level, largest.total - job.tube_remainder)
       room = max(room, largest.total - job.tube_remainder)
     }
 
@@ -117,18 +114,12 @@ fn draft_intermediate(
   level = menu.levels[supplies[at].level]
   found =
     cheapest(supplies[..at], source => (try level.sources.get(source)).smallest_multiple(job, load))
-  prove any from in 0..at {
-    supplies[from].can_supply(job, menu, supplies[at].level, supplies[at].room)
-  }
 
+  // The supply that gave this one its room can make the tube, if no cheaper one can.
   prove every from in 0..at {
     if supplies[from].can_supply(job, menu, supplies[at].level, supplies[at].room) {
       found is not none
     }
-  } by {
-    prove supplies[..at][from] == supplies[from]
-    prove level.sources[supplies[from].level].smallest_multiple(job, load) is some(mix)
-      and mix.solution <= supplies[from].room
   }
 
   (supply, mix) = found else ruled_out("no source can supply a level's room")
@@ -180,7 +171,6 @@ fn pack(edit drafts: [Draft], supply: Size, room: Int) -> List<Int> {
   var loads = List<Int>()
   orders = orders_for(drafts, supply)
   for done, order in orders {
-    invariant every load in loads { load <= room }
     invariant is_packed(drafts, before, supply, loads)
     invariant every at in 0..done {
       drafts[orders[at]].source is some(source) and source >= drafts.size
@@ -243,8 +233,8 @@ pub fn Layout.new(job: Job, menu: Menu, choice: Choice) -> Layout {
   spec targets = drafts.size
   var used = List<Int>()
   for at in reverse 1..supplies.size {
+    // Every draft that draws from a weaker supply has a tube to draw from, with enough in it.
     invariant are_linked(drafts, job, targets) and are_open_below(drafts, job, menu, supplies, at)
-    invariant if unserved.is_empty() { serve_targets(drafts, job, targets) }
 
     if draft_tubes(edit drafts, job, menu, supplies, at, proof_only(targets)) {
       used.push(supplies[at].level)

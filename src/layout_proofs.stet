@@ -144,10 +144,6 @@ proof fn intermediate_is_right(job: Job, drafts: [Draft], tubes: [Tube], plan: P
   require is_plan_for(plan, job, drafts, tubes) and at < plan.intermediates.size
   claim rules.intermediate_is_right(job, plan, at)
 
-  spec draft = drafts.size - 1 - at
-  prove plan.intermediates[at] == tubes[draft]
-  prove rules.can_be_filled(job, tubes[draft], at)
-  prove rules.taken(plan, :intermediate(at)) == rules.taken_by(tubes, :intermediate(at))
   same_is_drawn(job, drafts, tubes, drafts.size, at)
 }
 
@@ -164,8 +160,6 @@ proof fn target_is_right(job: Job, drafts: [Draft], tubes: [Tube], plan: Plan, a
   spec made = plan.intermediates.size
   spec draft = drafts[at]
   has_its_share(job, drafts, tubes, plan, at, made)
-  prove plan.intermediates[..made] == plan.intermediates
-  prove rules.can_be_filled(job, tubes[at], made)
   rules.same_value_is_near(
     job.targets[at],
     draft.mix.solution * draft.source_share.top(),

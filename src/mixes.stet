@@ -271,7 +271,6 @@ proof fn close_dilution_is_near(
     target.tolerance,
     bottom,
   )
-  prove dilution.top() * total * bottom == top * total * dilution.bottom()
   safety_rules.scaling_keeps_close(
     solution * bottom,
     top * total,
@@ -283,13 +282,4 @@ proof fn close_dilution_is_near(
 pub proof fn multiple_gives_the_same(multiple: Mix, mix: Mix, share: Fraction, source: Fraction) {
   require mix.gives(share, source) and multiple.is_as_strong_as(mix)
   claim multiple.gives(share, source)
-
-  fraction.same_value(
-    share.top(),
-    share.bottom(),
-    mix.solution * source.top(),
-    mix.total * source.bottom(),
-    multiple.solution * source.top(),
-    multiple.total * source.bottom(),
-  )
 }

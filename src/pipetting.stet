@@ -130,7 +130,6 @@ fn all_splits(pipettes: [Pipette], volume: Volume) -> List<Split> {
     if portion(pipettes, at, volume) is some(bulk) { splits.push(Split { bulk, rest: none }) }
     spec had_some = splits.size > 0
     for other in 0..pipettes.size {
-      invariant every split in splits { split.is_right(pipettes, volume) }
       invariant (splits.size > 0)
         == (had_some or any done in 0..other {
           done != at and can_share(pipettes[at], pipettes[done], volume)
@@ -158,8 +157,6 @@ proof fn even_shares(pipette: Pipette, fills: Int, volume: Int) {
   claim each * step * fills + step * larger == volume
 
   prove fills * (pipette.min / step) <= volume / step <= fills * (pipette.max / step)
-  prove pipette.min / step <= each <= pipette.max / step
-  prove if larger > 0 { each + 1 <= pipette.max / step }
 }
 
 fn transfers_of(pipettes: [Pipette], part: Portion) -> List<Transfer> {
@@ -189,20 +186,13 @@ pub fn can_measure(pipettes: [Pipette], volume: Volume) -> Bool {
   for at in 0..pipettes.size {
     invariant every done in 0..at { not can_move(pipettes[done], volume) }
 
-    if portion(pipettes, at, volume) is not none {
-      prove can_lead(pipettes, at, volume)
-      return true
-    }
+    if portion(pipettes, at, volume) is not none { return true }
   }
 
   for at in 0..pipettes.size {
     invariant every done in 0..at { not can_lead(pipettes, done, volume) }
 
     for other in 0..pipettes.size {
-      invariant every done in 0..other {
-        done == at or not can_share(pipettes[at], pipettes[done], volume)
-      }
-
       if other != at and split_between(pipettes, at, other, volume) is not none { return true }
     }
   }

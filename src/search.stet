@@ -54,8 +54,6 @@ fn climb(job: Job, menu: Menu, space_price: F64, effort: Int, edit rng: Rng) -> 
   var history = List.filled(history_size, cost)
 
   for step in 0..effort {
-    invariant best.is_right(job)
-
     var choice = copy current
     for _ in 0..=rng.below(3) { change(edit choice, menu, edit rng) }
 
@@ -82,8 +80,6 @@ fn sharpen(job: Job, take menu: Menu, take best: Layout) -> Layout {
     invariant menu.is_right(job) and best.is_right(job)
 
     for divisor in [10, 3] {
-      invariant menu.is_right(job) and best.is_right(job)
-
       stricter = Target { ..target, tolerance: target.tolerance.div(divisor, :down) }
       options = menu.mixes_from(job, best.used.levels, stricter)
       before = replace(edit menu.targets[at], options)

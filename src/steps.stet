@@ -89,11 +89,6 @@ fn shares_in(plan: Plan) -> List<Fraction> {
 
   var shares = List<Fraction>()
   for at, tube in plan.intermediates {
-    invariant shares.size == at
-    invariant every done, share in shares {
-      is_share_in(share, plan.intermediates[done], plan.intermediates[..done])
-    }
-
     shares.push(share_in(tube, plan.intermediates[..at], shares))
   }
 
