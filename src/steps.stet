@@ -73,6 +73,8 @@ fn intermediate_label(share: Fraction) -> Text {
 }
 
 fn target_label(target: Target, share: Fraction) -> Text {
+  claim result == target.concentration + " (" + describe_error(error_of(target, share)) + ")"
+
   "{target.concentration} ({describe_error(error_of(target, share))})"
 }
 
