@@ -1,6 +1,7 @@
 // These tests run the real main, and the real Python, on a simulated machine.
 import server/scenarios { CommandResult, run_command, start_command }
 import ./old_module { OldModule, Replay }
+import ./plan { Plan }
 
 const job_text = """
   \{
@@ -114,4 +115,22 @@ test "a plan that the old checker rejects isn't printed" with scenarios {
     expect run_command("job.json")
       == refused(4, "the old checker rejected the plan, so it isn't shown: no")
   })
+}
+
+type BrokenModule {}
+
+BrokenModule is OldModule {
+  forward build_chains
+
+  fn replay(self, _job: Job, _plan: Plan) -> Replay fails glue.LibraryError {
+    fail glue.LibraryError { message: "it crashed" }
+  }
+}
+
+test "no steps are printed if the old checker fails" with scenarios {
+  with OldModule = BrokenModule {} {
+    scenarios.run(main, autostart: false, () => {
+      expect run_command("", input: job_text) == refused(4, "the old module failed: it crashed")
+    })
+  }
 }
