@@ -146,7 +146,7 @@ fn orders_for(drafts: [Draft], supply: Size) -> List<Size> {
     if draft.supply == supply { orders.push(order) }
   }
 
-  orders.sort_by(order => -drafts[order].mix.solution)
+  orders.sort_by_int(order => -drafts[order].mix.solution)
   orders
 }
 
@@ -202,7 +202,6 @@ fn draft_tubes(
   claim are_linked(drafts, job, targets) and are_open_below(drafts, job, menu, supplies, at)
   claim keeps_mixes(drafts, old drafts)
 
-  spec before = drafts
   loads = pack(edit drafts, at, supplies[at].room)
   spec packed = drafts
   tubes = loads.map(load => draft_intermediate(job, menu, supplies, at, load))
@@ -217,6 +216,7 @@ pub fn Layout.new(job: Job, menu: Menu, choice: Choice) -> Layout {
 
   supplies = supplies_for(job, menu, choice)
   var drafts = List<Draft>(), unserved = List<Size>()
+  drafts.reserve(menu.targets.size + supplies.size)
   for target in 0..menu.targets.size {
     invariant every draft in drafts { draft.is_new(job, menu, supplies) }
     invariant if unserved.is_empty() {
