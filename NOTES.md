@@ -18,6 +18,7 @@
 ## Other rules
 - If the search has nothing as cheap as the old chains, and those keep the rules, their steps are printed, and the output says so.
 - If the old builder has no chain for a target, or its chains overdraw the stock, the comparison says so, and the tree's steps are still printed.
+- If the old checker rejects the cheaper safe plan, no steps are printed, even if it passes the other, since the two checkers should never disagree.
 - If there's too little stock, the refusal gives the least that either the tree or the chains would need.
 - The same job always gets the same steps.
 - There's one kind of tube, and as much diluent and as many tubes as the plan needs. The count of tubes includes the targets, and not the stock's.

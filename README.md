@@ -64,16 +64,37 @@ The job is JSON, in the named file or on standard input. examples/assay.json is 
 An intermediate may have one of twenty round concentrations in each power of ten (src/levels.stet), or one that leads to an exact target that those can't reach (src/bridges.stet). For a choice of these, src/layout.stet works out the tubes and their volumes. src/search.stet keeps changing the choice, looking for the least stock and then the fewest tubes.
 
 ## What's proved, and what's tested
-**Checked on every run.** Steps can only be written from a plan that has passed the check in src/safety.stet. That check is proved to accept a plan exactly when it keeps these rules (src/safety_rules.stet):
+A plan is *safe* if it keeps these rules (src/safety_rules.stet):
 - Every transfer is a whole number of microliters that its pipette can measure.
 - No tube overflows, or is drawn from before it's made.
 - The stock and every intermediate keep their unusable remainders.
 - Every target is made, with at least its volume above the remainder.
 - Every target's concentration, in exact fractions, is within its tolerance.
 
-**Also proved.** A plan is only chosen if the old checker was given it and reported no problem. If the old chains keep the rules, the chosen plan takes no more stock than they do, and for the same stock no more tubes.
+### Proved
+The proofs are about runs that finish, and take the claims of Stet's libraries as given.
 
-**Only tested.**
-- Reading the job, converting its units, and wording the steps and the comparison. test/follow_steps.py follows the built program's printed steps, with arithmetic of its own.
+| Part | What's proved | Where the proof stops |
+|-|-|-|
+| Reading (src/job_file.stet) | An accepted job has just the file's volumes, pipettes and targets. Each target's share is exactly its written concentration over the stock's, with the units converted. | It begins at what the JSON library decoded. It doesn't say which jobs or units are accepted. |
+| The search (src/search.stet) | Any plan that it finds is safe, given enough stock. A volume that it takes to be measurable can be split into transfers, and a level that it chooses can be supplied. | It doesn't say that a plan is found, or a good one. |
+| The check (src/safety.stet) | It accepts a plan exactly when the plan is safe. | |
+| Choosing (src/comparison.stet) | If the search or the old builder has a safe plan, the job is answered, unless the old module fails or its checker reports a problem. No safe plan of theirs takes less stock than the chosen one, or the same stock and fewer tubes. The old checker was given the chosen plan, and reported no problem. | It holds whatever the Python answers, so it doesn't say that those answers are right. |
+| Refusing (src/comparison.stet) | A refusal for too little stock gives the least that would make one of the two plans safe, and there's less than that. A target is only blamed if more stock would make neither safe. | A plan that neither builder found may need less. It doesn't cover which targets are named, or the message's text. |
+| The steps (src/steps.stet) | The text has a step for each tube of the chosen plan, in order, and a line for each transfer, with its volume, count, liquid and pipette. It has no other step. Each tube's volume and each intermediate's dilution are exact, and each target's error is rounded away from zero. | It doesn't cover writing that error as a percentage, with "low" or "high". |
+| The comparison (src/summary.stet) | Each row has its own plan's stock and tubes, and the last line is the one for the builder whose steps are printed. | It ends at the cells that the table library is given, and doesn't cover the wording of the titles or the last line. |
+| The command (src/main.stet) | Apart from help, it prints nothing on standard output but those steps and that comparison, for the job that it read. It exits with 0 only if they were written, or the command line ended the run, as `--help` does. | It doesn't say which other exit code a failure gets. |
+
+### Checked on every run
+- Steps can only be written from a plan that has passed the check. That's what keeps the old builder's chains safe.
+- The old checker replays the plan.
+- The library's greatest common divisor isn't proved, so the program panics if that leaves a remainder.
+- Indexes and arithmetic have Stet's usual guards. They aren't proved never to fail, and one that failed would end the run with no steps.
+
+### Only tested
+- Which jobs are accepted and refused, the messages, the exit codes, and the wording that the table above leaves out.
 - That the search finds a plan, and a good one. It can miss the best plan, and with very coarse pipettes or no tolerance it can miss the only one.
-- All of the Python, including the counts of stock and tubes that the comparison shows.
+- That the same job always gets the same steps.
+- All of the Python.
+
+test/follow_steps.py follows the built program's printed steps, with arithmetic of its own. Its jobs vary in their units, remainders, volumes and pipettes. It runs most of them again with just the stock that they took, and then with a microliter less.
