@@ -48,4 +48,5 @@ expect share("1 nm", "1 mM") is none
 // Read as 1 and 2 of the unit "500 U/mL", these would give a half, and not three fifths.
 expect share("1 500 U/mL", "2 500 U/mL") is none
 expect share("1 1/2 X", "2 1/2 X") is none
+expect share("1 ½ X", "2 ½ X") is none
 expect share("1 10^6/mL", "4 10^6/mL") == ratio(1, 4)
