@@ -49,4 +49,24 @@ expect share("1 nm", "1 mM") is none
 expect share("1 500 U/mL", "2 500 U/mL") is none
 expect share("1 1/2 X", "2 1/2 X") is none
 expect share("1 ½ X", "2 ½ X") is none
-expect share("1 10^6/mL", "4 10^6/mL") == ratio(1, 4)
+
+// Each pair is written with the same text after its first space, and is three fifths.
+test "an amount that goes on after a space is read in full, or refused" {
+  gap = each(" ", "  ", " \u{a0}", " \u{2009}", " \u{202f}", " \u{200b}", " \u{ad}", " + ", " & ")
+  rest =
+    each("500", ".5", ",5", "'500", "·5", "1/2", "½", "¹\u{2044}₂", "(1/2)", "５００", "٥٠٠", "५००")
+  unit = each("X", "U/mL", "mM")
+  if share("1{gap}{rest} {unit}", "2{gap}{rest} {unit}") is some(found) {
+    expect found == ratio(3, 5)
+  }
+}
+
+test "a unit that isn't known is taken as it's written" {
+  unit = each("X", "×", "%", "% v/v", "‰", "ppm", "IU/mL", "[IU]/mL", "µkat/L", "Ед/мл", "OD600")
+  expect share("1 {unit}", "4 {unit}") == ratio(1, 4)
+}
+
+test "a count may have a power of ten, and needs no name" {
+  unit = each("10^6/mL", "x 10^6/mL", "× 10⁶ cells/mL", "*10^9/L", "/mL", "#/mL", "CFU/100 mL")
+  expect share("1 {unit}", "4 {unit}") == ratio(1, 4)
+}
