@@ -26,7 +26,7 @@
 - A target may be made in a larger volume than was asked for, where the pipettes need that or it comes closer.
 - A target's error is printed rounded up, to four decimal places.
 - A job is refused if it has an unknown field, no pipette or no target, or a name that's blank, repeated or has control characters.
-- A unit can't begin with a digit, except in `10^`, so `"1 500 U/mL"` is refused and not read as 1 of `500 U/mL`.
+- A unit begins with a letter, `10^` or one of `% ‰ ° × * / # [`. So `"1 500 U/mL"` and `"1 ½ X"` are refused, and not read as 1 of `500 U/mL` or of `½ X`.
 - A job is refused if a target is stronger than the stock, even within its tolerance, or doesn't fit in a tube with the remainder.
 - A pipette's `min_ul` and `max_ul` have to be multiples of its `step_ul`.
 - A tolerance has to be under 100%, so that plain diluent never passes as a target.

@@ -1,4 +1,5 @@
 // Concentrations as people write them, such as "250 nM".
+import unicode
 import ./concentration_rules as rules
 import ./fraction { Fraction }
 
@@ -29,16 +30,22 @@ fn scale_of(unit: Str) -> (Measure, Int)? {
   }
 }
 
+// In "1 500 U/mL" or "1 ½ X", the amount goes on after the space, and would pass for a unit. There
+// are too many ways to write that, so this lists the ways that a unit may begin.
+fn begins_like_a_unit(text: Str) -> Bool {
+  first = text.char_list().first() else return false
+  unicode.is_letter(first)
+    or first is '%' | '‰' | '°' | '×' | '*' | '/' | '#' | '['
+    or text.starts_with("10^")
+}
+
 // Reads an amount above zero, a space and a unit.
 pub fn Concentration.read(text: Str) -> Concentration? {
   claim if result is some(found) { found.text == text }
 
   (number, some(unit)) = text.cut(' ') else return none
   amount = try Fraction.read_decimal(number)
-  if amount.is_zero() or unit.is_empty() or unit != unit.trim() { return none }
-
-  // In "1 500 U/mL" or "1 1/2 X", the amount goes on after the space, and would pass for a unit.
-  if unit[0].is_digit() and not unit.starts_with("10^") { return none }
+  if amount.is_zero() or not begins_like_a_unit(unit) or unit != unit.trim() { return none }
 
   Concentration { text, amount, unit }
 }

@@ -56,9 +56,8 @@ test "an amount that goes on after a space is read in full, or refused" {
   rest =
     each("500", ".5", ",5", "'500", "·5", "1/2", "½", "¹\u{2044}₂", "(1/2)", "５００", "٥٠٠", "५००")
   unit = each("X", "U/mL", "mM")
-  if share("1{gap}{rest} {unit}", "2{gap}{rest} {unit}") is some(found) {
-    expect found == ratio(3, 5)
-  }
+  found = share("1{gap}{rest} {unit}", "2{gap}{rest} {unit}")
+  expect found is none or found == ratio(3, 5)
 }
 
 test "a unit that isn't known is taken as it's written" {
