@@ -69,6 +69,11 @@ expect refusal(pipette, "{pipette}, {pipette}") == "two pipettes are named P20"
 expect refusal("10 mM", "10")
   == `stock: "10" isn't an amount above zero and a unit, such as "2.5 nM"`
 
+// The target is a hundredth of the stock, and not three quarters of it.
+expect read(
+  valid.replace("10 mM", "8 log10 CFU/mL").replace("250 nM", "6 log10 CFU/mL")
+) fails InvalidJob { .. }
+
 expect refusal("250 nM", "1 ng/mL") == "target A: ng/mL can't be converted to the stock's mM"
 expect refusal("250 nM", "10.001 mM") == "target A: 10.001 mM is stronger than the stock"
 expect refusal("250 nM", "10 mM") == "accepted"
