@@ -69,3 +69,28 @@ test "a count may have a power of ten, and needs no name" {
   unit = each("10^6/mL", "x 10^6/mL", "× 10⁶ cells/mL", "*10^9/L", "/mL", "#/mL", "CFU/100 mL")
   expect share("1 {unit}", "4 {unit}") == ratio(1, 4)
 }
+
+test "a logarithm is read as one, or refused" {
+  log = each("log", "log10", "Log10", "LOG", "log₁₀", "log_10", "logs", "lg")
+  counted = each("CFU/mL", "TCID50/mL", "copies/µL", "IU/mL", "M")
+  unit = each(
+    "{log} {counted}",
+    "{log}{counted}",
+    "{log}({counted})",
+    "{counted} {log}",
+    "{counted} ({log})",
+  )
+
+  found = share("6 {unit}", "8 {unit}")
+  expect found is none or found == ratio(1, 100)
+}
+
+test "no other logarithmic scale is read as a linear one" {
+  unit = each("log2 HAU", "ln CFU/mL", "ln(CFU/mL)", "pH", "dB")
+  expect share("10 {unit}", "12 {unit}") != ratio(10, 12)
+}
+
+test "a unit isn't refused for looking a little like a logarithm" {
+  unit = each("LNP/mL", "mg/mL analog", "mM (pH 7.4)", "mg/mL IgG", "nM LgBiT")
+  expect share("1 {unit}", "4 {unit}") == ratio(1, 4)
+}
