@@ -5,6 +5,7 @@
 - **Which matters more, stock or tubes?** The stock is called expensive, so less stock always wins, even if saving 1 µL takes another tube. Tubes only break ties.
 - **May one target be made from another?** Not today. Only the stock and intermediate tubes are drawn from, so nobody opens a finished target again.
 - **Does a target's volume include the unusable remainder?** No. The remainder comes on top, so that all of the volume can be pipetted out.
+- **Should only listed units be allowed?** Today a unit that the program doesn't know is taken to be linear, so that half the number means half the strength. It refuses the logarithms that it can recognize, but another scale, such as Ct or a titer's reciprocal, would get wrong steps. A fixed list would stop that, and would refuse some good jobs.
 
 ## Rules that must always hold
 1. I'm never asked to pipette an amount that the named pipette can't measure. Every amount is a whole number of microliters.
@@ -27,6 +28,7 @@
 - A target's error is printed rounded up, to four decimal places.
 - A job is refused if it has an unknown field, no pipette or no target, or a name that's blank, repeated or has control characters.
 - A unit begins with a letter, `10^` or one of `% ‰ ° × * / # [`. So `"1 500 U/mL"` and `"1 ½ X"` are refused, and not read as 1 of `500 U/mL` or of `½ X`.
+- A unit is refused as a logarithm if it's `pH` or `dB`, has the word `ln`, or has a word that begins with `log` or `lg`.
 - A job is refused if a target is stronger than the stock, even within its tolerance, or doesn't fit in a tube with the remainder.
 - A pipette's `min_ul` and `max_ul` have to be multiples of its `step_ul`.
 - A tolerance has to be under 100%, so that plain diluent never passes as a target.

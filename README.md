@@ -49,7 +49,7 @@ The job is JSON, in the named file or on standard input. examples/assay.json is 
 | each of `targets` | `name`, `concentration`, `volume_ul` and `tolerance_percent` |
 
 - Volumes are whole microliters.
-- A concentration is a decimal, a space and a unit, such as `"2.5 nM"`. The units from M to fM convert to each other, and so do g/L, mg/mL, ng/µL and the like. Any other unit works if the stock has the same one. An amount can't have a space in it.
+- A concentration is a decimal, a space and a unit, such as `"2.5 nM"`. The units from M to fM convert to each other, and so do g/L, mg/mL, ng/µL and the like. Any other unit works if the stock has the same one, and is taken to be linear. Logarithms such as `log10 CFU/mL` are refused, so write those out as `1000000 CFU/mL`. An amount can't have a space in it.
 - A tolerance is a percentage of the target's concentration, with up to four decimal places, and may be 0. The plan may use all of it to save stock, so leave out what your pipettes' own error needs.
 
 | Exit code | Meaning |

@@ -39,13 +39,23 @@ fn begins_like_a_unit(text: Str) -> Bool {
     or text.starts_with("10^")
 }
 
-// Reads an amount above zero, a space and a unit.
+// A titer of "6 log10 CFU/mL" is a hundredth of one of 8, so the amounts can't just be divided.
+fn is_logarithmic(unit: Str) -> Bool {
+  words = unicode.split_where(unit, char => not unicode.is_letter(char))
+  unit is "pH" | "dB"
+    or words.any(
+      word => word.lower_ascii().starts_with("log") or word.starts_with("lg") or word == "ln"
+    )
+}
+
+// Reads an amount above zero, a space and a linear unit.
 pub fn Concentration.read(text: Str) -> Concentration? {
   claim if result is some(found) { found.text == text }
 
   (number, some(unit)) = text.cut(' ') else return none
   amount = try Fraction.read_decimal(number)
-  if amount.is_zero() or not begins_like_a_unit(unit) or unit != unit.trim() { return none }
+  if amount.is_zero() or unit != unit.trim() { return none }
+  if not begins_like_a_unit(unit) or is_logarithmic(unit) { return none }
 
   Concentration { text, amount, unit }
 }

@@ -74,7 +74,7 @@ spec fn is_as_written(job: Job, file: JobFile) -> Bool {
 
 fn read_concentration(owner: Str, text: Str) -> Concentration {
   Concentration.read(text) else fail InvalidJob {
-    message: "{owner}: \"{text}\" isn't an amount above zero and a unit, such as \"2.5 nM\"",
+    message: "{owner}: \"{text}\" isn't an amount above zero and a linear unit, such as \"2.5 nM\"",
   }
 }
 

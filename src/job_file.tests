@@ -67,7 +67,7 @@ expect refusal(target, "{target}, {target}") == "two targets are named A"
 expect refusal(pipette, "{pipette}, {pipette}") == "two pipettes are named P20"
 
 expect refusal("10 mM", "10")
-  == `stock: "10" isn't an amount above zero and a unit, such as "2.5 nM"`
+  == `stock: "10" isn't an amount above zero and a linear unit, such as "2.5 nM"`
 
 // The target is a hundredth of the stock, and not three quarters of it.
 expect read(
