@@ -66,6 +66,10 @@ expect refusal(pipette, "") == "there has to be at least one pipette"
 expect refusal(target, "{target}, {target}") == "two targets are named A"
 expect refusal(pipette, "{pipette}, {pipette}") == "two pipettes are named P20"
 
+// A spreadsheet can leave a no-break space at the end of a cell.
+expect refusal(pipette, "{pipette}, {pipette.replace("P20", "P20\u{a0}")}")
+  == "two pipettes are named P20"
+
 expect refusal("10 mM", "10")
   == `stock: "10" isn't an amount above zero and a linear unit, such as "2.5 nM"`
 
