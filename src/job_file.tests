@@ -70,6 +70,40 @@ expect refusal(pipette, "{pipette}, {pipette}") == "two pipettes are named P20"
 expect refusal(pipette, "{pipette}, {pipette.replace("P20", "P20\u{a0}")}")
   == "two pipettes are named P20"
 
+fn refusal_of_names(entry: Str, first: Str, second: Str) -> Text {
+  named = entry.replace(`"P20"`, `"NAME"`).replace(`"A"`, `"NAME"`)
+  refusal(entry, "{named.replace("NAME", first)}, {named.replace("NAME", second)}")
+}
+
+// Each item lists ways to type one thing that look the same in print.
+const lookalikes: List<List<Text>> = [
+  ["", " ", "\u{a0}", "\u{3000}", "\u{feff}"],
+  ["s\u{e9}rum", "se\u{301}rum", "s\u{e9}\u{ad}rum", "se\u{200b}\u{301}rum"],
+  [" ", "  ", "\u{a0}", "\u{2009}", " \u{200b} "],
+  ["1 \u{b5}M", "1 \u{3bc}M"],
+  ["", " ", "\u{a0}", "\u{200b}", "\u{2060}"],
+]
+
+fn spelling(choices: [u8; 5]) -> Text {
+  var name = ""
+  for at, ways in lookalikes { name.add(ways[Int(choices[at]) % ways.size]) }
+  name
+}
+
+test "names that print the same are refused" (first: [u8; 5], second: [u8; 5]) {
+  message = refusal_of_names(each(pipette, target), spelling(first), spelling(second))
+  expect message.starts_with("two ") and message.ends_with(" are named s\u{e9}rum 1 \u{b5}M")
+}
+
+test "a name that prints as nothing is refused" {
+  expect refusal(`"A"`, "\"{each("\u{a0}", "\u{200b}", "\u{ad}", " \u{3164}")}\"").contains("blank")
+}
+
+test "names that can be told apart are accepted" {
+  (first, second) = each(("a", "A"), ("10⁶", "106"), ("1 1", "11"), ("e", "\u{e9}"))
+  expect refusal_of_names(each(pipette, target), first, second) == "accepted"
+}
+
 expect refusal("10 mM", "10")
   == `stock: "10" isn't an amount above zero and a linear unit, such as "2.5 nM"`
 
