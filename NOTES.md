@@ -27,6 +27,7 @@
 - A target may be made in a larger volume than was asked for, where the pipettes need that or it comes closer.
 - A target's error is printed rounded up, to four decimal places.
 - A job is refused if it has an unknown field, no pipette or no target, or a name that's blank, repeated or has control characters.
+- Two names are the same if they differ only in spacing, in invisible characters, or in how an accent or µ was typed. Case counts, and so does the alphabet.
 - A unit begins with a letter, `10^` or one of `% ‰ ° × * / # [`. So `"1 500 U/mL"` and `"1 ½ X"` are refused, and not read as 1 of `500 U/mL` or of `½ X`.
 - A unit is refused as a logarithm if it's `pH` or `dB`, has the word `ln`, or has a word that begins with `log` or `lg`.
 - A job is refused if a target is stronger than the stock, even within its tolerance, or doesn't fit in a tube with the remainder.

@@ -1,13 +1,21 @@
 // Reads a job from JSON, and refuses one that makes no sense.
 import json { Json }
+import unicode
 import ./concentration { Concentration }
 import ./concentration_rules { is_share }
 import ./fraction
 import ./job { Job, Pipette, PositiveVolume, Target, Tolerance, Volume }
 
+// Returns the same text for names that differ only in spacing, in invisible characters, or in how
+// an accent or a micro sign was typed. Case counts, as it does between mU and MU.
+fn as_seen(name: Str) -> Text {
+  visible = unicode.split_where(name, unicode.is_default_ignorable).join("")
+  unicode.words(unicode.nfc(visible)).join(" ").replace("\u{3bc}", "\u{b5}")
+}
+
 // Names and units are printed in the steps, where a line break could pass for another step.
 type Label = Text
-  where not it.is_blank() and not it.char_list().any(char => char.is_unsafe_to_print()),
+  where not as_seen(it).is_empty() and not it.char_list().any(char => char.is_unsafe_to_print()),
     "can't be blank or have control characters"
 
 data StockEntry { concentration: Label, volume_ul: Volume, remainder_ul: Volume }
@@ -83,13 +91,10 @@ fn check_names(kind: Str, names: [Text]) {
     fail InvalidJob { message: "there has to be at least one {kind}" }
   }
 
-  var seen = Set<Text>()
+  var taken = Set<Text>()
   for name in names {
-    if seen.has(name.trim()) {
-      fail InvalidJob { message: "two {kind}s are named {name.trim()}" }
-    }
-
-    seen.add(name.trim())
+    seen = as_seen(name)
+    if not taken.add(seen) { fail InvalidJob { message: "two {kind}s are named {seen}" } }
   }
 }
 
