@@ -38,6 +38,8 @@ test "a mass unit is what its prefixes say" {
 
 expect share("250 nM", "10 mM") == ratio(1, 40_000)
 expect share("1 \u{b5}M", "2 \u{3bc}M") == ratio(1, 2)
+expect share("5 mg/mL", "1 g/mL") == ratio(1, 200)
+expect share("5 ug/ml", "1 mg/ml") == ratio(1, 200)
 
 // Any other unit works, as long as both are spelled the same way.
 expect share("5 U/mL", "1000 U/mL") == ratio(1, 200)
