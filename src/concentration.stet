@@ -12,7 +12,7 @@ pub type Measure = molar | mass
 
 // The units that can be converted to each other. Each is 10^exponent mol/L or g/L.
 fn scale_of(unit: Str) -> (Measure, Int)? {
-  claim if result is not none { result == rules.scale_of(unit) }
+  claim result == rules.scale_of(unit)
 
   // Keyboards give the micro sign, the Greek letter or a plain u.
   match unit.replace("\u{b5}", "u").replace("\u{3bc}", "u") {
@@ -64,6 +64,7 @@ pub fn Concentration.read(text: Str) -> Concentration? {
 pub fn Concentration.share_of(self, whole: Concentration) -> Fraction? {
   // **Converted exactly.**
   claim if result is some(share) { rules.is_share(share, @text, whole.text) }
+  claim (result is none) == (rules.conversion(@unit, whole.unit) is none)
 
   exponent = try conversion(@unit, whole.unit)
   amounts = @amount.div(whole.amount)
@@ -90,7 +91,7 @@ pub fn Concentration.share_of(self, whole: Concentration) -> Fraction? {
 
 // Returns the power of ten of `other` that one `unit` is.
 fn conversion(unit: Str, other: Str) -> Int? {
-  claim if result is not none { result == rules.conversion(unit, other) }
+  claim result == rules.conversion(unit, other)
 
   if unit == other { return 0 }
 

@@ -21,7 +21,7 @@ pub spec fn scale_of_ascii(unit: [u8]) -> (Measure, Int)? {
 
   (mass, some(volume)) = unit.cut('/') else return none
   grams = try prefix_exponent(try mass.strip_suffix("g"))
-  liters = try prefix_exponent(try volume.strip_suffix("L"))
+  liters = try prefix_exponent(try (volume.strip_suffix("L") else volume.strip_suffix("l")))
   (:mass, grams - liters)
 }
 
