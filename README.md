@@ -49,7 +49,7 @@ The job is JSON, in the named file or on standard input. examples/assay.json is 
 | each of `targets` | `name`, `concentration`, `volume_ul` and `tolerance_percent` |
 
 - Volumes are whole microliters.
-- A concentration is a decimal, a space and a unit, such as `"2.5 nM"`. The units from M to fM convert to each other, and so do g/L, mg/mL, ng/µL and the like. Any other unit works if the stock has the same one, and is taken to be linear. Logarithms such as `log10 CFU/mL` are refused, so write those out as `1000000 CFU/mL`. An amount can't have a space in it.
+- A concentration is a decimal, a space and a unit, such as `"2.5 nM"`. The units from M to fM convert to each other, and so does any mass from g to fg over any volume from L to fL, such as mg/mL or ng/µl. Any other unit works if the stock has the same one, and is taken to be linear. Logarithms such as `log10 CFU/mL` are refused, so write those out as `1000000 CFU/mL`. An amount can't have a space in it.
 - A tolerance is a percentage of the target's concentration, with up to four decimal places, and may be 0. The plan may use all of it to save stock, so leave out what your pipettes' own error needs.
 
 | Exit code | Meaning |
@@ -76,7 +76,7 @@ The proofs are about runs that finish, and take the claims of Stet's libraries a
 
 | Part | What's proved | Where the proof stops |
 |-|-|-|
-| Reading (src/job_file.stet) | An accepted job has just the file's volumes, pipettes and targets. Each target's share is exactly its written concentration over the stock's, with the units converted. | It begins at what the JSON library decoded. It doesn't say which jobs or units are accepted. |
+| Reading (src/job_file.stet) | An accepted job has just the file's volumes, pipettes and targets. Each target's share is exactly its written concentration over the stock's, with the units converted. Any two molar units convert, and any two mass units. | It begins at what the JSON library decoded. It doesn't say which jobs are accepted, or that an unknown unit is linear. |
 | The search (src/search.stet) | Any plan that it finds is safe, given enough stock. A volume that it takes to be measurable can be split into transfers, and a level that it chooses can be supplied. | It doesn't say that a plan is found, or a good one. |
 | The check (src/safety.stet) | It accepts a plan exactly when the plan is safe. | |
 | Choosing (src/comparison.stet) | If the search or the old builder has a safe plan, the job is answered, unless the old module fails or its checker reports a problem. No safe plan of theirs takes less stock than the chosen one, or the same stock and fewer tubes. The old checker was given the chosen plan, and reported no problem. | It holds whatever the Python answers, so it doesn't say that those answers are right. |

@@ -10,24 +10,46 @@ pub type Concentration { pub readonly text: Text, amount: Fraction, pub readonly
 
 pub type Measure = molar | mass
 
+table molar_exponent(unit: Str) -> Int? {
+  "M"  => 0
+  "mM" => -3
+  "uM" => -6
+  "nM" => -9
+  "pM" => -12
+  "fM" => -15
+  else => none
+}
+
+table mass_exponent(unit: Str) -> Int? {
+  "g"  => 0
+  "mg" => -3
+  "ug" => -6
+  "ng" => -9
+  "pg" => -12
+  "fg" => -15
+  else => none
+}
+
+table volume_exponent(unit: Str) -> Int? {
+  "L" or "l"   => 0
+  "mL" or "ml" => -3
+  "uL" or "ul" => -6
+  "nL" or "nl" => -9
+  "pL" or "pl" => -12
+  "fL" or "fl" => -15
+  else         => none
+}
+
 // The units that can be converted to each other. Each is 10^exponent mol/L or g/L.
 fn scale_of(unit: Str) -> (Measure, Int)? {
   claim result == rules.scale_of(unit)
 
   // Keyboards give the micro sign, the Greek letter or a plain u.
-  match unit.replace("\u{b5}", "u").replace("\u{3bc}", "u") {
-    "M" => (:molar, 0)
-    "mM" => (:molar, -3)
-    "uM" => (:molar, -6)
-    "nM" => (:molar, -9)
-    "pM" => (:molar, -12)
-    "fM" => (:molar, -15)
-    "g/L" | "mg/mL" | "ug/uL" => (:mass, 0)
-    "mg/L" | "ug/mL" | "ng/uL" => (:mass, -3)
-    "ug/L" | "ng/mL" | "pg/uL" => (:mass, -6)
-    "ng/L" | "pg/mL" => (:mass, -9)
-    else => none
-  }
+  plain = unit.replace("\u{b5}", "u").replace("\u{3bc}", "u")
+  if molar_exponent(plain) is some(exponent) { return (:molar, exponent) }
+
+  (mass, some(volume)) = plain.cut('/') else return none
+  (:mass, (try mass_exponent(mass)) - (try volume_exponent(volume)))
 }
 
 // In "1 500 U/mL" or "1 ½ X", the amount goes on after the space, and would pass for a unit. There

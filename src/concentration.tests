@@ -18,22 +18,12 @@ test "each molar unit is a thousandth of the one before" {
 }
 
 test "a mass unit is what its prefixes say" {
-  prefixes = Map.of_pairs([("", 0), ("m", -3), ("u", -6), ("n", -9), ("p", -12)])
-  (mass, volume) = each(
-    ("", ""),
-    ("m", "m"),
-    ("u", "u"),
-    ("m", ""),
-    ("u", "m"),
-    ("n", "u"),
-    ("u", ""),
-    ("n", "m"),
-    ("p", "u"),
-    ("n", ""),
-    ("p", "m"),
-  )
-
-  expect share("1 {mass}g/{volume}L", "1 g/L") == power_of_ten(prefixes[mass] - prefixes[volume])
+  prefixes = Map.of_pairs([("", 0), ("m", -3), ("u", -6), ("n", -9), ("p", -12), ("f", -15)])
+  mass = each(prefixes.keys())
+  volume = each(prefixes.keys())
+  liter = each("L", "l")
+  expect share("1 {mass}g/{volume}{liter}", "1 g/L")
+    == power_of_ten(prefixes[mass] - prefixes[volume])
 }
 
 expect share("250 nM", "10 mM") == ratio(1, 40_000)

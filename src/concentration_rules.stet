@@ -1,5 +1,5 @@
 // What a written concentration means. Only claims use this. It works a unit out from its prefixes,
-// where concentration.stet has a table.
+// where concentration.stet has tables.
 import ./concentration { Measure }
 import ./fraction { Fraction, decimal_value }
 
