@@ -62,8 +62,9 @@ def follow(job, lines):
 
 
 def dilute(job):
-    command = [os.environ["PROGRAM"]]
-    return subprocess.run(command, input=json.dumps(job), capture_output=True, encoding="utf-8")
+    """No job here should take more than a second or two, so the time limit only catches a stall."""
+    command, text = [os.environ["PROGRAM"]], json.dumps(job)
+    return subprocess.run(command, input=text, capture_output=True, encoding="utf-8", timeout=30)
 
 
 def check(job):
@@ -203,3 +204,7 @@ assert tree == (2, 387) and chains[0] >= 2 * 384, (tree, chains)
 # The largest tube that a job can have, and a target as weak as 10^-60 of the stock.
 check(job_for(random_concentrations(24), tolerance=0.0001, capacity=1_000_000_000))
 check(job_for(["1 mM", f"0.{'0' * 58}1 mM"], tolerance=0))
+
+# Most of these targets are stronger than some of the intermediates.
+series = [f"{Decimal(at % 4 + 1).scaleb(-(at // 4)):f} mM" for at in range(48)]
+check(job_for(series, capacity=1_000_000_000))
