@@ -176,6 +176,15 @@ def random_job(units):
     }
 
 
+def scaled(part, factor):
+    """Returns a job, or a part of one, with every volume multiplied by `factor`."""
+    if isinstance(part, list):
+        return [scaled(each, factor) for each in part]
+    if isinstance(part, dict):
+        return {key: value * factor if key.endswith("_ul") else scaled(value, factor) for key, value in part.items()}
+    return part
+
+
 random.seed(1)
 for _ in range(20):
     job = job_for(
@@ -208,3 +217,12 @@ check(job_for(["1 mM", f"0.{'0' * 58}1 mM"], tolerance=0))
 # Most of these targets are stronger than some of the intermediates.
 series = [f"{Decimal(at % 4 + 1).scaleb(-(at // 4)):f} mM" for at in range(48)]
 check(job_for(series, capacity=1_000_000_000))
+
+# The size of the volumes makes a job no harder. With all of them scaled up, as far as the largest
+# tube, it takes that much more stock and the same tubes.
+for _ in range(12):
+    job = random_job(MOLAR)
+    job["stock"]["volume_ul"] = 5000
+    factor = random.choice([1000, 200_000])
+    small, large = check(job), check(scaled(job, factor))
+    assert large == tuple(used and (used[0] * factor, used[1]) for used in small), (factor, job)
