@@ -4,7 +4,7 @@ Volumes are in microliters. Concentrations are Fractions of the stock's.
 """
 from collections import defaultdict, namedtuple
 from fractions import Fraction
-from math import ceil, floor
+from math import ceil, floor, gcd
 
 STOCK = "stock"
 DILUENT = "diluent"
@@ -88,12 +88,18 @@ def _link(bench, ratio, tolerance, needed):
     """Dilutes by `ratio` with the least solution, to give at least `needed`, or returns None."""
     low, high = ratio * (1 - tolerance), min(ratio * (1 + tolerance), 1)
     least = needed + bench.remainder
-    stride = ratio.numerator if tolerance == 0 else 1
-    for aliquot in range(ceil(least * low / stride) * stride, floor(bench.capacity * high) + 1, stride):
+    # Every volume that can be measured is a multiple of the grain.
+    grain = gcd(*(each.min if each.min == each.max else each.step for each in bench.pipettes))
+    stride = grain * (ratio.numerator if tolerance == 0 else 1)
+    smallest = min(each.min for each in bench.pipettes)
+    # Any less than this would leave too little solution or too little diluent to measure.
+    start = max(Fraction(smallest), least * low, smallest * low / (1 - low) if high < 1 else 0)
+    for aliquot in range(ceil(start / stride) * stride, floor(bench.capacity * high) + 1, stride):
         solution = _measure(bench, aliquot)
         if solution is None:
             continue
-        for total in range(max(least, ceil(aliquot / high)), min(bench.capacity, floor(aliquot / low)) + 1):
+        first = ceil(max(least, aliquot / high) / Fraction(grain)) * grain
+        for total in range(first, min(bench.capacity, floor(aliquot / low)) + 1, grain):
             diluent = _measure(bench, total - aliquot)
             if diluent is not None:
                 return Link(diluent, solution)

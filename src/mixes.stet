@@ -1,6 +1,6 @@
 // Chooses the volumes for one dilution.
 import ./fraction { Fraction, ratio }
-import ./job { Job, PositiveVolume, Target, Tolerance, hundred_percent }
+import ./job { Job, PositiveVolume, Target, Tolerance, hundred_percent, max_volume }
 import ./pipetting { can_measure, grain, least_volume }
 import ./safety_rules { is_close, is_near }
 
@@ -168,6 +168,14 @@ fn Window.has(self, dilution: Fraction) -> Bool {
   @low.is_at_most(dilution) and dilution.is_at_most(@high)
 }
 
+// Returns where to start looking. Any less solution would be too little to measure, wouldn't reach
+// a total of `least`, or would take too little diluent to measure.
+fn Window.least_solution(self, job: Job, least: Int) -> PositiveVolume {
+  smallest = least_volume(job.pipettes)
+  for_diluent = if @rough_high < 1 { F64(smallest) / (1 - @rough_low) } else { 0.0 }
+  (max(F64(least), for_diluent) * @rough_low).to_int_clamped(smallest, max_volume)
+}
+
 // Returns the total, of at least `least`, that brings this much solution closest to the ideal.
 fn best_total(job: Job, window: Window, solution: PositiveVolume, least: Int) -> Int? {
   claim if result is some(total) {
@@ -182,9 +190,11 @@ fn best_total(job: Job, window: Window, solution: PositiveVolume, least: Int) ->
   last = (F64(solution) / window.rough_low).floor().to_int_clamped(0, job.tube_capacity)
   if first > last or not can_measure(job.pipettes, solution) { return none }
 
+  stride = grain(job.pipettes)
   ideal = (F64(solution) / window.ideal).round().to_int_clamped(first, last)
-  for distance in 0..=last - first {
-    for total in [ideal - distance, ideal + distance] {
+  nearest = (ideal + stride / 2) / stride * stride
+  for distance in 0..=last - first + stride by stride {
+    for total in [nearest - distance, nearest + distance] {
       if first <= total <= last
           and can_measure(job.pipettes, total - solution)
           and window.has(ratio(solution, total)) {
@@ -208,10 +218,13 @@ pub fn for_target(job: Job, target: Target, source: Fraction) -> Mix? {
   }
 
   window = Window(dilution, target)
+  if window.rough_low > 1 { return none }  // No dilution makes a source stronger.
+
+  stride = grain(job.pipettes)
   least = target.volume + job.tube_remainder
-  first = (F64(least) * window.rough_low).to_int_clamped(0, job.tube_capacity)
+  first = window.least_solution(job, least)
   last = (F64(job.tube_capacity) * window.rough_high).to_int_clamped(0, job.tube_capacity)
-  for solution in max(first, least_volume(job.pipettes))..=last {
+  for solution in first.round_up(stride)..=last by stride {
     if best_total(job, window, solution, least) is some(total) {
       proof covered_is_close(window, dilution, target.tolerance, solution, total)
       proof close_dilution_is_near(target, source, dilution, solution, total)

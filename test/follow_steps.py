@@ -226,3 +226,7 @@ for _ in range(12):
     factor = random.choice([1000, 200_000])
     small, large = check(job), check(scaled(job, factor))
     assert large == tuple(used and (used[0] * factor, used[1]) for used in small), (factor, job)
+
+# A large pipette with a fine dial can only add the diluent for these to a great deal of solution.
+job = job_for(["9.9 mM", "0.99 mM", "9.9 uM"], tolerance=0.1, capacity=10_000_000)
+check({**job, "pipettes": [{"name": "P50000", "min_ul": 5000, "max_ul": 50_000}]})
