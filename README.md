@@ -76,12 +76,12 @@ The proofs are about runs that finish, and take the claims of Stet's libraries a
 
 | Part | What's proved | Where the proof stops |
 |-|-|-|
-| Reading (src/job_file.stet) | An accepted job has just the file's volumes, pipettes and targets. Each target's share is exactly its written concentration over the stock's, with the units converted. Any two molar units convert, and any two mass units. | It begins at what the JSON library decoded. It doesn't say which jobs are accepted, or that an unknown unit is linear. |
+| Reading (src/job_file.stet) | An accepted job has just the file's volumes, pipettes and targets. Each target's share is exactly its written concentration over the stock's, with the units converted. Any two molar units convert, and any two mass units. No two pipettes have the same name, and no two targets. | It begins at what the JSON library decoded. It doesn't say which jobs are accepted, or that an unknown unit is linear. Refusing names that only look the same is just tested. |
 | The search (src/search.stet) | Any plan that it finds is safe, given enough stock. A volume that it takes to be measurable can be split into transfers, and a level that it chooses can be supplied. | It doesn't say that a plan is found, or a good one. |
 | The check (src/safety.stet) | It accepts a plan exactly when the plan is safe. | |
 | Choosing (src/comparison.stet) | If the search or the old builder has a safe plan, the job is answered, unless the old module fails or its checker reports a problem. No safe plan of theirs takes less stock than the chosen one, or the same stock and fewer tubes. The old checker was given the chosen plan, and reported no problem. | It holds whatever the Python answers, so it doesn't say that those answers are right. |
 | Refusing (src/comparison.stet) | A refusal for too little stock gives the least that would make one of the two plans safe, and there's less than that. A target is only blamed if more stock would make neither safe. | A plan that neither builder found may need less. It doesn't cover which targets are named, or the message's text. |
-| The steps (src/steps.stet) | The text has a step for each tube of the chosen plan, in order, and a line for each transfer, with its volume, count, liquid and pipette. It has no other step. Each tube's volume and each intermediate's dilution are exact, and each target's error is rounded away from zero. | It doesn't cover writing that error as a percentage, with "low" or "high". |
+| The steps (src/steps.stet) | The text has a step for each tube of the chosen plan, in order, and a line for each transfer, with its volume, count, liquid and pipette. It has no other step. Each tube's volume and each intermediate's dilution are exact, and each target's error is rounded away from zero, and rightly called "exact", "low" or "high". | It doesn't cover writing that error's digits as a percentage. |
 | The comparison (src/summary.stet) | Each row has its own plan's stock and tubes, and the last line is the one for the builder whose steps are printed. | It ends at the cells that the table library is given, and doesn't cover the wording of the titles or the last line. |
 | The command (src/main.stet) | Apart from help, it prints nothing on standard output but those steps and that comparison, for the job that it read. It exits with 0 only if they were written, or the command line ended the run, as `--help` does. | It doesn't say which other exit code a failure gets. |
 

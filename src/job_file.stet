@@ -80,6 +80,12 @@ spec fn is_as_written(job: Job, file: JobFile) -> Bool {
     })
 }
 
+spec fn are_distinct(names: [Text]) -> Bool {
+  every at in 0..names.size {
+    every earlier in 0..at { names[earlier] != names[at] }
+  }
+}
+
 fn read_concentration(owner: Str, text: Str) -> Concentration {
   Concentration.read(text) else fail InvalidJob {
     message: "{owner}: \"{text}\" isn't an amount above zero and a linear unit, such as \"2.5 nM\"",
@@ -87,12 +93,17 @@ fn read_concentration(owner: Str, text: Str) -> Concentration {
 }
 
 fn check_names(kind: Str, names: [Text]) {
+  claim if succeeds { are_distinct(names) }
+
   if names.is_empty() {
     fail InvalidJob { message: "there has to be at least one {kind}" }
   }
 
   var taken = Set<Text>()
-  for name in names {
+  for at, name in names {
+    invariant every done in 0..at { taken.has(as_seen(names[done])) }
+    invariant are_distinct(names[..at])
+
     seen = as_seen(name)
     if not taken.add(seen) { fail InvalidJob { message: "two {kind}s are named {seen}" } }
   }
@@ -131,6 +142,12 @@ pub fn read(source: [u8]) -> Job {
   // target's share is exactly its written concentration over the stock's.
   claim if succeeds {
     json.decode_strict<JobFile>(source) returns file and is_as_written(result, file)
+  }
+
+  // **Unambiguous.** A name in the steps means just one pipette, or just one target.
+  claim if succeeds {
+    are_distinct(result.pipettes.map(pipette => pipette.name))
+      and are_distinct(result.targets.map(target => target.name))
   }
 
   file = json.decode_strict<JobFile>(source) catch e { fail InvalidJob { message: "{e}" } }

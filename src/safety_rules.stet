@@ -51,6 +51,9 @@ pub spec fn denominator(tube: Tube, earlier: [Tube]) -> Int {
   }
 }
 
+// `is_close` depends on this. With another decimal place, every tolerance would be ten times wider.
+claim every tolerance: Tolerance { (tolerance == 1) == (tolerance.units == 10_000) }
+
 // This is |actual - wanted| <= wanted * percent / 100. A percentage is counted in ten-thousandths.
 pub spec fn is_close(actual: Int, wanted: Int, tolerance: Tolerance) -> Bool {
   (actual - wanted).abs() * 100 * 10_000 <= wanted * tolerance.units

@@ -59,6 +59,10 @@ fn error_of(target: Target, share: Fraction) -> Int {
 }
 
 fn describe_error(error: Int) -> Text {
+  claim (result == "exact") == (error == 0)
+  claim if error < 0 { result.ends_with("% low") }
+  claim if error > 0 { result.ends_with("% high") }
+
   if error == 0 { return "exact" }
 
   percent = Percent.units(error.abs()).text().without_trailing_zeros()
