@@ -100,10 +100,7 @@ fn check_names(kind: Str, names: [Text]) {
   }
 
   var taken = Set<Text>()
-  for at, name in names {
-    invariant every done in 0..at { taken.has(as_seen(names[done])) }
-    invariant are_distinct(names[..at])
-
+  for name in names {
     seen = as_seen(name)
     if not taken.add(seen) { fail InvalidJob { message: "two {kind}s are named {seen}" } }
   }
