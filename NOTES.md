@@ -5,7 +5,9 @@
 - **Which matters more, stock or tubes?** The stock is called expensive, so less stock always wins, even if saving 1 µL takes another tube. Tubes only break ties.
 - **May one target be made from another?** Not today. Only the stock and intermediate tubes are drawn from, so nobody opens a finished target again.
 - **Does a target's volume include the unusable remainder?** No. The remainder comes on top, so that all of the volume can be pipetted out.
-- **Should only listed units be allowed?** Today a unit that the program doesn't know is taken to be linear, so that half the number means half the strength. It refuses the logarithms that it can recognize, but another scale, such as Ct or a titer's reciprocal, would get wrong steps. A fixed list would stop that, and would refuse some good jobs.
+- **Should only listed units be allowed?** Today a unit that the program doesn't know is taken to be linear, so that half the number means half the strength. It refuses the logarithms that it can recognize, but any other scale that isn't linear could get wrong steps. A fixed list would stop that, and would refuse some good jobs.
+- **Should the amount of pipetting count?** Not today. With 50 mL tubes, 100 µL of 400 nM from 10 mM is made as 50 mL, in 51 transfers, to save one tube. Counting transfers, or limiting a target's volume, would take more tubes.
+- **Is a search that can miss good enough?** It mostly tries round intermediates. Exactly 54.3 µM from 1 mM takes 36 µL of stock, where 15 in 250 and then 181 in 200 would take 15. With 50 µL tubes and a pipette of 10 µL or more, it finds no way to make 45 µL of 55% of the stock to within 1%, though 39 in 50 and then 35 in 50 would do. Trying every intermediate would find more, and be far slower.
 
 ## Rules that must always hold
 1. I'm never asked to pipette an amount that the named pipette can't measure. Every amount is a whole number of microliters.

@@ -49,16 +49,17 @@ The job is JSON, in the named file or on standard input. examples/assay.json is 
 | each of `targets` | `name`, `concentration`, `volume_ul` and `tolerance_percent` |
 
 - Volumes are whole microliters.
-- A concentration is a decimal, a space and a unit, such as `"2.5 nM"`. The units from M to fM convert to each other, and so does any mass from g to fg over any volume from L to fL, such as mg/mL or ng/µl. Any other unit works if the stock has the same one, and is taken to be linear. Logarithms such as `log10 CFU/mL` are refused, so write those out as `1000000 CFU/mL`. An amount can't have a space in it.
+- A concentration is a decimal, a space and a unit, such as `"2.5 nM"`. The units from M to fM convert to each other, and so do g/L, mg/mL, ng/µl and any other grams per liter with the prefixes m, µ, n, p or f. Any other unit works if the stock has the same one, and is taken to be linear. Logarithms such as `log10 CFU/mL` are refused, so write those out as `1000000 CFU/mL`. An amount can't have a space in it.
 - A tolerance is a percentage of the target's concentration, with up to four decimal places, and may be 0. The plan may use all of it to save stock, so leave out what your pipettes' own error needs.
 
 | Exit code | Meaning |
 |-|-|
 | 0 | The steps were printed. |
 | 1 | No plan was found, or there's too little stock for it. |
-| 2 | The job or the command line is wrong, or the file can't be read. |
+| 2 | The job or the command line is wrong, the file can't be read, or dilute.foreign is missing. |
 | 3 | The output couldn't be written. |
-| 4 | The old module failed, or its checker rejected the plan. |
+| 4 | The old module raised an error, or its checker rejected the plan. |
+| 101 | There's a bug, or the old module quit, crashed or gave an answer of the wrong type. No steps were printed. |
 
 ## How it searches
 An intermediate may have one of twenty round concentrations in each power of ten (src/levels.stet), or one that leads to an exact target that those can't reach (src/bridges.stet). For a choice of these, src/layout.stet works out the tubes and their volumes. src/search.stet keeps changing the choice, looking for the least stock and then the fewest tubes.
@@ -76,7 +77,7 @@ The proofs are about runs that finish, and take the claims of Stet's libraries a
 
 | Part | What's proved | Where the proof stops |
 |-|-|-|
-| Reading (src/job_file.stet) | An accepted job has just the file's volumes, pipettes and targets. Each target's share is exactly its written concentration over the stock's, with the units converted. Any two molar units convert, and any two mass units. No two pipettes have the same name, and no two targets. | It begins at what the JSON library decoded. It doesn't say which jobs are accepted, or that an unknown unit is linear. Refusing names that only look the same is just tested. |
+| Reading (src/job_file.stet) | An accepted job has just the file's volumes, pipettes and targets. Each target's share is exactly its written concentration over the stock's, with the units converted. The units that are said above to convert always do. No two pipettes have the same name, and no two targets. | It begins at what the JSON library decoded. It doesn't say which jobs are accepted, or that an unknown unit is linear. Refusing names that only look the same is just tested. |
 | The search (src/search.stet) | Any plan that it finds is safe, given enough stock. A volume that it takes to be measurable can be split into transfers, and a level that it chooses can be supplied. | It doesn't say that a plan is found, or a good one. |
 | The check (src/safety.stet) | It accepts a plan exactly when the plan is safe. | |
 | Choosing (src/comparison.stet) | If the search or the old builder has a safe plan, the job is answered, unless the old module fails or its checker reports a problem. No safe plan of theirs takes less stock than the chosen one, or the same stock and fewer tubes. The old checker was given the chosen plan, and reported no problem. | It holds whatever the Python answers, so it doesn't say that those answers are right. |
@@ -93,8 +94,9 @@ The proofs are about runs that finish, and take the claims of Stet's libraries a
 
 ### Only tested
 - Which jobs are accepted and refused, the messages, the exit codes, and the wording that the table above leaves out.
-- That the search finds a plan, and a good one. It can miss the best plan, and with very coarse pipettes or no tolerance it can miss the only one.
+- That the search finds a plan, and a good one. It can miss the best plan, and with no tolerance may take several times the least stock. With a very tight tolerance, coarse pipettes or tubes that are small for the pipettes, it can miss every plan.
 - That the same job always gets the same steps.
+- That very large volumes don't slow it down.
 - All of the Python.
 
-test/follow_steps.py follows the built program's printed steps, with arithmetic of its own. Its jobs vary in their units, remainders, volumes and pipettes. It runs most of them again with just the stock that they took, and then with a microliter less.
+test/follow_steps.py follows the built program's printed steps, with arithmetic of its own. Its jobs vary in their units, remainders, volumes and pipettes. It runs most of them again with just the stock that they took, and then with a microliter less. Others are run again with every volume scaled up.
