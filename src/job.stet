@@ -12,9 +12,34 @@ pub type Tolerance = Percent where 0 <= it < 100, "must be at least 0 and less t
 // The `units` of a Percent that's 100.
 pub const hundred_percent = 1_000_000
 
-// A pipette measures the multiples of `step` from `min` to `max`.
-pub data Pipette { name: Text, min: PositiveVolume, max: PositiveVolume, step: PositiveVolume }
-  where min <= max, min % step == 0 and max % step == 0
+// Whatever a pipette's error affects is counted in picoliters, of which it's always a whole number.
+pub const picoliters_per_ul = 1_000_000
+
+pub type Microliters = Decimal(4)
+pub type FixedError = Microliters where 0 <= it <= max_volume, "must be from 0 to less than min_ul"
+
+// In picoliters, for one fill at this setting.
+pub fn fill_error(fixed: FixedError, percent: Tolerance, setting: Volume) -> Int {
+  100 * fixed.units + percent.units * setting
+}
+
+// A pipette measures the multiples of `step` from `min` to `max`. Each fill may be off by
+// `fixed_error` plus `percent_error` of its setting, but always moves something.
+pub data Pipette {
+  name: Text,
+  min: PositiveVolume,
+  max: PositiveVolume,
+  step: PositiveVolume,
+  fixed_error: FixedError = 0,
+  percent_error: Tolerance = 0,
+}
+  where min <= max,
+    min % step == 0 and max % step == 0,
+    fill_error(fixed_error, percent_error, min) < min * picoliters_per_ul
+
+pub fn have_error(pipettes: [Pipette]) -> Bool {
+  pipettes.any(pipette => pipette.fixed_error > 0 or pipette.percent_error > 0)
+}
 
 pub data Target {
   name: Text,

@@ -4,7 +4,10 @@ import unicode
 import ./concentration { Concentration }
 import ./concentration_rules { is_share }
 import ./fraction
-import ./job { Job, Pipette, PositiveVolume, Target, Tolerance, Volume }
+import ./job {
+  FixedError, Job, Pipette, PositiveVolume, Target, Tolerance, Volume, fill_error,
+  picoliters_per_ul,
+}
 
 // Returns the same text for names that differ only in spacing, in invisible characters, or in how
 // an accent or a micro sign was typed. Case counts, as it does between mU and MU.
@@ -29,10 +32,14 @@ data PipetteEntry {
   min_ul: PositiveVolume,
   max_ul: PositiveVolume,
   step_ul: PositiveVolume = 1,
+  error_ul: FixedError = 0,
+  error_percent: Tolerance = 0,
 }
   where min_ul <= max_ul, "min_ul can't be above max_ul",
     min_ul % step_ul == 0 and max_ul % step_ul == 0,
-    "min_ul and max_ul must be multiples of step_ul"
+    "min_ul and max_ul must be multiples of step_ul",
+    fill_error(error_ul, error_percent, min_ul) < min_ul * picoliters_per_ul,
+    "the error at min_ul must be less than min_ul"
 
 data TargetEntry {
   name: Label,
@@ -65,6 +72,8 @@ spec fn is_pipette_as_written(pipette: Pipette, entry: PipetteEntry) -> Bool {
     and pipette.min == entry.min_ul
     and pipette.max == entry.max_ul
     and pipette.step == entry.step_ul
+    and pipette.fixed_error == entry.error_ul
+    and pipette.percent_error == entry.error_percent
 }
 
 spec fn is_as_written(job: Job, file: JobFile) -> Bool {
@@ -162,6 +171,8 @@ pub fn read(source: [u8]) -> Job {
       min: entry.min_ul,
       max: entry.max_ul,
       step: entry.step_ul,
+      fixed_error: entry.error_ul,
+      percent_error: entry.error_percent,
     }),
     targets: file.targets.map(entry => read_target(entry, stock, file.tube)),
   }

@@ -61,6 +61,35 @@ test "a field that's wrong is named" {
   expect refusal(part, replacement).contains(message)
 }
 
+fn with_error(fields: Str) -> Text { valid.replace(`"max_ul": 20`, "\"max_ul\": 20, {fields}") }
+
+test "a pipette's error is read, and either part may be left out" {
+  (fields, fixed, percent): (Str, FixedError, Tolerance) = each(
+    (`"error_ul": 0.1234, "error_percent": 0.5678`, 0.1234, 0.5678),
+    (`"error_ul": 1.9999`, 1.9999, 0),
+    (`"error_percent": 99.9999`, 0, 99.9999),
+    (`"error_ul": 1.5, "error_percent": 24.9999`, 1.5, 24.9999),
+  )
+
+  found = read(with_error(fields)).pipettes[0]
+  expect found.fixed_error == fixed and found.percent_error == percent
+}
+
+test "an error that's negative, too fine or as large as the least fill is refused" {
+  (fields, message) = each(
+    (`"error_ul": -0.0001`, "pipettes[0].error_ul"),
+    (`"error_percent": -0.0001`, "pipettes[0].error_percent"),
+    (`"error_ul": 0.00001`, "pipettes[0].error_ul"),
+    (`"error_percent": 0.00001`, "pipettes[0].error_percent"),
+    (`"error_ul": 2`, "the error at min_ul must be less than min_ul"),
+    (`"error_ul": 1.5, "error_percent": 25`, "the error at min_ul must be less than min_ul"),
+    (`"error_percent": 100`, "pipettes[0].error_percent"),
+    (`"error_ul": 900000000000000`, "pipettes[0].error_ul"),
+  )
+
+  expect refusal(valid, with_error(fields)).contains(message)
+}
+
 expect refusal(target, "") == "there has to be at least one target"
 expect refusal(pipette, "") == "there has to be at least one pipette"
 expect refusal(target, "{target}, {target}") == "two targets are named A"
