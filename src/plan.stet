@@ -1,5 +1,5 @@
 // A plan as a builder proposes it. It may break any rule until safety.stet has checked it.
-import ./job { PositiveVolume }
+import ./job { Pipette, PositiveVolume, fill_error }
 
 // `volume` is moved `times` times, with the job's pipette at this index.
 pub data Transfer { pipette: Size, volume: PositiveVolume, times: PositiveVolume }
@@ -27,3 +27,16 @@ pub fn Plan.drawn_from(self, source: Source) -> Int {
 }
 
 pub fn Plan.tube_count(self) -> Int { @intermediates.size + @targets.size }
+
+// A tube is at its strongest if every fill of solution that leads to it is as large as it can be,
+// and every fill of diluent as small. It's at its weakest the other way around.
+pub type Extreme = weakest | strongest
+
+// The most that the transfers can be off in all, in picoliters. A missing pipette adds nothing.
+pub fn error_in(pipettes: [Pipette], transfers: [Transfer]) -> i128 {
+  transfers.sum(transfer => if pipettes.get(transfer.pipette) is some(pipette) {
+    i128(fill_error(pipette.fixed_error, pipette.percent_error, transfer.volume)) * transfer.times
+  } else {
+    0
+  })
+}

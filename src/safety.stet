@@ -1,7 +1,7 @@
 // Checks a plan from any builder. The claims tie the check to safety_rules.stet.
 import big { Integer }
-import ./job { Job, Target, hundred_percent }
-import ./plan { Plan, Transfer, Tube, volume_of }
+import ./job { Job, Target, hundred_percent, picoliters_per_ul }
+import ./plan { Extreme, Plan, Source, Transfer, Tube, error_in, volume_of }
 import ./safety_rules as rules
 
 pub type SafePlan { pub readonly job: Job, pub readonly plan: Plan }
@@ -19,6 +19,34 @@ fn is_measurable(job: Job, transfer: Transfer) -> Bool {
   pipette.min <= transfer.volume <= pipette.max and transfer.volume % pipette.step == 0
 }
 
+fn in_picoliters(volume: Int) -> i128 { i128(volume) * picoliters_per_ul }
+
+fn most_moved(job: Job, transfers: [Transfer]) -> i128 {
+  claim result == rules.most_moved(job, transfers)
+
+  in_picoliters(volume_of(transfers)) + error_in(job.pipettes, transfers)
+}
+
+fn least_moved(job: Job, transfers: [Transfer]) -> i128 {
+  claim result == rules.least_moved(job, transfers)
+
+  in_picoliters(volume_of(transfers)) - error_in(job.pipettes, transfers)
+}
+
+fn least_filled(job: Job, tube: Tube) -> i128 {
+  least_moved(job, tube.diluent) + least_moved(job, tube.solution)
+}
+
+fn most_drawn_by(job: Job, tubes: [Tube], source: Source) -> i128 {
+  claim result == rules.most_taken_by(job, tubes, source)
+
+  tubes.sum(tube => if tube.source == source { most_moved(job, tube.solution) } else { 0 })
+}
+
+fn most_drawn_from(job: Job, plan: Plan, source: Source) -> i128 {
+  most_drawn_by(job, plan.intermediates, source) + most_drawn_by(job, plan.targets, source)
+}
+
 fn is_fillable(job: Job, tube: Tube, made: Int) -> Bool {
   claim result == rules.can_be_filled(job, tube, made)
 
@@ -27,26 +55,34 @@ fn is_fillable(job: Job, tube: Tube, made: Int) -> Bool {
   tube.diluent.all(transfer => is_measurable(job, transfer))
     and tube.solution.all(transfer => is_measurable(job, transfer))
     and volume_of(tube.solution) > 0
-    and tube.volume() <= job.tube_capacity
+    and most_moved(job, tube.diluent) + most_moved(job, tube.solution)
+      <= in_picoliters(job.tube_capacity)
 }
 
 // Returns the numerator and the denominator of a tube's concentration over the stock's.
-fn share_in(tube: Tube, earlier: [Tube]) -> (Integer, Integer) {
-  claim result.0.value() == rules.numerator(tube, earlier)
-  claim result.1.value() == rules.denominator(tube, earlier)
+pub fn share_at(job: Job, tube: Tube, earlier: [Tube], extreme: Extreme) -> (Integer, Integer) {
+  claim result.0.value() == rules.numerator_at(job, tube, earlier, extreme)
+  claim result.1.value() == rules.denominator_at(job, tube, earlier, extreme)
 
-  if tube.source is :intermediate(at) and at < earlier.size {
-    (numerator, denominator) = share_in(earlier[at], earlier[..at])
-    return (numerator.mul_int(volume_of(tube.solution)), denominator.mul_int(tube.volume()))
+  (solution, diluent) = match extreme {
+    :weakest => (least_moved(job, tube.solution), most_moved(job, tube.diluent))
+    :strongest => (most_moved(job, tube.solution), least_moved(job, tube.diluent))
   }
 
-  (Integer.from_int(volume_of(tube.solution)), Integer.from_int(tube.volume()))
+  part = Integer.from_i128(solution)
+  whole = Integer.from_i128(solution + diluent)
+  if tube.source is :intermediate(at) and at < earlier.size {
+    (numerator, denominator) = share_at(job, earlier[at], earlier[..at], extreme)
+    return (part.mul(numerator), whole.mul(denominator))
+  }
+
+  (part, whole)
 }
 
-fn is_on_target(target: Target, tube: Tube, intermediates: [Tube]) -> Bool {
-  claim result == rules.is_within_tolerance(target, tube, intermediates)
+fn is_on_target(job: Job, target: Target, tube: Tube, earlier: [Tube], extreme: Extreme) -> Bool {
+  claim result == rules.is_near_at(job, target, tube, earlier, extreme)
 
-  (numerator, denominator) = share_in(tube, intermediates)
+  (numerator, denominator) = share_at(job, tube, earlier, extreme)
   actual = numerator.mul(target.share.denominator.to_integer())
   wanted = target.share.numerator.to_integer().mul(denominator)
   error = actual.sub(wanted).abs()
@@ -59,15 +95,17 @@ fn accepts_intermediate(job: Job, plan: Plan, at: Size) -> Bool {
 
   tube = plan.intermediates[at]
   is_fillable(job, tube, at)
-    and plan.drawn_from(:intermediate(at)) + job.tube_remainder <= tube.volume()
+    and most_drawn_from(job, plan, :intermediate(at)) + in_picoliters(job.tube_remainder)
+      <= least_filled(job, tube)
 }
 
 fn accepts_target(job: Job, plan: Plan, target: Target, tube: Tube) -> Bool {
   claim result == rules.target_is_right(job, plan, target, tube)
 
   is_fillable(job, tube, plan.intermediates.size)
-    and target.volume + job.tube_remainder <= tube.volume()
-    and is_on_target(target, tube, plan.intermediates)
+    and in_picoliters(target.volume + job.tube_remainder) <= least_filled(job, tube)
+    and is_on_target(job, target, tube, plan.intermediates, :weakest)
+    and is_on_target(job, target, tube, plan.intermediates, :strongest)
 }
 
 pub fn check(job: Job, plan: Plan) -> SafePlan fails Violation {
@@ -96,29 +134,30 @@ pub fn check(job: Job, plan: Plan) -> SafePlan fails Violation {
   }
 
   // This comes last, so that it means that more stock is all that the plan lacks.
-  needed = plan.drawn_from(:stock) + job.stock_remainder
+  drawn = most_drawn_from(job, plan, :stock)
+  needed = Int((drawn + picoliters_per_ul - 1) / picoliters_per_ul) + job.stock_remainder
   if needed > job.stock_volume { fail Violation.too_little_stock(needed) }
 
   SafePlan { job, plan }
 }
 
 // **Never dry.** Wherever someone stops among the targets, the stock and each intermediate still
-// hold their remainders, so no pipette draws air.
+// hold their remainders at worst, so no pipette draws air.
 pub proof fn nothing_runs_dry_partway(safe: SafePlan, done: Size, at: Size) {
   require done <= safe.plan.targets.size
 
   spec plan = safe.plan
 
-  claim safe.job.stock_volume
-      - rules.taken_by(plan.intermediates, :stock)
-      - rules.taken_by(plan.targets[..done], :stock)
-    >= safe.job.stock_remainder
+  claim safe.job.stock_volume * 1_000_000
+      - rules.most_taken_by(safe.job, plan.intermediates, :stock)
+      - rules.most_taken_by(safe.job, plan.targets[..done], :stock)
+    >= safe.job.stock_remainder * 1_000_000
 
   claim if at < plan.intermediates.size {
-    rules.filled(plan.intermediates[at])
-        - rules.taken_by(plan.intermediates, :intermediate(at))
-        - rules.taken_by(plan.targets[..done], :intermediate(at))
-      >= safe.job.tube_remainder
+    rules.least_filled(safe.job, plan.intermediates[at])
+        - rules.most_taken_by(safe.job, plan.intermediates, :intermediate(at))
+        - rules.most_taken_by(safe.job, plan.targets[..done], :intermediate(at))
+      >= safe.job.tube_remainder * 1_000_000
   }
 }
 

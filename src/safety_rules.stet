@@ -1,6 +1,6 @@
 // The rules that a plan has to keep, in exact arithmetic. Only claims use them.
-import ./job { Job, Pipette, Target, Tolerance }
-import ./plan { Plan, Source, Transfer, Tube }
+import ./job { FixedError, Job, Pipette, Target, Tolerance }
+import ./plan { Extreme, Plan, Source, Transfer, Tube }
 
 pub spec fn moved(transfers: [Transfer]) -> Int {
   transfers.sum(transfer => transfer.volume * transfer.times)
@@ -16,6 +16,46 @@ pub spec fn taken(plan: Plan, source: Source) -> Int {
   taken_by(plan.intermediates, source) + taken_by(plan.targets, source)
 }
 
+// Those go by the pipettes' settings, in microliters. What follows allows for their error, and is
+// in picoliters. It depends on `units` being ten-thousandths of a microliter, or 100 pL.
+claim every error: FixedError { (error == 1) == (error.units == 10_000) }
+
+// How far one fill can be from its setting.
+pub spec fn leeway(pipettes: [Pipette], transfer: Transfer) -> Int {
+  pipette = pipettes.get(transfer.pipette) else return 0
+  pipette.fixed_error.units * 100 + pipette.percent_error.units * transfer.volume
+}
+
+pub spec fn total_leeway(pipettes: [Pipette], transfers: [Transfer]) -> Int {
+  claim result >= 0
+
+  transfers.sum(transfer => leeway(pipettes, transfer) * transfer.times)
+}
+
+pub spec fn most_moved(job: Job, transfers: [Transfer]) -> Int {
+  moved(transfers) * 1_000_000 + total_leeway(job.pipettes, transfers)
+}
+
+pub spec fn least_moved(job: Job, transfers: [Transfer]) -> Int {
+  moved(transfers) * 1_000_000 - total_leeway(job.pipettes, transfers)
+}
+
+pub spec fn most_filled(job: Job, tube: Tube) -> Int {
+  most_moved(job, tube.diluent) + most_moved(job, tube.solution)
+}
+
+pub spec fn least_filled(job: Job, tube: Tube) -> Int {
+  least_moved(job, tube.diluent) + least_moved(job, tube.solution)
+}
+
+pub spec fn most_taken_by(job: Job, tubes: [Tube], source: Source) -> Int {
+  tubes.sum(tube => if tube.source == source { most_moved(job, tube.solution) } else { 0 })
+}
+
+pub spec fn most_taken(job: Job, plan: Plan, source: Source) -> Int {
+  most_taken_by(job, plan.intermediates, source) + most_taken_by(job, plan.targets, source)
+}
+
 pub spec fn can_be_measured(pipettes: [Pipette], transfer: Transfer) -> Bool {
   pipettes.get(transfer.pipette) is some(pipette)
     and pipette.min <= transfer.volume <= pipette.max
@@ -27,14 +67,14 @@ pub spec fn can_be_filled(job: Job, tube: Tube, made: Int) -> Bool {
   (every transfer in tube.diluent { can_be_measured(job.pipettes, transfer) })
     and (every transfer in tube.solution { can_be_measured(job.pipettes, transfer) })
     and moved(tube.solution) > 0
-    and filled(tube) <= job.tube_capacity
+    and most_filled(job, tube) <= job.tube_capacity * 1_000_000
     and match tube.source {
       :stock => true
       :intermediate(at) => at < made
     }
 }
 
-// A tube's concentration is the stock's, times `numerator` over `denominator`.
+// By the settings, a tube's concentration is the stock's, times `numerator` over `denominator`.
 pub spec fn numerator(tube: Tube, earlier: [Tube]) -> Int {
   if tube.source is :intermediate(at) and at < earlier.size {
     moved(tube.solution) * numerator(earlier[at], earlier[..at])
@@ -51,6 +91,37 @@ pub spec fn denominator(tube: Tube, earlier: [Tube]) -> Int {
   }
 }
 
+pub spec fn solution_at(job: Job, tube: Tube, extreme: Extreme) -> Int {
+  match extreme {
+    :weakest => least_moved(job, tube.solution)
+    :strongest => most_moved(job, tube.solution)
+  }
+}
+
+pub spec fn filled_at(job: Job, tube: Tube, extreme: Extreme) -> Int {
+  match extreme {
+    :weakest => least_moved(job, tube.solution) + most_moved(job, tube.diluent)
+    :strongest => most_moved(job, tube.solution) + least_moved(job, tube.diluent)
+  }
+}
+
+// The same at either extreme, counting the error in every tube that leads to this one.
+pub spec fn numerator_at(job: Job, tube: Tube, earlier: [Tube], extreme: Extreme) -> Int {
+  if tube.source is :intermediate(at) and at < earlier.size {
+    solution_at(job, tube, extreme) * numerator_at(job, earlier[at], earlier[..at], extreme)
+  } else {
+    solution_at(job, tube, extreme)
+  }
+}
+
+pub spec fn denominator_at(job: Job, tube: Tube, earlier: [Tube], extreme: Extreme) -> Int {
+  if tube.source is :intermediate(at) and at < earlier.size {
+    filled_at(job, tube, extreme) * denominator_at(job, earlier[at], earlier[..at], extreme)
+  } else {
+    filled_at(job, tube, extreme)
+  }
+}
+
 // `is_close` depends on this. With another decimal place, every tolerance would be ten times wider.
 claim every tolerance: Tolerance { (tolerance == 1) == (tolerance.units == 10_000) }
 
@@ -64,20 +135,32 @@ pub spec fn is_near(target: Target, top: Int, bottom: Int) -> Bool {
   is_close(top * target.share.bottom(), target.share.top() * bottom, target.tolerance)
 }
 
-pub spec fn is_within_tolerance(target: Target, tube: Tube, intermediates: [Tube]) -> Bool {
-  is_near(target, numerator(tube, intermediates), denominator(tube, intermediates))
+pub spec fn is_near_at(
+  job: Job,
+  target: Target,
+  tube: Tube,
+  earlier: [Tube],
+  extreme: Extreme,
+) -> Bool {
+  is_near(
+    target,
+    numerator_at(job, tube, earlier, extreme),
+    denominator_at(job, tube, earlier, extreme),
+  )
 }
 
 pub spec fn intermediate_is_right(job: Job, plan: Plan, at: Int) -> Bool {
   plan.intermediates.get(at) is some(tube)
     and can_be_filled(job, tube, at)
-    and filled(tube) - taken(plan, :intermediate(at)) >= job.tube_remainder
+    and least_filled(job, tube) - most_taken(job, plan, :intermediate(at))
+      >= job.tube_remainder * 1_000_000
 }
 
 pub spec fn target_is_right(job: Job, plan: Plan, target: Target, tube: Tube) -> Bool {
   can_be_filled(job, tube, plan.intermediates.size)
-    and filled(tube) - job.tube_remainder >= target.volume
-    and is_within_tolerance(target, tube, plan.intermediates)
+    and least_filled(job, tube) >= (target.volume + job.tube_remainder) * 1_000_000
+    and is_near_at(job, target, tube, plan.intermediates, :weakest)
+    and is_near_at(job, target, tube, plan.intermediates, :strongest)
 }
 
 // The plan keeps every rule, as long as there's enough stock.
@@ -89,7 +172,10 @@ pub spec fn is_workable(job: Job, plan: Plan) -> Bool {
     })
 }
 
-pub spec fn stock_needed(job: Job, plan: Plan) -> Int { taken(plan, :stock) + job.stock_remainder }
+// In whole microliters, rounded up.
+pub spec fn stock_needed(job: Job, plan: Plan) -> Int {
+  (most_taken(job, plan, :stock) + 999_999) / 1_000_000 + job.stock_remainder
+}
 
 pub spec fn keeps_all(job: Job, plan: Plan) -> Bool {
   is_workable(job, plan) and stock_needed(job, plan) <= job.stock_volume

@@ -1,10 +1,14 @@
 // Jobs and plans that several modules' tests use.
 import ./fraction { Fraction, ratio }
-import ./job { Job, Pipette, PositiveVolume, Target, Tolerance }
+import ./job { FixedError, Job, Pipette, PositiveVolume, Target, Tolerance }
 import ./plan { Plan, Source, Transfer, Tube }
 
 pub fn pipette(min: PositiveVolume, max: PositiveVolume, step: PositiveVolume = 1) -> Pipette {
   Pipette { name: "P{max}", min, max, step }
+}
+
+pub fn erring(take exact: Pipette, fixed: FixedError, percent: Tolerance = 0) -> Pipette {
+  Pipette { ..exact, fixed_error: fixed, percent_error: percent }
 }
 
 // The stock is 1 M.
@@ -21,6 +25,17 @@ pub fn bench(targets: [Target]) -> Job {
     tube_remainder: 20,
     pipettes: [pipette(2, 20), pipette(20, 200), pipette(100, 1000, step: 2)],
     targets: copy targets,
+  }
+}
+
+pub fn erring_bench(targets: [Target]) -> Job {
+  Job {
+    ..bench(targets),
+    pipettes: [
+      erring(pipette(2, 20), 0.1, 0.5),
+      erring(pipette(20, 200), 0.4, 0.6),
+      erring(pipette(100, 1000), 2, 0.6),
+    ],
   }
 }
 
@@ -96,6 +111,29 @@ pub fn with_flaw(flaw: Flaw) -> (Job, Plan) {
   }
 
   (job, plan)
+}
+
+// At worst, this job and its plan are at the very limit of every rule. Each tube gets 8 to 12 µL of
+// solution and 88 to 92 of diluent, so the target is 36% weak to 44% strong.
+pub fn tight_erring_job() -> Job {
+  Job {
+    stock_volume: 17,
+    stock_remainder: 5,
+    tube_capacity: 104,
+    tube_remainder: 84,
+    pipettes: [erring(pipette(10, 10), 1, 10), erring(pipette(45, 45), 1)],
+    targets: [target(ratio(1, 100), 12, 44)],
+  }
+}
+
+pub fn tight_erring_plan() -> Plan {
+  first = Tube {
+    source: :stock,
+    diluent: [Transfer { pipette: 1, volume: 45, times: 2 }],
+    solution: once(10),
+  }
+
+  Plan { intermediates: [first], targets: [Tube { ..first, source: :intermediate(0) }] }
 }
 
 type Few = Int where 1 <= it <= 6
