@@ -1,10 +1,10 @@
 // Writes a plan as numbered pipetting steps. The claims tie the text to steps_rules.stet.
-import big { is_rounded_quotient }
+import big { Integer, is_rounded_quotient }
 import ./fraction { Fraction, ratio }
-import ./job { Job, Percent, Target, hundred_percent }
-import ./plan { Plan, Source, Transfer, Tube, volume_of }
+import ./job { Job, Percent, Target, have_error, hundred_percent }
+import ./plan { Extreme, Plan, Source, Transfer, Tube, volume_of }
 import ./safety { SafePlan }
-import ./safety_rules { denominator, filled, moved, numerator }
+import ./safety_rules { denominator, denominator_at, filled, moved, numerator, numerator_at }
 import ./steps_rules as rules
 
 fn name_of(source: Source) -> Text {
@@ -41,21 +41,52 @@ fn share_in(tube: Tube, earlier: [Tube], shares: [Fraction]) -> Fraction {
   share
 }
 
-// `error` is in ten-thousandths of a percent, and is negative if the share is too low.
-spec fn is_error_of(error: Int, target: Target, share: Fraction) -> Bool {
-  wanted = target.share.top() * share.bottom()
-  actual = share.top() * target.share.bottom()
+// `error` is in ten-thousandths of a percent, and is negative if `top` over `bottom` is too low.
+spec fn is_error_of(error: Int, target: Target, top: Int, bottom: Int) -> Bool {
+  wanted = target.share.top() * bottom
+  actual = top * target.share.bottom()
   wanted > 0 and is_rounded_quotient(error, (actual - wanted) * 100 * 10_000, wanted, :up)
 }
 
 // Rounds away from zero, so that a target never looks closer than it is.
-fn error_of(target: Target, share: Fraction) -> Int {
-  claim is_error_of(result, target, share)
+fn rounded_error(target: Target, top: Integer, bottom: Integer) -> Int {
+  require not bottom.negative
+  claim is_error_of(result, target, top.value(), bottom.value())
 
-  wanted = target.share.numerator.mul(share.denominator).to_integer()
-  actual = share.numerator.mul(target.share.denominator).to_integer()
+  wanted = target.share.numerator.to_integer().mul(bottom)
+  actual = top.mul(target.share.denominator.to_integer())
   actual.sub(wanted).mul_int(hundred_percent).div_rounded(wanted, :up)?.to_int()
     else panic("a safe plan's error is less than 100%")
+}
+
+fn error_of(target: Target, share: Fraction) -> Int {
+  claim is_error_of(result, target, share.top(), share.bottom())
+
+  rounded_error(target, share.numerator.to_integer(), share.denominator.to_integer())
+}
+
+fn error_at(job: Job, target: Target, tube: Tube, earlier: [Tube], extreme: Extreme) -> Int {
+  claim is_error_of(
+    result,
+    target,
+    numerator_at(job, tube, earlier, extreme),
+    denominator_at(job, tube, earlier, extreme),
+  )
+
+  (top, bottom) = safety.share_at(job, tube, earlier, extreme)
+  rounded_error(target, top, bottom)
+}
+
+// Returns the furthest that the pipettes' error can take a target from its concentration.
+fn worst_error(job: Job, target: Target, tube: Tube, earlier: [Tube]) -> Int {
+  max(
+    error_at(job, target, tube, earlier, :weakest).abs(),
+    error_at(job, target, tube, earlier, :strongest).abs(),
+  )
+}
+
+fn describe_percent(units: Int) -> Text {
+  "{Percent.units(units).text().without_trailing_zeros()}%"
 }
 
 fn describe_error(error: Int) -> Text {
@@ -65,8 +96,7 @@ fn describe_error(error: Int) -> Text {
 
   if error == 0 { return "exact" }
 
-  percent = Percent.units(error.abs()).text().without_trailing_zeros()
-  "{percent}% {if error < 0 { "low" } else { "high" }}"
+  "{describe_percent(error.abs())} {if error < 0 { "low" } else { "high" }}"
 }
 
 fn intermediate_label(share: Fraction) -> Text {
@@ -76,10 +106,24 @@ fn intermediate_label(share: Fraction) -> Text {
   "stock diluted {share.numerator.decimal()} in {share.denominator.decimal().with_commas()}"
 }
 
-fn target_label(target: Target, share: Fraction) -> Text {
-  claim result == target.concentration + " (" + describe_error(error_of(target, share)) + ")"
+// Returns the end of a target's label, which a job with no error doesn't have.
+fn describe_worst(job: Job, target: Target, tube: Tube, earlier: [Tube]) -> Text {
+  claim if have_error(job.pipettes) {
+    result == ", at worst " + describe_percent(worst_error(job, target, tube, earlier)) + " off"
+  } else {
+    result == ""
+  }
 
-  "{target.concentration} ({describe_error(error_of(target, share))})"
+  if not have_error(job.pipettes) { return "" }
+
+  ", at worst {describe_percent(worst_error(job, target, tube, earlier))} off"
+}
+
+fn target_label(target: Target, share: Fraction, worst: Str) -> Text {
+  claim result
+    == target.concentration + " (" + describe_error(error_of(target, share)) + worst + ")"
+
+  "{target.concentration} ({describe_error(error_of(target, share))}{worst})"
 }
 
 // Returns the share of the stock in each tube, in the order that they're made.
@@ -109,8 +153,11 @@ fn labels_for(safe: SafePlan) -> List<Text> {
   }
 
   claim every at, target in safe.job.targets {
-    result[safe.plan.intermediates.size + at]
-      == target_label(target, shares_in(safe.plan)[safe.plan.intermediates.size + at])
+    result[safe.plan.intermediates.size + at] == target_label(
+      target,
+      shares_in(safe.plan)[safe.plan.intermediates.size + at],
+      describe_worst(safe.job, target, safe.plan.targets[at], safe.plan.intermediates),
+    )
   }
 
   shares = shares_in(safe.plan)
@@ -118,7 +165,9 @@ fn labels_for(safe: SafePlan) -> List<Text> {
   List.filled_by(shares.size, at => if at < made {
     intermediate_label(shares[at])
   } else {
-    target_label(safe.job.targets[at - made], shares[at])
+    target = safe.job.targets[at - made]
+    worst = describe_worst(safe.job, target, safe.plan.targets[at - made], safe.plan.intermediates)
+    target_label(target, shares[at], worst)
   })
 }
 

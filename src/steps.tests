@@ -26,3 +26,27 @@ expect describe_error(error_of(target(ratio(1, 300)), ratio(1, 301))) == "0.3323
 
 expect describe_error(error_of(target(ratio(1, 1_000_000_000)), ratio(1, 999_999_999)))
   == "0.0001% high"
+
+fn steps_for(job: Job, plan: Plan) -> Text { describe(safety.check(job, plan)) }
+
+test "a target's worst case is the further of its extremes, rounded up" {
+  var job = samples.tight_erring_job()
+  plan = samples.tight_erring_plan()
+  expect steps_for(job, plan).contains("100 µL of 1/100 M (exact, at worst 44% off)\n")
+
+  // It can be from 0.0064 M to 0.0144 M.
+  job.targets[0] = target(ratio(12, 1000), 12, 50)
+  expect steps_for(job, plan).contains("(16.6667% low, at worst 46.6667% off)\n")
+}
+
+test "a target has a worst case even if no error can affect it" {
+  var job = bench([target(ratio(1, 10), 180), target(ratio(1, 99), 180)])
+  job.pipettes[2].percent_error = 0.0001
+  plan = Plan {
+    intermediates: [],
+    targets: [samples.tube(:stock, 20, 180), samples.tube(:stock, 2, 198)],
+  }
+
+  expect steps_for(job, plan).contains("1/10 M (exact, at worst 0% off)\n")
+  expect steps_for(job, plan).contains("1/99 M (1% low, at worst 1% off)\n")
+}
