@@ -85,3 +85,12 @@ test "a refusal doesn't count on chains that break a rule" {
   expect choose(job, planned(wasteful_plan()), planned(chains)) fails Refusal.too_little_stock(9)
   expect choose(job, :gave_up(["a"]), planned(chains)) fails Refusal.unreachable(["a"])
 }
+
+test "chains that error could break are never chosen, however cheap" {
+  // With 10 µL of stock, and no intermediate, the target is from 20% weak to 20% strong.
+  job = Job { ..samples.tight_erring_job(), targets: [target(ratio(1, 10), 12, 19)] }
+  chains = Plan { intermediates: [], targets: samples.tight_erring_plan().intermediates }
+  attempt: Attempt = :planned(chains, OldModule.replay(job, chains))
+  expect replay_of(attempt)?.problems == []
+  expect choose(job, :gave_up(["a"]), attempt) fails Refusal.unreachable(["a"])
+}

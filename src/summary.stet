@@ -1,7 +1,9 @@
 // Sets the two plans side by side, with the old checker's verdict on each.
 import unicode
 import ./comparison { Attempt, Builder, Comparison }
+import ./job { Job, have_error }
 import ./plan { Plan }
+import ./safety
 import ./safety_rules as rules
 
 table title(builder: Builder) -> Str {
@@ -17,18 +19,34 @@ spec fn shows_usage(cells: [Text], builder: Builder, plan: Plan) -> Bool {
     and tubes == signed_decimal(plan.intermediates.size + plan.targets.size)
 }
 
-fn row(builder: Builder, attempt: Attempt) -> List<Text> {
+// The old checker knows nothing of the pipettes' error, so it may pass a plan that isn't safe.
+fn can_error_break(job: Job, plan: Plan) -> Bool {
+  claim result == (have_error(job.pipettes) and not rules.keeps_all(job, plan))
+
+  if not have_error(job.pipettes) { return false }
+
+  _ = safety.check(job, plan) catch _ { return true }
+  false
+}
+
+fn row(job: Job, builder: Builder, attempt: Attempt) -> List<Text> {
   claim if attempt is :planned(plan, replay) {
-    shows_usage(result, builder, plan) and (result[3] == "passed") == replay.problems.is_empty()
+    is_unsafe = have_error(job.pipettes) and not rules.keeps_all(job, plan)
+    shows_usage(result, builder, plan)
+      and (result[3] == "passed") == (replay.problems.is_empty() and not is_unsafe)
+      and (result[3] == "passed, but unsafe with pipette error")
+        == (replay.problems.is_empty() and is_unsafe)
   }
 
   match attempt {
     :gave_up(targets) => [title(builder), "-", "-", "no plan for {targets.join(", ")}"]
     :planned(plan, replay) => {
-      verdict = if replay.problems.is_empty() {
-        "passed"
-      } else {
+      verdict: Text = if not replay.problems.is_empty() {
         "FAILED: {replay.problems.join("; ")}"
+      } else if can_error_break(job, plan) {
+        "passed, but unsafe with pipette error"
+      } else {
+        "passed"
       }
 
       [title(builder), "{plan.drawn_from(:stock)} µL", "{plan.tube_count()}", verdict]
@@ -58,8 +76,8 @@ pub fn describe(comparison: Comparison) -> Text {
 
   rows: List<List<Text>> = [
     ["Plan", "Stock", "Tubes", "Old checker"],
-    row(:shared_tree, comparison.tree),
-    row(:separate_chains, comparison.chains),
+    row(comparison.chosen.job, :shared_tree, comparison.tree),
+    row(comparison.chosen.job, :separate_chains, comparison.chains),
   ]
 
   "{unicode.format_table(rows, [:left, :right, :right])}\n{conclusion(comparison.builder)}\n"

@@ -37,3 +37,14 @@ test "it says when the steps are the old builder's" {
 
     """
 }
+
+test "a plan that only error could break is marked, in either row" {
+  job = samples.tight_erring_job()
+  plan = samples.tight_erring_plan()
+  builder = each(Builder.all)
+  expect row(job, builder, replayed(plan))[3] == "passed"
+
+  tighter = each(Job { ..job, tube_capacity: 103 }, Job { ..job, stock_volume: 16 })
+  expect row(tighter, builder, replayed(plan))[3] == "passed, but unsafe with pipette error"
+  expect row(tighter, builder, replayed(plan, ["no"]))[3] == "FAILED: no"
+}
