@@ -1,7 +1,8 @@
 // Turns a volume into transfers that the pipettes can measure.
-import ./job { Pipette, PositiveVolume, Volume }
+import ./job { Pipette, PositiveVolume, Volume, have_error }
 import ./plan { Transfer }
-import ./safety_rules { can_be_measured, moved }
+import ./ruled_out { ruled_out }
+import ./safety_rules { can_be_measured, moved, total_leeway }
 
 // Whether this many fills of the pipette can add up to the volume.
 spec fn can_fill(pipette: Pipette, fills: Int, volume: Int) -> Bool {
@@ -51,6 +52,16 @@ spec fn Split.is_right(self, pipettes: [Pipette], volume: Int) -> Bool {
 }
 
 fn Split.fills(self) -> Int { @bulk.fills + (@rest?.fills else 0) }
+
+// In picoliters. It doesn't depend on how the volume is shared among the fills.
+fn Portion.error(self, pipettes: [Pipette]) -> Int {
+  pipette = pipettes.get(@pipette) else return 0
+  100 * pipette.fixed_error.units * @fills + pipette.percent_error.units * @volume
+}
+
+fn Split.error(self, pipettes: [Pipette]) -> Int {
+  @bulk.error(pipettes) + if @rest is some(rest) { rest.error(pipettes) } else { 0 }
+}
 
 fn portion(pipettes: [Pipette], at: Size, volume: Int) -> Portion? {
   require at < pipettes.size
@@ -113,9 +124,58 @@ fn split_between(pipettes: [Pipette], bulk_at: Size, rest_at: Size, volume: Volu
     else split_with_rest(pipettes, bulk_at, rest_at, volume, 0)
 }
 
-// Fewer fills come first, then one pipette before two, and then the smaller, more accurate one.
-fn rank(pipettes: [Pipette], split: Split) -> (Int, Bool, Int) {
-  (split.fills(), split.rest is not none, pipettes[split.bulk.pipette].max)
+fn split_with_most_rest(
+  pipettes: [Pipette],
+  bulk_at: Size,
+  rest_at: Size,
+  volume: Volume,
+) -> Split? {
+  require bulk_at < pipettes.size and rest_at < pipettes.size
+  claim if result is some(split) { split.is_right(pipettes, volume) }
+
+  other = pipettes[rest_at]
+  most = min(other.max, volume - pipettes[bulk_at].min)
+  for steps in reverse other.min / other.step..most / other.step + 1 {
+    rest = steps * other.step
+    if portion(pipettes, bulk_at, volume - rest) is some(bulk) {
+      return Split { bulk, rest: Portion { pipette: rest_at, volume: rest, fills: 1 } }
+    }
+  }
+
+  none
+}
+
+// Returns the same split, or a more accurate one between the same two pipettes. The error is least
+// when the rest is as small or as large as it can be, or just saves a fill of the bulk.
+fn most_accurate(
+  pipettes: [Pipette],
+  take split: Split,
+  bulk_at: Size,
+  rest_at: Size,
+  volume: Volume,
+) -> Split {
+  require bulk_at < pipettes.size and rest_at < pipettes.size
+  proved require split.is_right(pipettes, volume)
+  claim result.is_right(pipettes, volume)
+
+  if not have_error(pipettes) { return split }
+
+  bulk = pipettes[bulk_at]
+  fewest_fills = max((volume - pipettes[rest_at].max).ceil_div(bulk.max), 1)
+  for other in [
+    split_with_rest(pipettes, bulk_at, rest_at, volume, 0),
+    split_with_rest(pipettes, bulk_at, rest_at, volume, max(volume - fewest_fills * bulk.max, 0)),
+    split_with_most_rest(pipettes, bulk_at, rest_at, volume),
+  ] {
+    if other is some(found) and found.error(pipettes) < split.error(pipettes) { split = found }
+  }
+
+  split
+}
+
+// The least error comes first, then fewer fills, then one pipette before two, and then the smaller.
+fn rank(pipettes: [Pipette], split: Split) -> (Int, Int, Bool, Int) {
+  (split.error(pipettes), split.fills(), split.rest is not none, pipettes[split.bulk.pipette].max)
 }
 
 fn all_splits(pipettes: [Pipette], volume: Volume) -> List<Split> {
@@ -136,12 +196,39 @@ fn all_splits(pipettes: [Pipette], volume: Volume) -> List<Split> {
         })
 
       if other != at and split_between(pipettes, at, other, volume) is some(split) {
-        splits.push(split)
+        splits.push(most_accurate(pipettes, split, at, other, volume))
       }
     }
   }
 
   splits
+}
+
+fn best_split(pipettes: [Pipette], volume: Volume) -> Split? {
+  claim (result is not none) == any at in 0..pipettes.size { can_lead(pipettes, at, volume) }
+  claim if result is some(split) { split.is_right(pipettes, volume) }
+
+  splits = all_splits(pipettes, volume)
+  try splits.min_by(split => rank(pipettes, split))
+}
+
+// Whether the transfers that are chosen for this volume can be off by this many picoliters in all.
+pub spec fn has_error(pipettes: [Pipette], volume: Volume, error: Int) -> Bool {
+  opaque
+  if volume == 0 or not have_error(pipettes) { return error == 0 }
+
+  best_split(pipettes, volume) is some(split) and split.error(pipettes) == error
+}
+
+// Returns the error of a volume that can be measured, without working out its transfers.
+pub fn error_for(pipettes: [Pipette], volume: Volume) -> Int {
+  proved require is_measurable(pipettes, volume)
+  claim has_error(pipettes, volume, result)
+
+  if volume == 0 or not have_error(pipettes) { return 0 }
+
+  split = best_split(pipettes, volume) else ruled_out("a volume can't be measured")
+  split.error(pipettes)
 }
 
 // Shared as evenly as the dial allows, a volume puts every fill within the pipette's range.
@@ -162,6 +249,7 @@ proof fn even_shares(pipette: Pipette, fills: Int, volume: Int) {
 fn transfers_of(pipettes: [Pipette], part: Portion) -> List<Transfer> {
   proved require part.is_right(pipettes)
   claim are_transfers_for(result, pipettes, part.volume)
+  claim total_leeway(pipettes, result) == part.error(pipettes)
 
   step = pipettes[part.pipette].step
   volume = part.volume / step / part.fills * step
@@ -204,11 +292,15 @@ pub fn transfers_for(pipettes: [Pipette], volume: Volume) -> List<Transfer>? {
   // **Agreed.** It has an answer exactly when `can_measure` says so, and the answer is right.
   claim (result is not none) == is_measurable(pipettes, volume)
   claim if result is some(transfers) { are_transfers_for(transfers, pipettes, volume) }
+  claim every error: Int {
+    if result is some(transfers) and has_error(pipettes, volume, error) {
+      total_leeway(pipettes, transfers) == error
+    }
+  }
 
   if volume == 0 { return [] }
 
-  splits = all_splits(pipettes, volume)
-  best = try splits.min_by(split => rank(pipettes, split))
+  best = try best_split(pipettes, volume)
   bulk = transfers_of(pipettes, best.bulk)
   if best.rest is some(rest) { bulk + transfers_of(pipettes, rest) } else { bulk }
 }

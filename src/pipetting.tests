@@ -1,5 +1,5 @@
-import ./plan { volume_of }
-import ./samples { AnyPipette, bench, pipette }
+import ./plan { error_in, volume_of }
+import ./samples { AnyPipette, bench, erring, erring_bench, pipette }
 
 fn describe(pipettes: [Pipette], volume: Volume) -> Text {
   transfers = transfers_for(pipettes, volume) else return "can't"
@@ -61,5 +61,67 @@ test "transfers add up, can be measured, and are found whenever they exist" (
   for transfer in transfers {
     used = pipettes[transfer.pipette]
     expect used.min <= transfer.volume <= used.max and transfer.volume % used.step == 0
+  }
+}
+
+test "a volume is measured as accurately as it can be, however many fills that takes" {
+  pipettes = erring_bench([]).pipettes
+  expect describe(pipettes, 20) == "1x20 P20"
+  expect describe(pipettes, 40) == "2x20 P20"
+  expect describe(pipettes, 150) == "1x150 P200"
+  expect describe(pipettes, 220) == "1x20 P20, 1x200 P200"
+  expect describe(pipettes, 1000) == "1x1000 P1000"
+  expect error_for(pipettes, 220) == 1_800_000
+}
+
+// Tries every number of fills of one pipette, with every setting of another.
+fn least_error(pipettes: [Pipette], volume: Int) -> Int? {
+  var errors = List<Int>()
+  for at, bulk in pipettes {
+    var rests: List<(Int, Int)> = [(0, 0)]
+    for other, small in pipettes {
+      for rest in small.min..=small.max by small.step {
+        if other != at {
+          rests.push((rest, job.fill_error(small.fixed_error, small.percent_error, rest)))
+        }
+      }
+    }
+
+    for (rest, rest_error) in rests {
+      left = volume - rest
+      for fills in 1..=volume {
+        if fills * bulk.min <= left <= fills * bulk.max and left % bulk.step == 0 {
+          errors.push(
+            rest_error + 100 * bulk.fixed_error.units * fills + bulk.percent_error.units * left
+          )
+        }
+      }
+    }
+  }
+
+  errors.min()
+}
+
+type Digit = Int where 0 <= it <= 9
+data AnyErring { least: Digit, spread: u8, tenths: Digit, percent: Digit }
+
+fn AnyErring.pipette(self) -> Pipette {
+  erring(
+    pipette(@least + 1, @least + 1 + @spread % 64),
+    job.Microliters.units(1000 * @tenths),
+    job.Percent.units(10_000 * @percent),
+  )
+}
+
+test "no split has less error than the chosen one" (
+  first: AnyErring,
+  others: [AnyErring],
+  volume: u8,
+) {
+  pipettes = [first.pipette()] + others.first_items(2).map(other => other.pipette())
+  transfers = transfers_for(pipettes, volume) else return
+  expect error_in(pipettes, transfers) == error_for(pipettes, volume)
+  if volume > 0 {
+    expect error_for(pipettes, volume) == least_error(pipettes, volume)
   }
 }
