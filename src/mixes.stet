@@ -105,6 +105,7 @@ pub fn Mix.smallest_multiple(self, job: Job, usable: PositiveVolume) -> Mix? {
 // The same for the largest that takes at most `available`.
 pub fn Mix.largest_multiple(self, job: Job, available: Int) -> Mix? {
   claim if result is some(mix) { @can_leave(job, mix.total - job.tube_remainder, available) }
+  claim if result is some(mix) { mix.can_be_made(job) and mix.is_as_strong_as(self) }
 
   stride = grain(job.pipettes)
   last = min(job.tube_capacity / @total, available / @solution)
