@@ -1,5 +1,5 @@
 // Turns a volume into transfers that the pipettes can measure.
-import ./job { Pipette, PositiveVolume, Volume, have_error }
+import ./job { Pipette, PositiveVolume, Volume, fill_error, have_error, picoliters_per_ul }
 import ./plan { Transfer }
 import ./ruled_out { ruled_out }
 import ./safety_rules { can_be_measured, moved, total_leeway }
@@ -320,4 +320,18 @@ pub fn grain(pipettes: [Pipette]) -> PositiveVolume {
   }
 
   common
+}
+
+// No volume up to `most` has less error than this, as a share of itself.
+pub fn least_relative_error(pipettes: [Pipette], most: Volume) -> F64 {
+  var least = 1.0
+  for pipette in pipettes {
+    if pipette.min > most { continue }
+
+    fill = min(pipette.max, most)
+    error = fill_error(pipette.fixed_error, pipette.percent_error, fill)
+    least = min(least, F64(error) / F64(fill * picoliters_per_ul))
+  }
+
+  least
 }
