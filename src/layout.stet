@@ -2,78 +2,64 @@
 //
 // It goes from the weakest level to the strongest. By the time it reaches a level, it knows all
 // that will be drawn from it, so it can make just enough.
+import ./batches { Batch, Spread }
 import ./fraction { Fraction }
-import ./job { Job, PositiveVolume, max_volume }
+import ./job { Job, Target, picoliters_per_ul }
 import ./levels { Level, Menu }
 import ./mixes { Mix }
+import ./offers
 import ./pipetting
 import ./plan { Plan, Source, Transfer, Tube }
 import ./ruled_out { ruled_out }
 import ./safety_rules as rules
+import ./supplies { Pick, Supply, have_their_room, supplies_for }
 
 part layout_proofs
 
-// `levels` is sorted, and begins with the stock.
+// `picks` is sorted by level, and begins with the stock.
 //
 // Drawing from a weak level wastes less stock, but takes more volume, which fills more tubes.
 // `space_price` settles that. It's what a microliter of a tube is worth, in microliters of stock.
-pub data Choice { levels: List<Int>, space_price: F64 }
+pub data Choice { picks: List<Pick>, space_price: F64 }
 
 // `source` is another draft's index. It's none for the stock, and until the supply has its tubes.
-data Draft { mix: Mix, supply: Size, source_share: ProofOnly<Fraction>, source: Size? = none }
+data Draft {
+  batch: Batch,
+  supply: Size,
+  source_share: ProofOnly<Fraction>,
+  source_spread: ProofOnly<Spread>,
+  source: Size? = none,
+}
 
 pub type Layout {
   // The targets come first, and each intermediate comes after all that draw from it.
   drafts: List<Draft> = [],
   pub readonly unserved: List<Size> = [],  // the targets that none of the levels can make
   pub readonly used: Choice,               // the choice, without the levels that nothing draws from
-  stock_used: Int = 0,
+  stock_used: Int = 0,                     // by the pipettes' settings
+  shortfall: i128 = 0,                     // the picoliters of stock that are lacking, at worst
 }
 
-// A chosen level. `room` is the most that can be drawn from one tube of it.
-data Supply { level: Int, price: F64, room: Int }
-
-// Returns the chosen levels that can be made, directly or not, from the stock.
-fn supplies_for(job: Job, menu: Menu, choice: Choice) -> List<Supply> {
-  claim result.size > 0 and result[0].level == levels.stock
-  claim have_their_room(result, job, menu)
-
-  var supplies = [Supply { level: levels.stock, price: 1, room: max_volume }].list()
-  for level in choice.levels[1..] {
-    var room = 0
-    for supply in supplies {
-      invariant room == 0 or any source in supplies { source.can_supply(job, menu, level, room) }
-
-      dilution = menu.levels[level].sources.get(supply.level) else continue
-      largest = dilution.largest_multiple(job, supply.room) else continue
-      room = max(room, largest.total - job.tube_remainder)
-    }
-
-    price = menu.levels[level].strength + choice.space_price
-    if room > 0 { supplies.push(Supply { level, price, room }) }
-  }
-
-  supplies
-}
-
-// Returns the supply that can make a tube most cheaply, and its mix.
-fn cheapest(supplies: [Supply], mix_from: fn(Int) -> Mix?) -> (Size, Mix)? {
-  claim if result is some((at, mix)) {
-    at < supplies.size and mix_from(supplies[at].level) == mix and mix.solution <= supplies[at].room
+// Returns the supply that can make a tube most cheaply, and its batch.
+fn cheapest(supplies: [Supply], batch_from: fn(Supply) -> Batch?) -> (Size, Batch)? {
+  claim if result is some((at, batch)) {
+    at < supplies.size
+      and batch_from(supplies[at]) == batch
+      and batch.most_solution() <= supplies[at].room
   }
 
   claim if result is none {
     every supply in supplies {
-      if mix_from(supply.level) is some(mix) { mix.solution > supply.room }
+      if batch_from(supply) is some(batch) { batch.most_solution() > supply.room }
     }
   }
 
-  var best: (Size, Mix)? = none, lowest_price = F64.infinity()
+  var best: (Size, Batch)? = none, lowest_price = F64.infinity()
   for at, supply in supplies {
-    mix = mix_from(supply.level) else continue
-    price = F64(mix.solution) * supply.price
-    if mix.solution <= supply.room and (price < lowest_price or best is none) {
-      best = (at, mix)
+    batch = batch_from(supply) else continue
+    price = F64(batch.mix.solution) * supply.price
+    if batch.most_solution() <= supply.room and (price < lowest_price or best is none) {
+      best = (at, batch)
       lowest_price = price
     }
   }
@@ -81,57 +67,47 @@ fn cheapest(supplies: [Supply], mix_from: fn(Int) -> Mix?) -> (Size, Mix)? {
   best
 }
 
+fn Draft.new(menu: Menu, supplies: [Supply], supply: Size, batch: Batch) -> Draft {
+  source = supplies[supply]
+  Draft {
+    batch,
+    supply,
+    source_share: menu.share_at(source.pick.level),
+    source_spread: proof_only(source.spread),
+  }
+}
+
 fn draft_target(menu: Menu, supplies: [Supply], target: Size) -> Draft? {
   require target < menu.targets.size
   claim every job: Job {
     if menu.is_right(job) and result is some(draft) {
-      draft.is_new(job, menu, supplies)
-        and draft.mix.serves(job, job.targets[target], draft.source_share)
+      draft.is_new(job, menu, supplies) and draft.serves(job, job.targets[target])
     }
   }
 
   options = menu.targets[target]
-  (supply, mix) = try cheapest(supplies, level => options.get(level))
-  Draft { mix, supply, source_share: menu.share_at(supplies[supply].level) }
+  (supply, batch) =
+    try cheapest(supplies, source => options.best_from(source.pick.level, source.spread))
+  Draft(menu, supplies, supply, batch)
 }
 
 // Drafts a tube of the supply at this index, from which `load` can be drawn.
-fn draft_intermediate(
-  job: Job,
-  menu: Menu,
-  supplies: [Supply],
-  at: Size,
-  load: PositiveVolume,
-) -> Draft {
+fn draft_intermediate(job: Job, menu: Menu, supplies: [Supply], at: Size, load: Int) -> Draft {
   require 0 < at < supplies.size
   proved require menu.is_right(job) and have_their_room(supplies, job, menu)
   proved require load <= supplies[at].room
   claim result.is_new(job, menu, supplies) and result.supply < at
-  claim result.mix.total >= load + job.tube_remainder
-  claim menu.levels.get(supplies[at].level) is some(made)
-    and result.mix.gives(made.share, result.source_share)
+  claim result.batch.room(job) >= load
+  claim menu.levels.get(supplies[at].pick.level) is some(made)
+    and result.gives(made.share, supplies[at].spread)
 
-  level = menu.levels[supplies[at].level]
-  found =
-    cheapest(supplies[..at], source => (try level.sources.get(source)).smallest_multiple(job, load))
+  // The tube that gave the supply its room will do, if no smaller one is accurate enough.
+  made = supplies[at]
+  (supply, batch) = cheapest(supplies[..at], source => made.batch_from(job, menu, source, load))
+    else made.fullest
+    else ruled_out("no source can supply a level's room")
 
-  // The supply that gave this one its room can make the tube, if no cheaper one can.
-  prove every from in 0..at {
-    if supplies[from].can_supply(job, menu, supplies[at].level, supplies[at].room) {
-      found is not none
-    }
-  }
-
-  (supply, mix) = found else ruled_out("no source can supply a level's room")
-
-  source = supplies[supply].level
-  proof mixes.multiple_gives_the_same(
-    mix,
-    level.sources[source],
-    level.share,
-    menu.levels[source].share,
-  )
-  Draft { mix, supply, source_share: menu.share_at(source) }
+  Draft(menu, supplies, supply, batch)
 }
 
 // Returns the drafts that draw from a supply, largest first.
@@ -142,23 +118,24 @@ fn orders_for(drafts: [Draft], supply: Size) -> List<Size> {
   }
 
   var orders = List<Size>()
+  orders.reserve(drafts.size)
   for order, draft in drafts {
     if draft.supply == supply { orders.push(order) }
   }
 
-  orders.sort_by_int(order => -drafts[order].mix.solution)
+  orders.sort_by_int(order => -drafts[order].batch.mix.solution)
   orders
 }
 
-// Shares a supply's orders among tubes, and returns what's drawn from each. The caller has to draft
-// those tubes next, in that order.
+// Shares a supply's orders among tubes, and returns the most that's drawn from each. The caller has
+// to draft those tubes next, in that order.
 fn pack(edit drafts: [Draft], supply: Size, room: Int) -> List<Int> {
   proved require every draft in drafts {
     if draft.source is some(source) { source < drafts.size }
   }
 
   proved require every draft in drafts {
-    if draft.supply == supply { draft.mix.solution <= room }
+    if draft.supply == supply { draft.batch.most_solution() <= room }
   }
 
   claim every load in result { load <= room }
@@ -176,7 +153,7 @@ fn pack(edit drafts: [Draft], supply: Size, room: Int) -> List<Int> {
       drafts[orders[at]].source is some(source) and source >= drafts.size
     }
 
-    volume = drafts[order].mix.solution
+    volume = drafts[order].batch.most_solution()
     tube = loads.find_where(load => load + volume <= room) else loads.size
     if tube == loads.size { loads.push(0) }
     loads[tube] += volume
@@ -200,7 +177,7 @@ fn draft_tubes(
   proved require are_linked(drafts, job, targets)
     and are_open_below(drafts, job, menu, supplies, at + 1)
   claim are_linked(drafts, job, targets) and are_open_below(drafts, job, menu, supplies, at)
-  claim keeps_mixes(drafts, old drafts)
+  claim keeps_batches(drafts, old drafts)
 
   loads = pack(edit drafts, at, supplies[at].room)
   spec packed = drafts
@@ -214,7 +191,7 @@ pub fn Layout.new(job: Job, menu: Menu, choice: Choice) -> Layout {
   proved require menu.is_right(job)
   claim result.is_right(job)
 
-  supplies = supplies_for(job, menu, choice)
+  supplies = supplies_for(job, menu, choice.picks, choice.space_price)
   var drafts = List<Draft>(), unserved = List<Size>()
   drafts.reserve(menu.targets.size + supplies.size)
   for target in 0..menu.targets.size {
@@ -231,23 +208,32 @@ pub fn Layout.new(job: Job, menu: Menu, choice: Choice) -> Layout {
   }
 
   spec targets = drafts.size
-  var used = List<Int>()
+  var used = List<Pick>()
   for at in reverse 1..supplies.size {
     // Every draft that draws from a weaker supply has a tube to draw from, with enough in it.
     invariant are_linked(drafts, job, targets) and are_open_below(drafts, job, menu, supplies, at)
 
     if draft_tubes(edit drafts, job, menu, supplies, at, proof_only(targets)) {
-      used.push(supplies[at].level)
+      used.push(supplies[at].pick)
     }
   }
 
-  used.push(levels.stock)
+  used.push(supplies[0].pick)
   used.reverse()
+
+  var stock_used = 0, most_used: i128 = 0
+  for draft in drafts {
+    if draft.supply != 0 { continue }
+    stock_used += draft.batch.mix.solution
+    most_used += draft.batch.most_solution()
+  }
+
   Layout {
-    stock_used: drafts.sum(draft => if draft.supply == 0 { draft.mix.solution } else { 0 }),
+    stock_used,
+    shortfall: max(most_used - (job.stock_volume - job.stock_remainder) * picoliters_per_ul, 0),
     drafts,
     unserved,
-    used: Choice { levels: used, space_price: choice.space_price },
+    used: Choice { picks: used, space_price: choice.space_price },
   }
 }
 
@@ -256,15 +242,24 @@ pub type Cost = (Int, Int, Int)
 
 pub fn Layout.cost(self) -> Cost { (@unserved.size, @stock_used, @drafts.size) }
 
+// The same, except that a plan that may run out of stock loses to one that can't, even if its
+// settings take less.
+pub fn Layout.rank(self) -> (Int, i128, Cost) { (@unserved.size, @shortfall, @cost()) }
+
 fn transfers_for(job: Job, volume: Int) -> List<Transfer> {
   proved require pipetting.is_measurable(job.pipettes, volume)
   claim pipetting.are_transfers_for(result, job.pipettes, volume)
+  claim every error: Int {
+    if pipetting.has_error(job.pipettes, volume, error) {
+      rules.total_leeway(job.pipettes, result) == error
+    }
+  }
 
   pipetting.transfers_for(job.pipettes, volume) else ruled_out("a mix can't be measured")
 }
 
 fn Layout.tube(self, job: Job, draft: Draft) -> Tube {
-  proved require draft.mix.can_be_made(job)
+  proved require draft.batch.can_be_made(job)
   claim draft.is_made_by(result, job, @drafts.size)
 
   // A plan has its intermediates in the opposite order.
@@ -276,8 +271,8 @@ fn Layout.tube(self, job: Job, draft: Draft) -> Tube {
 
   Tube {
     source,
-    diluent: transfers_for(job, draft.mix.total - draft.mix.solution),
-    solution: transfers_for(job, draft.mix.solution),
+    diluent: transfers_for(job, draft.batch.mix.total - draft.batch.mix.solution),
+    solution: transfers_for(job, draft.batch.mix.solution),
   }
 }
 

@@ -5,7 +5,10 @@ import ./samples { bench, target, tube }
 // Lays a job out with these levels below the stock.
 fn lay_out(job: Job, shares: [Fraction], space_price: F64 = 0.001) -> Layout {
   menu = Menu(job, [ratio(1, 1)].list() + shares)
-  Layout(job, menu, Choice { levels: List.filled_by(shares.size + 1, at => at), space_price })
+  Layout(job, menu, Choice {
+    picks: List.filled_by(shares.size + 1, level => Pick { level }),
+    space_price,
+  })
 }
 
 test "two targets share a tube that's just large enough" {
@@ -34,7 +37,8 @@ test "the price of space trades stock against tubes" {
 
 test "a level that nothing draws from isn't made" {
   job = bench([target(ratio(1, 10_000))])
-  expect lay_out(job, [ratio(1, 100), ratio(1, 50_000)]).used.levels == [0, 1]
+  expect lay_out(job, [ratio(1, 100), ratio(1, 50_000)]).used.picks.map(pick => pick.level)
+    == [0, 1]
 }
 
 test "a level that can't be made serves nothing" {

@@ -3,33 +3,28 @@ part of layout
 
 spec fn drawn_from(drafts: [Draft], tube: Int) -> Int {
   drafts.sum(draft => if draft.source is some(source) and source == tube {
-    draft.mix.solution
+    draft.batch.most_solution()
   } else {
     0
   })
 }
 
-spec fn Supply.can_supply(self, job: Job, menu: Menu, level: Int, room: Int) -> Bool {
-  menu.levels.get(level) is some(made)
-    and made.sources.get(@level) is some(dilution)
-    and dilution.can_leave(job, room, @room)
+spec fn Draft.serves(self, job: Job, target: Target) -> Bool {
+  offers.serves(@batch, job, target, @source_share, @source_spread)
 }
 
-// Each supply's room is what one of the earlier ones can supply.
-spec fn have_their_room(supplies: [Supply], job: Job, menu: Menu) -> Bool {
-  every at in 1..supplies.size {
-    any source in 0..at {
-      supplies[source].can_supply(job, menu, supplies[at].level, supplies[at].room)
-    }
-  }
+// Whether its tube has this share by the settings, and really stays within this spread of it.
+spec fn Draft.gives(self, share: Fraction, spread: Spread) -> Bool {
+  @batch.mix.gives(share, @source_share) and @batch.keeps(@source_spread, spread)
 }
 
 spec fn Draft.is_from(self, job: Job, menu: Menu, supplies: [Supply]) -> Bool {
-  @mix.can_be_made(job)
+  @batch.can_be_made(job)
     and supplies.get(@supply) is some(supply)
-    and menu.levels.get(supply.level) is some(level)
+    and menu.levels.get(supply.pick.level) is some(level)
     and level.share == @source_share
-    and @mix.solution <= supply.room
+    and supply.spread == @source_spread
+    and @batch.most_solution() <= supply.room
 }
 
 spec fn Draft.is_new(self, job: Job, menu: Menu, supplies: [Supply]) -> Bool {
@@ -49,40 +44,41 @@ spec fn are_open_below(
   }
 }
 
-// Each source is a later draft, isn't a target, has the share that's expected of it, and keeps its
-// remainder.
+// Each source is a later draft, isn't a target, has the share and the spread that are expected of
+// it, and keeps its remainder.
 spec fn are_linked(drafts: [Draft], job: Job, targets: Int) -> Bool {
   0 <= targets <= drafts.size
     and (every at, draft in drafts {
       if draft.source is some(source) {
         at < source < drafts.size
           and source >= targets
-          and drafts[source].mix.gives(draft.source_share, drafts[source].source_share)
+          and drafts[source].gives(draft.source_share, draft.source_spread)
       }
     })
     and every tube in targets..drafts.size {
-      drawn_from(drafts, tube) + job.tube_remainder <= drafts[tube].mix.total
+      drawn_from(drafts, tube) <= drafts[tube].batch.room(job)
     }
 }
 
 spec fn serve_targets(drafts: [Draft], job: Job, count: Int) -> Bool {
-  count <= drafts.size and count <= job.targets.size and every at in 0..count {
-    drafts[at].mix.serves(job, job.targets[at], drafts[at].source_share)
-  }
+  count <= drafts.size
+    and count <= job.targets.size
+    and every at in 0..count { drafts[at].serves(job, job.targets[at]) }
 }
 
-spec fn keeps_mixes(drafts: [Draft], before: [Draft]) -> Bool {
+spec fn keeps_batches(drafts: [Draft], before: [Draft]) -> Bool {
   drafts.size >= before.size and every at, draft in before {
-    drafts[at].mix == draft.mix
+    drafts[at].batch == draft.batch
       and drafts[at].supply == draft.supply
       and drafts[at].source_share == draft.source_share
+      and drafts[at].source_spread == draft.source_spread
   }
 }
 
 // Only this supply's orders have moved, and they've moved to new tubes with these loads.
 spec fn is_packed(drafts: [Draft], before: [Draft], supply: Int, loads: [Int]) -> Bool {
   drafts.size == before.size
-    and keeps_mixes(drafts, before)
+    and keeps_batches(drafts, before)
     and (every at, draft in drafts {
       draft.source == before[at].source
         or (draft.supply == supply
@@ -97,7 +93,9 @@ spec fn are_finished(drafts: [Draft], job: Job) -> Bool {
   are_linked(drafts, job, job.targets.size)
     and serve_targets(drafts, job, job.targets.size)
     and every draft in drafts {
-      draft.mix.can_be_made(job) and (draft.source is not none or draft.source_share.equals(1, 1))
+      draft.batch.can_be_made(job)
+        and (draft.source is not none
+          or (draft.source_share.equals(1, 1) and draft.source_spread == batches.no_spread))
     }
 }
 
@@ -108,8 +106,14 @@ pub spec fn Layout.is_right(self, job: Job) -> Bool {
 
 // `count` is how many drafts there are.
 spec fn Draft.is_made_by(self, tube: Tube, job: Job, count: Int) -> Bool {
-  pipetting.are_transfers_for(tube.solution, job.pipettes, @mix.solution)
-    and pipetting.are_transfers_for(tube.diluent, job.pipettes, @mix.total - @mix.solution)
+  pipetting.are_transfers_for(tube.solution, job.pipettes, @batch.mix.solution)
+    and pipetting.are_transfers_for(
+      tube.diluent,
+      job.pipettes,
+      @batch.mix.total - @batch.mix.solution,
+    )
+    and rules.total_leeway(job.pipettes, tube.solution) == @batch.solution_error
+    and rules.total_leeway(job.pipettes, tube.diluent) == @batch.diluent_error
     and match tube.source {
       :stock => @source is none
       :intermediate(at) => @source is some(source) and at == count - 1 - source
@@ -150,7 +154,7 @@ proof fn intermediate_is_right(job: Job, drafts: [Draft], tubes: [Tube], plan: P
 proof fn same_is_drawn(job: Job, drafts: [Draft], tubes: [Tube], count: Int, at: Size) {
   require tubes.size == drafts.size
   require every index, draft in drafts { draft.is_made_by(tubes[index], job, count) }
-  claim rules.taken_by(tubes, :intermediate(at)) == drawn_from(drafts, count - 1 - at)
+  claim rules.most_taken_by(job, tubes, :intermediate(at)) == drawn_from(drafts, count - 1 - at)
 }
 
 proof fn target_is_right(job: Job, drafts: [Draft], tubes: [Tube], plan: Plan, at: Size) {
@@ -162,8 +166,8 @@ proof fn target_is_right(job: Job, drafts: [Draft], tubes: [Tube], plan: Plan, a
   has_its_share(job, drafts, tubes, plan, at, made)
   rules.same_value_is_near(
     job.targets[at],
-    draft.mix.solution * draft.source_share.top(),
-    draft.mix.total * draft.source_share.bottom(),
+    draft.batch.mix.solution * draft.source_share.top(),
+    draft.batch.mix.total * draft.source_share.bottom(),
     rules.numerator(tubes[at], plan.intermediates),
     rules.denominator(tubes[at], plan.intermediates),
   )
@@ -183,8 +187,8 @@ proof fn has_its_share(job: Job, drafts: [Draft], tubes: [Tube], plan: Plan, at:
   spec bottom = rules.denominator(tubes[at], earlier)
 
   claim bottom > 0
-    and draft.mix.solution * draft.source_share.top() * bottom
-      == top * (draft.mix.total * draft.source_share.bottom())
+    and draft.batch.mix.solution * draft.source_share.top() * bottom
+      == top * (draft.batch.mix.total * draft.source_share.bottom())
 
   prove draft.is_made_by(tubes[at], job, drafts.size)
   if tubes[at].source is :intermediate(source) {
@@ -193,16 +197,17 @@ proof fn has_its_share(job: Job, drafts: [Draft], tubes: [Tube], plan: Plan, at:
     spec above_top = rules.numerator(tubes[index], plan.intermediates[..source])
     spec above_bottom = rules.denominator(tubes[index], plan.intermediates[..source])
     prove earlier[source] == tubes[index] and earlier[..source] == plan.intermediates[..source]
-    prove above.mix.gives(draft.source_share, above.source_share)
+    prove above.batch.mix.gives(draft.source_share, above.source_share)
     has_its_share(job, drafts, tubes, plan, index, source)
     fraction.same_value(
       draft.source_share.top(),
       draft.source_share.bottom(),
-      above.mix.solution * above.source_share.top(),
-      above.mix.total * above.source_share.bottom(),
+      above.batch.mix.solution * above.source_share.top(),
+      above.batch.mix.total * above.source_share.bottom(),
       above_top,
       above_bottom,
     )
-    prove top == draft.mix.solution * above_top and bottom == draft.mix.total * above_bottom
+    prove top == draft.batch.mix.solution * above_top
+      and bottom == draft.batch.mix.total * above_bottom
   }
 }

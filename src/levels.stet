@@ -1,7 +1,9 @@
 // The concentrations that an intermediate tube may have, and what can be made from each.
+import ./batches { Batch, Spread }
 import ./fraction { Fraction, ratio }
 import ./job { Job, Target }
 import ./mixes { Mix }
+import ./offers { Offer, all_serve }
 
 // Dilutions of 1 in these numbers, times or over any power of ten, are easy to read on a label.
 // They have only small factors, so most can be made exactly from each other.
@@ -19,15 +21,27 @@ pub data Level {
   share: Fraction,
   strength: F64,           // the share, roughly
   sources: Map<Int, Mix>,  // the dilution from each stronger level, in lowest terms
+  first_source: Int,       // no stronger level is one of them
 }
 
-// `targets` has, for each target, its mix from each level that can make it.
-pub data Menu { levels: List<Level>, targets: List<Map<Int, Mix>> }
+// In a long series, most levels are out of reach, and aren't worth looking up.
+pub fn Level.dilution_from(self, source: Int) -> Mix? {
+  if source < @first_source { none } else { @sources.get(source) }
+}
 
-// Whether each of the mixes makes the target from its level.
-pub spec fn all_serve(options: Map<Int, Mix>, job: Job, target: Target, levels: [Level]) -> Bool {
-  every level, mix in options {
-    levels.get(level) is some(source) and mix.serves(job, target, source.share)
+// A target's offers from each level, starting at `first`. It's the search's busiest lookup.
+pub data Options { first: Int, offers: List<List<Offer>> }
+
+pub fn Options.best_from(self, level: Int, spread: Spread) -> Batch? {
+  offers.best_for(try @offers.get(level - @first), spread)
+}
+
+pub data Menu { levels: List<Level>, targets: List<Options> }
+
+// Whether each of the offers makes the target from its level.
+pub spec fn Options.are_for(self, job: Job, target: Target, levels: [Level]) -> Bool {
+  every at, found in @offers {
+    levels.get(@first + at) is some(source) and all_serve(found, job, target, source.share)
   }
 }
 
@@ -43,7 +57,7 @@ pub spec fn are_exact(levels: [Level]) -> Bool {
 pub spec fn Menu.is_right(self, job: Job) -> Bool {
   are_exact(@levels)
     and @targets.size == job.targets.size
-    and every at, options in @targets { all_serve(options, job, job.targets[at], @levels) }
+    and every at, options in @targets { options.are_for(job, job.targets[at], @levels) }
 }
 
 pub fn Menu.share_at(self, level: Int) -> ProofOnly<Fraction> {
@@ -80,34 +94,26 @@ pub fn round_shares(job: Job) -> List<Fraction> {
   }
 }
 
-// Calls `make` for each level that's at least as strong as `share`, and not hopelessly stronger.
-fn mixes_for(
-  job: Job,
-  shares: [Fraction],
-  share: Fraction,
-  make: fn(Fraction) -> Mix?,
-) -> Map<Int, Mix> {
-  claim every level, mix in result { 0 <= level < shares.size and make(shares[level]) == mix }
+// Returns the range of levels that are at least as strong as `share`, and not hopelessly stronger.
+fn levels_above(job: Job, shares: [Fraction], share: Fraction) -> (Int, Int) {
+  claim 0 <= result.0 <= result.1 <= shares.size
 
   // One step dilutes by at most a tube's capacity, and a tolerance less than doubles that.
   strongest = share.mul(ratio(2 * job.tube_capacity, 1))
-  first = shares.partition_point(source => strongest.is_at_most(source))
   end = shares.partition_point(source => share.is_at_most(source))
-
-  var found = Map<Int, Mix>()
-  for level in first..end {
-    if make(shares[level]) is some(mix) { found[level] = mix }
-  }
-
-  found
+  (shares[..end].partition_point(source => strongest.is_at_most(source)), end)
 }
 
-fn mixes_for_target(job: Job, shares: [Fraction], target: Target) -> Map<Int, Mix> {
-  claim every level, mix in result {
-    shares.get(level) is some(source) and mix.serves(job, target, source)
+fn options_for(job: Job, shares: [Fraction], target: Target) -> Options {
+  claim every at, found in result.offers {
+    shares.get(result.first + at) is some(source) and all_serve(found, job, target, source)
   }
 
-  mixes_for(job, shares, target.share, source => mixes.for_target(job, target, source))
+  (first, end) = levels_above(job, shares, target.share)
+  Options {
+    first,
+    offers: shares[first..end].map(source => offers.for_target(job, target, source)),
+  }
 }
 
 fn sources_for(job: Job, shares: [Fraction], share: Fraction) -> Map<Int, Mix> {
@@ -115,7 +121,13 @@ fn sources_for(job: Job, shares: [Fraction], share: Fraction) -> Map<Int, Mix> {
     shares.get(level) is some(source) and mix.gives(share, source)
   }
 
-  mixes_for(job, shares, share, source => exact_mix(job, share, source))
+  (first, end) = levels_above(job, shares, share)
+  var found = Map<Int, Mix>()
+  for level in first..end {
+    if exact_mix(job, share, shares[level]) is some(mix) { found[level] = mix }
+  }
+
+  found
 }
 
 fn exact_mix(job: Job, share: Fraction, source: Fraction) -> Mix? {
@@ -139,20 +151,25 @@ pub fn Menu.new(job: Job, shares: [Fraction]) -> Menu {
     }
 
     sources = sources_for(job, shares[..at], share)
-    levels.push(Level { share, strength: share.to_float(), sources })
+    levels.push(Level {
+      share,
+      strength: share.to_float(),
+      sources,
+      first_source: sources.keys().min() else at,
+    })
   }
 
-  Menu { levels, targets: job.targets.map(target => mixes_for_target(job, shares, target)) }
+  Menu { levels, targets: job.targets.map(target => options_for(job, shares, target)) }
 }
 
-// Returns a target's mixes from just these levels.
-pub fn Menu.mixes_from(self, job: Job, chosen: [Int], target: Target) -> Map<Int, Mix> {
-  claim all_serve(result, job, target, @levels)
+// Returns a target's offers from just these levels.
+pub fn Menu.options_from(self, job: Job, chosen: [Int], target: Target) -> Options {
+  claim result.are_for(job, target, @levels)
 
-  var found = Map<Int, Mix>()
+  var found = List.filled(@levels.size, List<Offer>())
   for level in chosen {
-    if mixes.for_target(job, target, @levels[level].share) is some(mix) { found[level] = mix }
+    found[level] = offers.for_target(job, target, @levels[level].share)
   }
 
-  found
+  Options { first: 0, offers: found }
 }

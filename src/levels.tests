@@ -16,7 +16,12 @@ test "a menu lists what each level and each target can be made from" {
   expect menu.levels[stock].sources.is_empty()
   expect menu.levels[1].sources == Map.of_pairs([(stock, Mix { solution: 1, total: 100 })])
   expect menu.levels[2].sources == Map.of_pairs([(1, Mix { solution: 1, total: 25 })])
-  expect menu.targets[0].keys() == [stock, 1]
-  expect menu.targets[1]
-    == Map.of_pairs([(1, Mix { solution: 2, total: 1000 }), (2, Mix { solution: 6, total: 120 })])
+
+  mixes_for = [0, 1].map(
+    target => [stock, 1, 2].map(
+      level => menu.targets[target].best_from(level, batches.no_spread)?.mix
+    )
+  )
+  expect mixes_for[0].map(mix => mix is not none) == [true, true, false]
+  expect mixes_for[1] == [none, Mix { solution: 2, total: 1000 }, Mix { solution: 6, total: 120 }]
 }

@@ -28,6 +28,10 @@ pub spec fn serves(
       <= wanted * (hundred_percent + target.tolerance.units) * batch.total_when_strongest()
 }
 
+pub spec fn all_serve(offers: [Offer], job: Job, target: Target, source: Fraction) -> Bool {
+  every offer in offers { serves(offer.batch, job, target, source, offer.allows) }
+}
+
 // Returns none unless the batch can make the target from a source that has no error.
 fn offer_of(job: Job, target: Target, source: Fraction, batch: Batch) -> Offer? {
   proved require batch.is_measured(job)
@@ -132,16 +136,15 @@ fn widest(
 const least_gain = 0.002
 
 // Returns offers that each take more solution than the one before, and allow a wider spread.
-// `source` is a share of the stock. Returns none if there aren't any.
-pub fn for_target(job: Job, target: Target, source: Fraction) -> List<Offer>? {
-  claim if result is some(found) {
-    every offer in found { serves(offer.batch, job, target, source, offer.allows) }
-  }
+// `source` is a share of the stock.
+pub fn for_target(job: Job, target: Target, source: Fraction) -> List<Offer> {
+  claim all_serve(result, job, target, source)
 
   // No less solution than this would do, even with no error.
-  first = try mixes.for_target(job, target, source)
+  first = mixes.for_target(job, target, source) else return []
   if not have_error(job.pipettes) {
-    return [try offer_of(job, target, source, Batch(job, first))]
+    only = offer_of(job, target, source, Batch(job, first)) else return []
+    return [only]
   }
 
   dilution = target.share.div(source).to_float()
@@ -166,7 +169,7 @@ pub fn for_target(job: Job, target: Target, source: Fraction) -> List<Offer>? {
     solution += max((solution - first.solution) / samples, 1).round_up(grain)
   }
 
-  if found.is_empty() { none } else { found }
+  found
 }
 
 // Returns the offer that takes the least solution from a tube with this spread.

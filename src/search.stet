@@ -5,11 +5,13 @@
 import random { Rng }
 import ./bridges
 import ./fraction { ratio }
-import ./job { Job, Target }
+import ./job { Job, Percent, PositiveVolume, Target, have_error, max_volume }
 import ./layout { Choice, Layout }
 import ./levels { Menu }
+import ./pipetting
 import ./plan { Plan }
 import ./safety_rules
+import ./supplies { Pick, every_level }
 
 // The targets that the search found no way to make.
 pub data Unreachable { targets: List<Size> }
@@ -22,56 +24,82 @@ const default_effort = 8000
 
 const history_size = 100
 
-type Change = add | drop | move | move_with_weaker | reprice
+type Change = add | drop | move | move_with_weaker | reprice | resize | reroute
 
-fn change(edit choice: Choice, menu: Menu, edit rng: Rng) {
-  kind = if choice.levels.size == 1 { Change.add } else { Change.all[rng.below(Change.all.size)] }
-  at = 1 + rng.below(max(choice.levels.size - 1, 1))
+// These two only matter if the pipettes have error. They come last.
+const accuracy_changes = 2
+
+// Every order of magnitude is as likely.
+fn any_aliquot(job: Job, edit rng: Rng) -> PositiveVolume {
+  least = F64(pipetting.least_volume(job.pipettes))
+  (least * (F64(job.tube_capacity) / least).pow(rng.float())).round().to_int_clamped(1, max_volume)
+}
+
+fn nearby_aliquot(aliquot: PositiveVolume, edit rng: Rng) -> PositiveVolume {
+  step = 1 + rng.below(1 + (aliquot >> rng.below(6)))
+  (if rng.below(2) == 0 { aliquot + step } else { aliquot - (step + 1) / 2 }).clamp(1, max_volume)
+}
+
+fn new_pick(job: Job, menu: Menu, edit rng: Rng) -> Pick {
+  level = rng.below(menu.levels.size)
+  if not have_error(job.pipettes) { return Pick { level } }
+
+  Pick { level, source: rng.below(2 * level + 1), aliquot: any_aliquot(job, edit rng) }
+}
+
+fn change(edit choice: Choice, job: Job, menu: Menu, edit rng: Rng) {
+  kinds = Change.all.size - if have_error(job.pipettes) { 0 } else { accuracy_changes }
+  kind = if choice.picks.size == 1 { Change.add } else { Change.all[rng.below(kinds)] }
+  at = 1 + rng.below(max(choice.picks.size - 1, 1))
   distance = rng.below(2 * levels.per_decade + 1) - levels.per_decade
   match kind {
-    :add => choice.levels.push(rng.below(menu.levels.size))
-    :drop => _ = choice.levels.remove(at)
-    :move => choice.levels[at] += distance
-    :move_with_weaker => for edit level in choice.levels[at..] { level += distance }
+    :add => choice.picks.push(new_pick(job, menu, edit rng))
+    :drop => _ = choice.picks.remove(at)
+    :move => choice.picks[at].level += distance
+    :move_with_weaker => for edit pick in choice.picks[at..] { pick.level += distance }
     :reprice => choice.space_price = space_prices[rng.below(space_prices.size)]
+    :resize => choice.picks[at].aliquot = nearby_aliquot(choice.picks[at].aliquot, edit rng)
+    :reroute => choice.picks[at].source = choice.picks[rng.below(at)].level
   }
 
-  choice.levels.retain(level => 0 <= level < menu.levels.size)
-  choice.levels.sort()
-  choice.levels.dedup()
+  choice.picks.retain(pick => 0 <= pick.level < menu.levels.size)
+  choice.picks.sort_by_int(pick => pick.level)
+  choice.picks.dedup_by(pick => pick.level)
 }
 
-fn every_level(menu: Menu, space_price: F64) -> Choice {
-  Choice { levels: List.filled_by(menu.levels.size, level => level), space_price }
-}
-
-fn climb(job: Job, menu: Menu, space_price: F64, effort: Int, edit rng: Rng) -> Layout {
+fn climb(job: Job, menu: Menu, start: Choice, effort: Int, edit rng: Rng) -> Layout {
   proved require menu.is_right(job)
   claim result.is_right(job)
 
-  var best = Layout(job, menu, every_level(menu, space_price))
+  var best = Layout(job, menu, start)
   var current = best.used, cost = best.cost()
   var history = List.filled(history_size, cost)
 
   for step in 0..effort {
     var choice = copy current
-    for _ in 0..=rng.below(3) { change(edit choice, menu, edit rng) }
+    for _ in 0..=rng.below(3) { change(edit choice, job, menu, edit rng) }
 
+    // The path doesn't depend on how much stock there is, so a refusal's amount will be enough.
     tried = Layout(job, menu, choice)
     if tried.cost() <= cost or tried.cost() <= history[step % history_size] {
       current = tried.used
       cost = tried.cost()
-      if cost < best.cost() { best = tried }
     }
 
+    if tried.rank() < best.rank() { best = tried }
     history[step % history_size] = cost
   }
 
   best
 }
 
-// Taking the least solution can leave a target at the edge of its tolerance, with no room for a
-// pipette's own error. This moves each one closer, where that costs no stock and no tube.
+// The tolerances to try, in thirtieths of a target's own. Error leaves less of it to spare.
+fn stricter_shares(job: Job) -> List<Int> {
+  if have_error(job.pipettes) { [3, 6, 10, 14, 18, 21, 24, 27] } else { [3, 10] }
+}
+
+// Taking the least solution can leave a target at the edge of its tolerance. This moves each one
+// closer, where that costs no stock and no tube.
 fn sharpen(job: Job, take menu: Menu, take best: Layout) -> Layout {
   proved require menu.is_right(job) and best.is_right(job)
   claim result.is_right(job)
@@ -79,12 +107,12 @@ fn sharpen(job: Job, take menu: Menu, take best: Layout) -> Layout {
   for at, target in job.targets {
     invariant menu.is_right(job) and best.is_right(job)
 
-    for divisor in [10, 3] {
-      stricter = Target { ..target, tolerance: target.tolerance.div(divisor, :down) }
-      options = menu.mixes_from(job, best.used.levels, stricter)
+    for share in stricter_shares(job) {
+      stricter = Target { ..target, tolerance: Percent.units(target.tolerance.units * share / 30) }
+      options = menu.options_from(job, best.used.picks.map(pick => pick.level), stricter)
       before = replace(edit menu.targets[at], options)
       tried = Layout(job, menu, best.used)
-      if tried.cost() <= best.cost() {
+      if tried.rank() <= best.rank() {
         best = tried
         break
       }
@@ -99,7 +127,7 @@ fn sharpen(job: Job, take menu: Menu, take best: Layout) -> Layout {
 fn unserved_by(job: Job, menu: Menu) -> List<Size> {
   proved require menu.is_right(job)
 
-  Layout(job, menu, every_level(menu, 0)).unserved
+  Layout(job, menu, Choice { picks: every_level(job, menu), space_price: 0 }).unserved
 }
 
 // Returns a menu of the round levels, with bridges to any targets that those can't reach.
@@ -130,7 +158,10 @@ pub fn shared_plan(job: Job, effort: Int = default_effort) -> Plan {
   if not unserved.is_empty() { fail Unreachable { targets: unserved } }
 
   var rng = random.new(1)
-  layouts = space_prices.map(space_price => climb(job, menu, space_price, effort, edit rng))
-  best = layouts.min_by(each => each.cost()) else panic("there's a layout for each price")
+  picks = every_level(job, menu)
+  layouts = space_prices.map(
+    space_price => climb(job, menu, Choice { picks: copy picks, space_price }, effort, edit rng)
+  )
+  best = layouts.min_by(each => each.rank()) else panic("there's a layout for each price")
   sharpen(job, menu, best).plan(job)
 }

@@ -1,7 +1,7 @@
-import ./job { Tolerance, max_volume }
+import ./job { Microliters, Tolerance }
 import ./old_module { OldModule, Replay }
 import ./safety
-import ./samples { AnyPipette, bench, target, tube }
+import ./samples { AnyPipette, bench, erring, erring_bench, pipette, target, tube }
 
 // Returns the stock and the tubes that the plan uses, once it has passed the check.
 fn usage(job: Job) -> (Int, Int) {
@@ -22,7 +22,7 @@ test "it branches where a tube can only serve a few others" {
   job = Job {
     ..bench(List.filled_by(40, at => target(ratio(1, 1000 + 10 * at)))),
     tube_capacity: 200,
-    pipettes: [samples.pipette(20, 200)],
+    pipettes: [pipette(20, 200)],
   }
 
   expect usage(job) == (20, 47)
@@ -35,7 +35,11 @@ test "it does as well as trying every pair of levels" {
   (stock, tubes) = usage(job)
   for first in 1..menu.levels.size {
     for second in first + 1..menu.levels.size {
-      choice = Choice { levels: [levels.stock, first, second], space_price: 1e-3 }
+      choice = Choice {
+        picks: [levels.stock, first, second].map(level => Pick { level }),
+        space_price: 1e-3,
+      }
+
       expect (0, stock, tubes) <= Layout(job, menu, choice).cost()
     }
   }
@@ -86,13 +90,12 @@ table Strictness | tolerance: Tolerance {
 
 data AnyTarget { a: Small, b: Small, decades: Decades, volume: Small, strictness: Strictness }
 
-test "any plan that it finds is safe, and it finds one if the old builder does" (
+fn any_job(
   pipettes: (AnyPipette, AnyPipette?),
   targets: (AnyTarget, [AnyTarget]),
   remainder: Small?,
   spare: Spare,
-) {
-  set_time_limit(120s)
+) -> Job {
   var job = bench(([targets.0] + targets.1.first_items(5)).map(any_target => {
     AnyTarget { a, b, decades, volume, strictness } = any_target
     target(ratio(min(a, b), max(a, b) * 10.pow(decades)), volume, strictness.tolerance)
@@ -106,7 +109,17 @@ test "any plan that it finds is safe, and it finds one if the old builder does" 
   job.tube_capacity = job.tube_remainder + 40 + spare
   job.pipettes = [pipettes.0.pipette()]
   if pipettes.1 is some(second) { job.pipettes.push(second.pipette()) }
+  job
+}
 
+test "any plan that it finds is safe, and it finds one if the old builder does" (
+  pipettes: (AnyPipette, AnyPipette?),
+  targets: (AnyTarget, [AnyTarget]),
+  remainder: Small?,
+  spare: Spare,
+) {
+  set_time_limit(120s)
+  job = any_job(pipettes, targets, remainder, spare)
   plan = shared_plan(job, effort: 20) catch _ {
     expect OldModule.build_chains(job) fails old_module.NoChain { .. }
     return
@@ -115,4 +128,73 @@ test "any plan that it finds is safe, and it finds one if the old builder does" 
   expect safety.check(job, plan).plan == plan
   expect OldModule.replay(job, plan)
     == Replay { problems: [], stock_used: plan.drawn_from(:stock), tubes_used: plan.tube_count() }
+}
+
+type Digit = Int where 0 <= it <= 9
+
+test "any plan that it finds is safe however the pipettes err, and passes the old checker" (
+  pipettes: (AnyPipette, AnyPipette?),
+  errors: [(Digit, Digit); 2],
+  targets: (AnyTarget, [AnyTarget]),
+  remainder: Small?,
+  spare: Spare,
+) {
+  set_time_limit(120s)
+  var job = any_job(pipettes, targets, remainder, spare)
+  for at, edit each_pipette in job.pipettes {
+    (fixed, percent) = errors[at]
+    each_pipette =
+      erring(each_pipette, Microliters.units(fixed.pow(4)), Percent.units(percent.pow(6)))
+  }
+
+  plan = shared_plan(job, effort: 20) catch _ { return }
+  expect safety.check(job, plan).plan == plan
+  expect OldModule.replay(job, plan).problems == []
+}
+
+fn half_log_series(tolerance: Tolerance) -> Job {
+  erring_bench(
+    [1_000_000, 300_000, 100_000, 30_000, 10_000, 3000, 1000, 300].map(
+      parts => target(ratio(parts, 100_000_000), 200, tolerance)
+    )
+  )
+}
+
+// The targets and a remainder hold more than 3 µL of stock. No one tube can reach the weakest.
+test "it finds the least stock for a series that error would otherwise spoil" {
+  expect usage(half_log_series(10)) == (4, 10)
+}
+
+test "it takes larger volumes as the tolerance tightens, until none would do" {
+  expect usage(half_log_series(6)).0 <= 9
+
+  // The weakest takes three dilutions, and each can be at least 1.7% off.
+  expect shared_plan(half_log_series(5)) fails Unreachable { .. }
+}
+
+test "it finds a plan that error can take exactly to every limit" {
+  expect shared_plan(samples.tight_erring_job()) == samples.tight_erring_plan()
+}
+
+test "it uses an accurate pipette where a nearer one would miss" {
+  job = Job {
+    ..bench([target(ratio(1, 10_000), 100, 0)]),
+    pipettes: [erring(pipette(2, 1000), 0, 1), pipette(9, 9)],
+  }
+
+  expect usage(job) == (9, 2)
+}
+
+test "it takes more stock by the settings if the least could run out" {
+  // Each fill can take 2 µL more than it's set to, so fewer fills from the stock are safer.
+  job = Job {
+    ..bench(List.filled(8, target(ratio(1, 2), 100, 30))),
+    pipettes: [erring(pipette(5, 1000), 2)],
+  }
+
+  expect usage(job) == (368, 8)
+
+  // That needs 368 + 8 * 2 + 5 µL at worst.
+  expect usage(Job { ..job, stock_volume: 389 }) == (368, 8)
+  expect usage(Job { ..job, stock_volume: 388 }) == (380, 9)
 }
