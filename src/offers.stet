@@ -87,8 +87,14 @@ fn Window.diluents(
   )
 }
 
-// Every volume is tried in a range of up to this many. A longer one is sampled.
-const samples = 1000
+// Every volume is tried up to this many times the pipettes' grain. Larger ones are only sampled.
+const all_tried_up_to = 2000
+
+// Returns how far apart the volumes are tried around `volume`, to cover `span` in a few tries.
+fn stride_for(job: Job, volume: Int, span: Int) -> Int {
+  grain = pipetting.grain(job.pipettes)
+  if volume <= all_tried_up_to * grain { grain } else { max(span / 32, 1).round_up(grain) }
+}
 
 // Returns the batch of this much solution that has the widest margin, if that's at least `margin`.
 fn widest(
@@ -108,11 +114,10 @@ fn widest(
   solution_error = error_for(job.pipettes, solution)
   error = F64(solution_error) / F64(picoliters_per_ul)
   (first, last) = window.diluents(job, target, solution, error, margin)
-  grain = pipetting.grain(job.pipettes)
-  stride = max((last - first) / samples, 1).round_up(grain)
+  stride = stride_for(job, last, last - first)
 
   var best: Batch? = none, to_beat = margin
-  for diluent in first.round_up(grain)..=last by stride {
+  for diluent in first.round_up(pipetting.grain(job.pipettes))..=last by stride {
     if not can_measure(job.pipettes, diluent) { continue }
 
     batch = Batch {
@@ -155,7 +160,6 @@ pub fn for_target(job: Job, target: Target, source: Fraction) -> List<Offer> {
     least_error: pipetting.least_relative_error(job.pipettes, job.tube_capacity),
   }
 
-  grain = pipetting.grain(job.pipettes)
   last = (F64(job.tube_capacity) * window.high).ceil().to_int_clamped(0, job.tube_capacity)
   var found = List<Offer>(), solution: Int = first.solution, margin = 1 - 1e-12
   while solution <= last {
@@ -166,7 +170,7 @@ pub fn for_target(job: Job, target: Target, source: Fraction) -> List<Offer> {
       margin = window.margin(batch) + least_gain * tolerance
     }
 
-    solution += max((solution - first.solution) / samples, 1).round_up(grain)
+    solution += stride_for(job, solution, solution - first.solution)
   }
 
   found

@@ -78,6 +78,19 @@ fn portion(pipettes: [Pipette], at: Size, volume: Int) -> Portion? {
   Portion { pipette: at, volume, fills }
 }
 
+// Returns the largest volume up to `limit` that the pipette can move, or 0.
+fn most_movable(pipette: Pipette, limit: Volume) -> Int {
+  claim 0 <= result <= limit
+  claim every more in result + 1..=limit { not can_move(pipette, more) }
+
+  min(limit / pipette.step * pipette.step, limit / pipette.min * pipette.max)
+}
+
+// Returns the smallest from `limit` up.
+fn least_movable(pipette: Pipette, limit: Volume) -> Int {
+  max(limit.round_up(pipette.step), limit.ceil_div(pipette.max) * pipette.min)
+}
+
 // Finds the smallest rest, from `least` up, that leaves a bulk that can be measured.
 fn split_with_rest(
   pipettes: [Pipette],
@@ -97,8 +110,9 @@ fn split_with_rest(
 
   other = pipettes[rest_at]
   most = min(other.max, volume - pipettes[bulk_at].min)
-  for rest in max(other.min, least.round_up(other.step))..=most by other.step {
-    invariant rest % other.step == 0
+  var rest = max(other.min, least.round_up(other.step))
+  while rest <= most {
+    invariant rest % other.step == 0 and rest >= other.min
     invariant if least == 0 {
       every less in 1..rest {
         not (can_fill(other, 1, less) and can_move(pipettes[bulk_at], volume - less))
@@ -108,6 +122,8 @@ fn split_with_rest(
     if portion(pipettes, bulk_at, volume - rest) is some(bulk) {
       return Split { bulk, rest: Portion { pipette: rest_at, volume: rest, fills: 1 } }
     }
+
+    rest = (volume - most_movable(pipettes[bulk_at], volume - rest - 1)).round_up(other.step)
   }
 
   none
@@ -134,12 +150,15 @@ fn split_with_most_rest(
   claim if result is some(split) { split.is_right(pipettes, volume) }
 
   other = pipettes[rest_at]
-  most = min(other.max, volume - pipettes[bulk_at].min)
-  for steps in reverse other.min / other.step..most / other.step + 1 {
-    rest = steps * other.step
+  var least_bulk = max(volume - other.max, 1)
+  while least_bulk <= volume {
+    rest = (volume - least_movable(pipettes[bulk_at], least_bulk)) / other.step * other.step
+    if not other.min <= rest <= other.max { break }
     if portion(pipettes, bulk_at, volume - rest) is some(bulk) {
       return Split { bulk, rest: Portion { pipette: rest_at, volume: rest, fills: 1 } }
     }
+
+    least_bulk = volume - rest + 1
   }
 
   none

@@ -125,3 +125,10 @@ test "no split has less error than the chosen one" (
     expect error_for(pipettes, volume) == least_error(pipettes, volume)
   }
 }
+
+test "a large pipette's settings aren't tried one by one" {
+  pipettes = [erring(pipette(300_000_000, 300_000_000), 1), erring(pipette(1, 250_000_000), 0, 1)]
+  for rest in 249_999_000..250_000_000 {
+    expect error_for(pipettes, 600_000_000 + rest) == 2_000_000 + 10_000 * rest
+  }
+}
