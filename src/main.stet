@@ -6,7 +6,7 @@ import glue
 import io
 import system
 import ./comparison { Refusal }
-import ./job { Job }
+import ./job { Job, have_error }
 import ./job_file
 import ./steps
 import ./summary
@@ -37,14 +37,20 @@ fn read_job(file: cli.File?) -> Job {
 }
 
 fn explain(job: Job, refusal: Refusal) -> Failure {
+  (better, extras) = if have_error(job.pipettes) {
+    ("more accurate", "its remainder and the pipettes' error")
+  } else {
+    ("finer", "its remainder")
+  }
+
   match refusal {
     :unreachable(targets) => Failure {
       problem: :no_plan,
-      message: "found no way to make {targets.join(", ")}. A wider tolerance, a larger tube or a finer pipette may help",
+      message: "found no way to make {targets.join(", ")}. A wider tolerance, a larger tube or a {better} pipette may help",
     }
     :too_little_stock(needed) => Failure {
       problem: :no_plan,
-      message: "the best plan found needs {needed} µL of stock, counting its remainder, but there's only {job.stock_volume} µL",
+      message: "the best plan found needs {needed} µL of stock, counting {extras}, but there's only {job.stock_volume} µL",
     }
     :rejected_by_old_checker(problems) => Failure {
       problem: :old_module,
