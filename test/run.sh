@@ -24,6 +24,10 @@ expect_exit 0 "$PROGRAM" "$examples/assay.json"
 expect_text out 'Shared tree       2 µL      4  passed'
 expect_text out 'Separate chains   7 µL      7  passed'
 
+expect_exit 0 "$PROGRAM" "$examples/errors.json"
+expect_text out 'at worst'
+expect_text out 'passed, but unsafe with pipette error'
+
 expect_exit 2 "$PROGRAM" missing
 expect_text err 'no such file or folder'
 

@@ -1,0 +1,56 @@
+#!/usr/bin/env python3
+"""Follows the built program's steps with pipettes that err as badly as they may."""
+import math
+import random
+import re
+
+from following import MOLAR, check, check_with_error, dilute, job_for, random_job
+
+
+def check_to_the_last_drop_with_error(job):
+    """Checks that the stock that a refusal asks for is enough at worst, and a microliter less isn't."""
+
+    def with_stock(volume):
+        return {**job, "stock": {**job["stock"], "volume_ul": volume}}
+
+    remainder = job["stock"]["remainder_ul"]
+    needed = int(re.search(r"needs (\d+) µL", dilute(with_stock(remainder + 1)).stderr)[1])
+    check(with_stock(needed))
+    steps = dilute(with_stock(needed)).stdout.split("\n\n")[1].splitlines()
+    assert math.ceil(check_with_error(job, steps)[1]) + remainder == needed, job
+    assert f"needs {needed} µL" in dilute(with_stock(needed - 1)).stderr, job
+
+
+def with_errors(job, errors):
+    pipettes = [
+        {**pipette, "error_ul": fixed, "error_percent": percent}
+        for pipette, (fixed, percent) in zip(job["pipettes"], errors)
+    ]
+    return {**job, "pipettes": pipettes}
+
+
+def erring_job_for(concentrations, capacity=1500):
+    job = job_for(concentrations, tolerance=10, capacity=capacity)
+    del job["pipettes"][2]["step_ul"]
+    return with_errors(job, [(0.1, 0.5), (0.4, 0.6), (2, 0.6)])
+
+
+half_logs = ["100 uM", "30 uM", "10 uM", "3 uM", "1 uM", "300 nM", "100 nM", "30 nM"]
+assert check(erring_job_for(half_logs)) == ((4, 10), None)
+
+# These have to be planned within ten seconds.
+plate = [f"{100_000 * 0.0003 ** (at / 95):.2f} nM" for at in range(96)]
+check(erring_job_for(plate), timeout=10)
+
+check(erring_job_for(plate[::8], capacity=1_000_000_000))
+
+random.seed(1)
+for _ in range(10):
+    job = random_job(MOLAR)
+    for target in job["targets"]:
+        target["tolerance_percent"] = random.choice([20, 33.3333, 90])
+    errors = [(random.choice([0.0001, 0.05, 0.2]), random.choice([0, 0.3, 1])) for _ in job["pipettes"]]
+    check_to_the_last_drop_with_error(with_errors(job, errors))
+
+    # Errors of 0 are the same as none.
+    assert dilute(with_errors(job, [(0, 0)] * 3)).stdout == dilute(job).stdout, job
