@@ -1,7 +1,8 @@
 // A mix as the pipettes really make it, and how far that can take a tube from its concentration.
+import ./gauge { Gauge }
 import ./job { Job, PositiveVolume, picoliters_per_ul }
 import ./mixes { Mix }
-import ./pipetting { error_for, has_error }
+import ./pipetting { has_error }
 
 pub const billion = 1_000_000_000
 
@@ -51,14 +52,14 @@ pub spec fn Batch.is_measured(self, job: Job) -> Bool {
 
 pub spec fn Batch.can_be_made(self, job: Job) -> Bool { @is_measured(job) and @fits(job) }
 
-pub fn Batch.new(job: Job, mix: Mix) -> Batch {
-  proved require mix.can_be_made(job)
+pub fn Batch.new(job: Job, gauge: Gauge, mix: Mix) -> Batch {
+  proved require gauge.is_for(job) and mix.can_be_made(job)
   claim result.mix == mix and result.is_measured(job)
 
   Batch {
     mix,
-    solution_error: error_for(job.pipettes, mix.solution),
-    diluent_error: error_for(job.pipettes, mix.total - mix.solution),
+    solution_error: gauge.error_for(job, mix.solution),
+    diluent_error: gauge.error_for(job, mix.total - mix.solution),
   }
 }
 
@@ -83,7 +84,14 @@ pub fn Batch.spread_from(self, source: Spread) -> Spread? {
 
 // Returns a multiple of a dilution that takes at least `aliquot` microliters, fits in a tube, and
 // has just enough room for `load`. The dilution has to be in lowest terms.
-pub fn smallest(job: Job, dilution: Mix, aliquot: PositiveVolume, load: Int) -> Batch? {
+pub fn smallest(
+  job: Job,
+  gauge: Gauge,
+  dilution: Mix,
+  aliquot: PositiveVolume,
+  load: Int,
+) -> Batch? {
+  proved require gauge.is_for(job)
   claim if result is some(batch) {
     batch.can_be_made(job) and batch.mix.is_as_strong_as(dilution) and batch.room(job) >= load
   }
@@ -94,7 +102,7 @@ pub fn smallest(job: Job, dilution: Mix, aliquot: PositiveVolume, load: Int) -> 
   }
 
   while usable <= job.tube_capacity {
-    batch = Batch(job, try dilution.smallest_multiple(job, usable))
+    batch = Batch(job, gauge, try dilution.smallest_multiple(job, usable))
     if not batch.fits(job) { return none }
 
     lacking = load - batch.room(job)
@@ -106,7 +114,8 @@ pub fn smallest(job: Job, dilution: Mix, aliquot: PositiveVolume, load: Int) -> 
 }
 
 // Returns a multiple that only just fits in a tube, or takes nearly all that's `available`.
-pub fn largest(job: Job, dilution: Mix, available: Int) -> Batch? {
+pub fn largest(job: Job, gauge: Gauge, dilution: Mix, available: Int) -> Batch? {
+  proved require gauge.is_for(job)
   claim if result is some(batch) {
     batch.can_be_made(job)
       and batch.mix.is_as_strong_as(dilution)
@@ -115,7 +124,7 @@ pub fn largest(job: Job, dilution: Mix, available: Int) -> Batch? {
 
   var limit = available / picoliters_per_ul
   loop {
-    batch = Batch(job, try dilution.largest_multiple(job, limit))
+    batch = Batch(job, gauge, try dilution.largest_multiple(job, limit))
     if batch.fits(job) and batch.most_solution() <= available { return batch }
 
     // A smaller batch has about the same error for its size.

@@ -1,6 +1,7 @@
 // The concentrations that an intermediate tube may have, and what can be made from each.
 import ./batches { Batch, Spread }
 import ./fraction { Fraction, ratio }
+import ./gauge { Gauge }
 import ./job { Job, Target }
 import ./mixes { Mix }
 import ./offers { Offer, all_serve }
@@ -36,7 +37,7 @@ pub fn Options.best_from(self, level: Int, spread: Spread) -> Batch? {
   offers.best_for(try @offers.get(level - @first), spread)
 }
 
-pub data Menu { levels: List<Level>, targets: List<Options> }
+pub data Menu { levels: List<Level>, targets: List<Options>, gauge: Gauge }
 
 // Whether each of the offers makes the target from its level.
 pub spec fn Options.are_for(self, job: Job, target: Target, levels: [Level]) -> Bool {
@@ -56,6 +57,7 @@ pub spec fn are_exact(levels: [Level]) -> Bool {
 
 pub spec fn Menu.is_right(self, job: Job) -> Bool {
   are_exact(@levels)
+    and @gauge.is_for(job)
     and @targets.size == job.targets.size
     and every at, options in @targets { options.are_for(job, job.targets[at], @levels) }
 }
@@ -104,7 +106,8 @@ fn levels_above(job: Job, shares: [Fraction], share: Fraction) -> (Int, Int) {
   (shares[..end].partition_point(source => strongest.is_at_most(source)), end)
 }
 
-fn options_for(job: Job, shares: [Fraction], target: Target) -> Options {
+fn options_for(job: Job, gauge: Gauge, shares: [Fraction], target: Target) -> Options {
+  proved require gauge.is_for(job)
   claim every at, found in result.offers {
     shares.get(result.first + at) is some(source) and all_serve(found, job, target, source)
   }
@@ -112,7 +115,7 @@ fn options_for(job: Job, shares: [Fraction], target: Target) -> Options {
   (first, end) = levels_above(job, shares, target.share)
   Options {
     first,
-    offers: shares[first..end].map(source => offers.for_target(job, target, source)),
+    offers: shares[first..end].map(source => offers.for_target(job, gauge, target, source)),
   }
 }
 
@@ -159,16 +162,19 @@ pub fn Menu.new(job: Job, shares: [Fraction]) -> Menu {
     })
   }
 
-  Menu { levels, targets: job.targets.map(target => options_for(job, shares, target)) }
+  gauge = Gauge(job)
+  targets = job.targets.map(target => options_for(job, gauge, shares, target))
+  Menu { levels, targets, gauge }
 }
 
 // Returns a target's offers from just these levels.
 pub fn Menu.options_from(self, job: Job, chosen: [Int], target: Target) -> Options {
+  proved require @gauge.is_for(job)
   claim result.are_for(job, target, @levels)
 
   var found = List.filled(@levels.size, List<Offer>())
   for level in chosen {
-    found[level] = offers.for_target(job, target, @levels[level].share)
+    found[level] = offers.for_target(job, @gauge, target, @levels[level].share)
   }
 
   Options { first: 0, offers: found }

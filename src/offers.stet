@@ -2,9 +2,10 @@
 // target has to be made, which usually takes more solution.
 import ./batches { Batch, Spread, billion, max_factor, no_spread }
 import ./fraction { Fraction }
+import ./gauge { Gauge }
 import ./job { Job, PositiveVolume, Target, have_error, hundred_percent, picoliters_per_ul }
 import ./mixes { Mix }
-import ./pipetting { can_measure, error_for }
+import ./pipetting { can_measure }
 
 // The batch makes the target from any tube of the level that stays within `allows`.
 pub data Offer { batch: Batch, allows: Spread }
@@ -99,19 +100,21 @@ fn stride_for(job: Job, volume: Int, span: Int) -> Int {
 // Returns the batch of this much solution that has the widest margin, if that's at least `margin`.
 fn widest(
   job: Job,
+  gauge: Gauge,
   target: Target,
   window: Window,
   solution: PositiveVolume,
   margin: F64,
 ) -> Batch? {
   require solution <= job.tube_capacity
+  proved require gauge.is_for(job)
   claim if result is some(batch) { batch.is_measured(job) }
 
   // Most volumes can be ruled out before their own error is worked out.
   at_best = window.diluents(job, target, solution, F64(solution) * window.least_error, margin)
   if at_best.0 > at_best.1 or not can_measure(job.pipettes, solution) { return none }
 
-  solution_error = error_for(job.pipettes, solution)
+  solution_error = gauge.error_for(job, solution)
   error = F64(solution_error) / F64(picoliters_per_ul)
   (first, last) = window.diluents(job, target, solution, error, margin)
   stride = stride_for(job, last, last - first)
@@ -123,7 +126,7 @@ fn widest(
     batch = Batch {
       mix: Mix { solution, total: solution + diluent },
       solution_error,
-      diluent_error: error_for(job.pipettes, diluent),
+      diluent_error: gauge.error_for(job, diluent),
     }
 
     if window.margin(batch) > to_beat
@@ -142,13 +145,14 @@ const least_gain = 0.002
 
 // Returns offers that each take more solution than the one before, and allow a wider spread.
 // `source` is a share of the stock.
-pub fn for_target(job: Job, target: Target, source: Fraction) -> List<Offer> {
+pub fn for_target(job: Job, gauge: Gauge, target: Target, source: Fraction) -> List<Offer> {
+  proved require gauge.is_for(job)
   claim all_serve(result, job, target, source)
 
   // No less solution than this would do, even with no error.
   first = mixes.for_target(job, target, source) else return []
   if not have_error(job.pipettes) {
-    only = offer_of(job, target, source, Batch(job, first)) else return []
+    only = offer_of(job, target, source, Batch(job, gauge, first)) else return []
     return [only]
   }
 
@@ -163,7 +167,7 @@ pub fn for_target(job: Job, target: Target, source: Fraction) -> List<Offer> {
   last = (F64(job.tube_capacity) * window.high).ceil().to_int_clamped(0, job.tube_capacity)
   var found = List<Offer>(), solution: Int = first.solution, margin = 1 - 1e-12
   while solution <= last {
-    if widest(job, target, window, solution, margin) is some(batch)
+    if widest(job, gauge, target, window, solution, margin) is some(batch)
         and offer_of(job, target, source, batch) is some(offer) {
       found.push(offer)
       if tolerance == 0 { break }

@@ -4,7 +4,9 @@ import ./plan { Plan, Tube }
 import ./safety
 import ./samples { AnyPipette, bench, erring, erring_bench, target, tight_erring_job }
 
-fn from_stock(job: Job, wanted: Target) -> List<Offer> { for_target(job, wanted, ratio(1, 1)) }
+fn from_stock(job: Job, wanted: Target) -> List<Offer> {
+  for_target(job, Gauge(job), wanted, ratio(1, 1))
+}
 
 test "with no error, the only offer is the one with the least solution" {
   expect from_stock(bench([]), target(ratio(1, 500))).map(offer => offer.batch.mix)
@@ -25,7 +27,7 @@ test "a source with more error calls for more solution" {
 
 test "an offer allows all of the spread that its target can take" {
   job = tight_erring_job()
-  found = for_target(job, job.targets[0], ratio(1, 10))
+  found = for_target(job, Gauge(job), job.targets[0], ratio(1, 10))
   expect found.map(offer => offer.allows) == [Spread { low: 700_000_000, high: 1_200_000_000 }]
 }
 

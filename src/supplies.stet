@@ -56,15 +56,17 @@ const stock = Supply {
 
 // Returns the tube that sets how accurate a level is, and the index of its source.
 fn pilot_for(job: Job, menu: Menu, earlier: [Supply], pick: Pick) -> (Size, Batch)? {
+  proved require menu.is_right(job)
+
   var pilot: (Size, Batch)? = none, nearest = Int.max_value()
   for at, source in reverse earlier {
     distance = (source.pick.level - pick.source).abs()
     if distance >= nearest { break }
 
     dilution = menu.levels[pick.level].dilution_from(source.pick.level) else continue
-    batch = match batches.smallest(job, dilution, pick.aliquot, 1) {
+    batch = match batches.smallest(job, menu.gauge, dilution, pick.aliquot, 1) {
       some(wanted) if wanted.most_solution() <= source.room => wanted
-      else => batches.largest(job, dilution, source.room) else continue
+      else => batches.largest(job, menu.gauge, dilution, source.room) else continue
     }
 
     pilot = (at, batch)
@@ -76,6 +78,8 @@ fn pilot_for(job: Job, menu: Menu, earlier: [Supply], pick: Pick) -> (Size, Batc
 
 // Returns none if the level can't be made from the earlier supplies.
 fn supply_for(job: Job, menu: Menu, earlier: [Supply], pick: Pick, space_price: F64) -> Supply? {
+  proved require menu.is_right(job)
+
   price = menu.levels[pick.level].strength + space_price
   var supply = Supply { pick, price, spread: no_spread, room: 0, fullest: none }
   if have_error(job.pipettes) {
@@ -96,7 +100,7 @@ fn supply_for(job: Job, menu: Menu, earlier: [Supply], pick: Pick, space_price: 
     if not source.spread.is_within(supply.spread) { continue }
 
     dilution = menu.levels[pick.level].dilution_from(source.pick.level) else continue
-    largest = batches.largest(job, dilution, source.room) else continue
+    largest = batches.largest(job, menu.gauge, dilution, source.room) else continue
     if largest.room(job) > supply.room and largest.keeps(source.spread, supply.spread) {
       supply.room = largest.room(job)
       supply.fullest = (at, largest)
@@ -130,7 +134,7 @@ pub fn Supply.batch_from(self, job: Job, menu: Menu, source: Supply, load: Int) 
   if not source.spread.is_within(@spread) { return none }
 
   dilution = try menu.levels[@pick.level].dilution_from(source.pick.level)
-  batch = try batches.smallest(job, dilution, @pick.aliquot, load)
+  batch = try batches.smallest(job, menu.gauge, dilution, @pick.aliquot, load)
   if batch.keeps(source.spread, @spread) { batch } else { none }
 }
 
@@ -138,6 +142,8 @@ fn width(spread: Spread) -> F64 { F64(spread.high) / F64(spread.low) }
 
 // Returns the way to make a level that has the narrowest spread.
 fn most_accurate_pick(job: Job, menu: Menu, earlier: [Supply], level: Int) -> Pick {
+  proved require menu.is_right(job)
+
   var best = Pick { level }, narrowest = F64.infinity()
   if not have_error(job.pipettes) { return best }
 
@@ -153,7 +159,7 @@ fn most_accurate_pick(job: Job, menu: Menu, earlier: [Supply], level: Int) -> Pi
         and dilution.largest_multiple(job, limit) is some(mix)
         and mix.solution >= least {
       limit = mix.solution - 1 - mix.solution / 128
-      batch = Batch(job, mix)
+      batch = Batch(job, menu.gauge, mix)
       if not batch.fits(job) or batch.most_solution() > source.room or batch.room(job) <= 0 {
         continue
       }
@@ -171,6 +177,8 @@ fn most_accurate_pick(job: Job, menu: Menu, earlier: [Supply], level: Int) -> Pi
 
 // Picks every level, each as accurate as it can be. That reaches the most targets.
 pub fn every_level(job: Job, menu: Menu) -> List<Pick> {
+  proved require menu.is_right(job)
+
   var supplies = [stock].list()
   for level in 1..menu.levels.size {
     pick = most_accurate_pick(job, menu, supplies, level)

@@ -1,0 +1,40 @@
+// Remembers each volume's error, which the search asks for millions of times.
+import ./job { Job, Volume, have_error }
+import ./pipetting { can_measure, error_for, has_error, is_measurable }
+
+// The error of a larger volume is worked out each time.
+const largest_remembered = 15_000
+
+// In picoliters, indexed by the volume. It's none for a volume that can't be measured.
+pub type Gauge { errors: List<Int?> }
+
+pub spec fn Gauge.is_for(self, job: Job) -> Bool {
+  opaque
+  every volume, known in @errors {
+    if known is some(error) {
+      volume <= largest_remembered and has_error(job.pipettes, volume, error)
+    }
+  }
+}
+
+pub fn Gauge.new(job: Job) -> Gauge {
+  claim result.is_for(job)
+
+  count = if have_error(job.pipettes) { min(job.tube_capacity, largest_remembered) + 1 } else { 0 }
+  Gauge {
+    errors: List.filled_by(count, volume => if can_measure(job.pipettes, volume) {
+      some(error_for(job.pipettes, volume))
+    } else {
+      none
+    }),
+  }
+}
+
+pub fn Gauge.error_for(self, job: Job, volume: Volume) -> Int {
+  proved require @is_for(job) and is_measurable(job.pipettes, volume)
+  claim has_error(job.pipettes, volume, result)
+
+  if volume < @errors.size and @errors[volume] is some(error) { return error }
+
+  error_for(job.pipettes, volume)
+}
