@@ -1,4 +1,5 @@
 // A mix as the pipettes really make it, and how far that can take a tube from its concentration.
+import ./fraction { Fraction, in_order }
 import ./gauge { Gauge }
 import ./job { Job, PositiveVolume, picoliters_per_ul }
 import ./mixes { Mix }
@@ -53,8 +54,8 @@ pub spec fn Batch.is_measured(self, job: Job) -> Bool {
 pub spec fn Batch.can_be_made(self, job: Job) -> Bool { @is_measured(job) and @fits(job) }
 
 pub fn Batch.new(job: Job, gauge: Gauge, mix: Mix) -> Batch {
-  proved require gauge.is_for(job) and mix.can_be_made(job)
-  claim result.mix == mix and result.is_measured(job)
+  proved require mix.can_be_made(job)
+  claim result.mix == mix and if gauge.is_for(job) { result.is_measured(job) }
 
   Batch {
     mix,
@@ -73,6 +74,8 @@ pub fn Batch.keeps(self, source: Spread, spread: Spread) -> Bool {
 
 // Returns the narrowest spread that the batch keeps, unless that's absurdly wide.
 pub fn Batch.spread_from(self, source: Spread) -> Spread? {
+  claim if result is some(spread) { @keeps(source, spread) }
+
   low = i128(source.low) * @least_solution() * @mix.total
     / (i128(@total_when_weakest()) * @mix.solution)
   divisor = i128(@total_when_strongest()) * @mix.solution
@@ -91,8 +94,7 @@ pub fn smallest(
   aliquot: PositiveVolume,
   load: Int,
 ) -> Batch? {
-  proved require gauge.is_for(job)
-  claim if result is some(batch) {
+  claim if gauge.is_for(job) and result is some(batch) {
     batch.can_be_made(job) and batch.mix.is_as_strong_as(dilution) and batch.room(job) >= load
   }
 
@@ -115,8 +117,7 @@ pub fn smallest(
 
 // Returns a multiple that only just fits in a tube, or takes nearly all that's `available`.
 pub fn largest(job: Job, gauge: Gauge, dilution: Mix, available: Int) -> Batch? {
-  proved require gauge.is_for(job)
-  claim if result is some(batch) {
+  claim if gauge.is_for(job) and result is some(batch) {
     batch.can_be_made(job)
       and batch.mix.is_as_strong_as(dilution)
       and batch.most_solution() <= available
@@ -135,4 +136,140 @@ pub fn largest(job: Job, gauge: Gauge, dilution: Mix, available: Int) -> Batch? 
 
     limit = (F64(batch.mix.solution) * share).ceil().to_int_clamped(0, batch.mix.solution - 1)
   }
+}
+
+// Whether `top` over `bottom` is within this spread of the share.
+pub spec fn Spread.covers(self, share: Fraction, top: Int, bottom: Int) -> Bool {
+  in_order(share.top() * @low, share.bottom() * billion, top, bottom)
+    and in_order(top, bottom, share.top() * @high, share.bottom() * billion)
+}
+
+// Whether `solution` in `total` is between the weakest and the strongest that the batch can be.
+pub spec fn Batch.could_be(self, solution: Int, total: Int) -> Bool {
+  in_order(@least_solution(), @total_when_weakest(), solution, total)
+    and in_order(solution, total, @most_solution(), @total_when_strongest())
+}
+
+// Whether `top` over `bottom` is between the extremes of this batch of a source within the spread.
+pub spec fn Batch.could_give(
+  self,
+  source: Fraction,
+  spread: Spread,
+  top: Int,
+  bottom: Int,
+) -> Bool {
+  below = source.bottom() * billion
+  in_order(
+    @least_solution() * (source.top() * spread.low),
+    @total_when_weakest() * below,
+    top,
+    bottom,
+  )
+    and in_order(
+      top,
+      bottom,
+      @most_solution() * (source.top() * spread.high),
+      @total_when_strongest() * below,
+    )
+}
+
+pub proof fn errors_compound(
+  batch: Batch,
+  source: Fraction,
+  spread: Spread,
+  solution: Int,
+  total: Int,
+  top: Int,
+  bottom: Int,
+) {
+  require batch.could_be(solution, total) and spread.covers(source, top, bottom)
+  claim batch.could_give(source, spread, solution * top, total * bottom)
+
+  spec below = source.bottom() * billion
+  fraction.products_keep_order(
+    batch.least_solution(),
+    batch.total_when_weakest(),
+    solution,
+    total,
+    source.top() * spread.low,
+    below,
+    top,
+    bottom,
+  )
+  fraction.products_keep_order(
+    solution,
+    total,
+    batch.most_solution(),
+    batch.total_when_strongest(),
+    top,
+    bottom,
+    source.top() * spread.high,
+    below,
+  )
+}
+
+// If one dilution, times its factor, is on one side of another, so is what each makes of a source.
+proof fn same_side(
+  made: Fraction,
+  source: Fraction,
+  mix: Mix,
+  solution: Int,
+  total: Int,
+  factor: Int,
+  limit: Int,
+) {
+  require mix.gives(made, source) and total > 0
+
+  spec real = solution * (source.top() * factor) * (made.bottom() * billion)
+  spec bound = made.top() * limit * (total * (source.bottom() * billion))
+  spec gap = factor * solution * mix.total - limit * total * mix.solution
+
+  claim (if gap <= 0 { real <= bound }) and (if gap >= 0 { real >= bound })
+
+  spec scale = source.top() * made.bottom() * billion
+  prove real == factor * solution * scale
+  prove bound * mix.total
+    == (made.top() * (mix.total * source.bottom())) * (limit * total * billion)
+  prove bound * mix.total
+    == (mix.solution * source.top() * made.bottom()) * (limit * total * billion)
+  prove (real - bound) * mix.total == gap * scale
+  fraction.same_sign(real - bound, mix.total, gap, scale)
+}
+
+pub proof fn stays_within(
+  batch: Batch,
+  source: Fraction,
+  from: Spread,
+  made: Fraction,
+  spread: Spread,
+  top: Int,
+  bottom: Int,
+) {
+  require batch.mix.gives(made, source) and batch.keeps(from, spread)
+  require batch.could_give(source, from, top, bottom)
+  claim spread.covers(made, top, bottom)
+
+  spec least = batch.least_solution()
+  spec most = batch.most_solution()
+  spec weakest = batch.total_when_weakest()
+  spec strongest = batch.total_when_strongest()
+  spec below = source.bottom() * billion
+  same_side(made, source, batch.mix, least, weakest, from.low, spread.low)
+  same_side(made, source, batch.mix, most, strongest, from.high, spread.high)
+  fraction.order_is_transitive(
+    made.top() * spread.low,
+    made.bottom() * billion,
+    least * (source.top() * from.low),
+    weakest * below,
+    top,
+    bottom,
+  )
+  fraction.order_is_transitive(
+    top,
+    bottom,
+    most * (source.top() * from.high),
+    strongest * below,
+    made.top() * spread.high,
+    made.bottom() * billion,
+  )
 }

@@ -153,15 +153,44 @@ pub proof fn divides(quotient: Fraction, x: Fraction, y: Fraction, a: Int, b: In
   prove c > 0
 }
 
-// If a/b is c/d, and that's e/f, then a/b is e/f.
-pub proof fn same_value(a: Int, b: Int, c: Int, d: Int, e: Int, f: Int) {
-  require d > 0 and a * d == c * b and c * f == e * d
-  claim a * f == e * b
-}
-
 // If `x` is a/b, it compares with c/d as a/b does.
 pub proof fn same_order(x: Fraction, a: Int, b: Int, c: Int, d: Int) {
   require x.equals(a, b)
   claim (x.top() * d <= c * x.bottom()) == (a * d <= c * b)
   claim (x.top() * d >= c * x.bottom()) == (a * d >= c * b)
+}
+
+// Whether a/b is at most c/d, and neither is negative.
+pub spec fn in_order(a: Int, b: Int, c: Int, d: Int) -> Bool {
+  a >= 0 and b > 0 and c >= 0 and d > 0 and a * d <= c * b
+}
+
+pub proof fn order_is_transitive(a: Int, b: Int, c: Int, d: Int, e: Int, f: Int) {
+  require in_order(a, b, c, d) and in_order(c, d, e, f)
+  claim in_order(a, b, e, f)
+}
+
+pub proof fn products_keep_order(a: Int, b: Int, c: Int, d: Int, e: Int, f: Int, g: Int, h: Int) {
+  require in_order(a, b, c, d) and in_order(e, f, g, h)
+  claim in_order(a * e, b * f, c * g, d * h)
+
+  prove (a * d) * (e * h) <= (c * b) * (g * f)
+}
+
+// More solution or less diluent never makes a mix weaker.
+pub proof fn mixes_keep_order(solution: Int, diluent: Int, more: Int, less: Int) {
+  require 0 < solution <= more and 0 <= less <= diluent
+  claim in_order(solution, solution + diluent, more, more + less)
+
+  prove solution * less <= more * diluent
+}
+
+pub proof fn same_sign(x: Int, positive: Int, y: Int, scale: Int) {
+  require positive > 0 and scale >= 0 and x * positive == y * scale
+  claim (if y <= 0 { x <= 0 }) and (if y >= 0 { x >= 0 })
+}
+
+pub proof fn scaling_keeps_order(less: Int, more: Int, scale: Int) {
+  require less <= more and scale >= 0
+  claim less * scale <= more * scale
 }

@@ -31,8 +31,8 @@ pub fn Gauge.new(job: Job) -> Gauge {
 }
 
 pub fn Gauge.error_for(self, job: Job, volume: Volume) -> Int {
-  proved require @is_for(job) and is_measurable(job.pipettes, volume)
-  claim has_error(job.pipettes, volume, result)
+  proved require is_measurable(job.pipettes, volume)
+  claim if @is_for(job) { has_error(job.pipettes, volume, result) }
 
   if volume < @errors.size and @errors[volume] is some(error) { return error }
 

@@ -9,7 +9,7 @@ import ./levels { Level, Menu }
 import ./mixes { Mix }
 import ./offers
 import ./pipetting
-import ./plan { Plan, Source, Transfer, Tube }
+import ./plan { Extreme, Plan, Source, Transfer, Tube }
 import ./ruled_out { ruled_out }
 import ./safety_rules as rules
 import ./supplies { Pick, Supply, have_their_room, supplies_for }

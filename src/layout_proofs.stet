@@ -161,20 +161,60 @@ proof fn target_is_right(job: Job, drafts: [Draft], tubes: [Tube], plan: Plan, a
   require is_plan_for(plan, job, drafts, tubes) and at < job.targets.size
   claim rules.target_is_right(job, plan, job.targets[at], plan.targets[at])
 
-  spec made = plan.intermediates.size
+  is_on_target(job, drafts, tubes, plan, at, :weakest)
+  is_on_target(job, drafts, tubes, plan, at, :strongest)
+}
+
+proof fn is_on_target(
+  job: Job,
+  drafts: [Draft],
+  tubes: [Tube],
+  plan: Plan,
+  at: Size,
+  extreme: Extreme,
+) {
+  require is_plan_for(plan, job, drafts, tubes) and at < job.targets.size
+  claim rules.is_near_at(job, job.targets[at], tubes[at], plan.intermediates, extreme)
+
   spec draft = drafts[at]
-  has_its_share(job, drafts, tubes, plan, at, made)
-  rules.same_value_is_near(
+  has_its_share(job, drafts, tubes, plan, at, plan.intermediates.size, extreme)
+  offers.served_is_near(
+    draft.batch,
+    job,
     job.targets[at],
-    draft.batch.mix.solution * draft.source_share.top(),
-    draft.batch.mix.total * draft.source_share.bottom(),
-    rules.numerator(tubes[at], plan.intermediates),
-    rules.denominator(tubes[at], plan.intermediates),
+    draft.source_share,
+    draft.source_spread,
+    rules.numerator_at(job, tubes[at], plan.intermediates, extreme),
+    rules.denominator_at(job, tubes[at], plan.intermediates, extreme),
   )
 }
 
-// Once `made` intermediates are there, a draft's tube has its mix of its source's share.
-proof fn has_its_share(job: Job, drafts: [Draft], tubes: [Tube], plan: Plan, at: Int, made: Int) {
+proof fn is_as_drafted(job: Job, draft: Draft, tube: Tube, count: Int, extreme: Extreme) {
+  require draft.is_made_by(tube, job, count)
+  claim draft.batch.could_be(
+    rules.solution_at(job, tube, extreme),
+    rules.filled_at(job, tube, extreme),
+  )
+
+  fraction.mixes_keep_order(
+    rules.least_moved(job, tube.solution),
+    rules.most_moved(job, tube.diluent),
+    rules.most_moved(job, tube.solution),
+    rules.least_moved(job, tube.diluent),
+  )
+}
+
+// Once `made` intermediates are there, a draft's tube is its batch of a tube that's within the
+// spread of its source's share.
+proof fn has_its_share(
+  job: Job,
+  drafts: [Draft],
+  tubes: [Tube],
+  plan: Plan,
+  at: Int,
+  made: Int,
+  extreme: Extreme,
+) {
   require is_plan_for(plan, job, drafts, tubes)
     and 0 <= at < drafts.size
     and 0 <= made <= plan.intermediates.size
@@ -183,31 +223,42 @@ proof fn has_its_share(job: Job, drafts: [Draft], tubes: [Tube], plan: Plan, at:
 
   spec draft = drafts[at]
   spec earlier = plan.intermediates[..made]
-  spec top = rules.numerator(tubes[at], earlier)
-  spec bottom = rules.denominator(tubes[at], earlier)
+  spec top = rules.numerator_at(job, tubes[at], earlier, extreme)
+  spec bottom = rules.denominator_at(job, tubes[at], earlier, extreme)
 
-  claim bottom > 0
-    and draft.batch.mix.solution * draft.source_share.top() * bottom
-      == top * (draft.batch.mix.total * draft.source_share.bottom())
+  claim draft.batch.could_give(draft.source_share, draft.source_spread, top, bottom)
 
+  spec solution = rules.solution_at(job, tubes[at], extreme)
+  spec total = rules.filled_at(job, tubes[at], extreme)
   prove draft.is_made_by(tubes[at], job, drafts.size)
+  is_as_drafted(job, draft, tubes[at], drafts.size, extreme)
   if tubes[at].source is :intermediate(source) {
     spec index = drafts.size - 1 - source
     spec above = drafts[index]
-    spec above_top = rules.numerator(tubes[index], plan.intermediates[..source])
-    spec above_bottom = rules.denominator(tubes[index], plan.intermediates[..source])
+    spec above_top = rules.numerator_at(job, tubes[index], plan.intermediates[..source], extreme)
+    spec above_bottom =
+      rules.denominator_at(job, tubes[index], plan.intermediates[..source], extreme)
     prove earlier[source] == tubes[index] and earlier[..source] == plan.intermediates[..source]
-    prove above.batch.mix.gives(draft.source_share, above.source_share)
-    has_its_share(job, drafts, tubes, plan, index, source)
-    fraction.same_value(
-      draft.source_share.top(),
-      draft.source_share.bottom(),
-      above.batch.mix.solution * above.source_share.top(),
-      above.batch.mix.total * above.source_share.bottom(),
-      above_top,
+    prove above.gives(draft.source_share, draft.source_spread)
+    has_its_share(job, drafts, tubes, plan, index, source, extreme)
+    batches.stays_within(
+      above.batch, above.source_share, above.source_spread, draft.source_share, draft.source_spread,
+      above_top, above_bottom,
+    )
+    batches.errors_compound(
+      draft.batch, draft.source_share, draft.source_spread, solution, total, above_top,
       above_bottom,
     )
-    prove top == draft.batch.mix.solution * above_top
-      and bottom == draft.batch.mix.total * above_bottom
+    prove top == solution * above_top and bottom == total * above_bottom
+  } else {
+    batches.errors_compound(
+      draft.batch,
+      draft.source_share,
+      draft.source_spread,
+      solution,
+      total,
+      1,
+      1,
+    )
   }
 }

@@ -2,7 +2,7 @@
 import ./batches { Batch, Spread }
 import ./fraction { Fraction, ratio }
 import ./gauge { Gauge }
-import ./job { Job, Target }
+import ./job { Job, Target, Tolerance }
 import ./mixes { Mix }
 import ./offers { Offer, all_serve }
 
@@ -34,6 +34,12 @@ pub fn Level.dilution_from(self, source: Int) -> Mix? {
 pub data Options { first: Int, offers: List<List<Offer>> }
 
 pub fn Options.best_from(self, level: Int, spread: Spread) -> Batch? {
+  claim every job: Job, target: Target, levels: [Level] {
+    if @are_for(job, target, levels) and result is some(batch) {
+      levels.get(level) is some(source) and offers.serves(batch, job, target, source.share, spread)
+    }
+  }
+
   offers.best_for(try @offers.get(level - @first), spread)
 }
 
@@ -167,15 +173,31 @@ pub fn Menu.new(job: Job, shares: [Fraction]) -> Menu {
   Menu { levels, targets, gauge }
 }
 
-// Returns a target's offers from just these levels.
-pub fn Menu.options_from(self, job: Job, chosen: [Int], target: Target) -> Options {
+// Returns a target's offers from just these levels, that come within a stricter tolerance.
+pub fn Menu.options_from(
+  self,
+  job: Job,
+  chosen: [Int],
+  target: Target,
+  tolerance: Tolerance,
+) -> Options {
+  require tolerance <= target.tolerance
   proved require @gauge.is_for(job)
   claim result.are_for(job, target, @levels)
 
-  var found = List.filled(@levels.size, List<Offer>())
+  strict = Target { ..target, tolerance }
+  var options = Options { first: 0, offers: List.filled(@levels.size, List<Offer>()) }
   for level in chosen {
-    found[level] = offers.for_target(job, @gauge, target, @levels[level].share)
+    source = @levels[level].share
+    found = offers.for_target(job, @gauge, strict, source)
+    prove every offer in found {
+      offers.serves(offer.batch, job, target, source, offer.allows)
+    } by {
+      offers.still_serves(offer.batch, job, strict, target, source, offer.allows, offer.allows)
+    }
+
+    options.offers[level] = found
   }
 
-  Options { first: 0, offers: found }
+  options
 }

@@ -1,14 +1,26 @@
 // The ways to make a target from one level. The more error its source has, the more accurately the
 // target has to be made, which usually takes more solution.
+import big
 import ./batches { Batch, Spread, billion, max_factor, no_spread }
 import ./fraction { Fraction }
 import ./gauge { Gauge }
 import ./job { Job, PositiveVolume, Target, have_error, hundred_percent, picoliters_per_ul }
 import ./mixes { Mix }
 import ./pipetting { can_measure }
+import ./safety_rules
 
 // The batch makes the target from any tube of the level that stays within `allows`.
 pub data Offer { batch: Batch, allows: Spread }
+
+// With a source that's `factor` billionths of its share, diluting `solution` to `total` gives
+// `factor * made / wanted` millionths of the target's concentration.
+spec fn made(target: Target, source: Fraction, solution: Int) -> Int {
+  source.top() * target.share.bottom() * hundred_percent * solution
+}
+
+spec fn wanted(target: Target, source: Fraction, total: Int) -> Int {
+  target.share.top() * source.bottom() * billion * total
+}
 
 // Whether the batch is enough of the target, and within its tolerance however its own fills err,
 // if it's made from a tube that stays within this spread of `source`.
@@ -19,18 +31,50 @@ pub spec fn serves(
   source: Fraction,
   spread: Spread,
 ) -> Bool {
-  made = source.top() * target.share.bottom() * hundred_percent
-  wanted = target.share.top() * source.bottom() * billion
   batch.can_be_made(job)
     and batch.room(job) >= target.volume * picoliters_per_ul
-    and spread.low * (made * batch.least_solution())
-      >= wanted * (hundred_percent - target.tolerance.units) * batch.total_when_weakest()
-    and spread.high * (made * batch.most_solution())
-      <= wanted * (hundred_percent + target.tolerance.units) * batch.total_when_strongest()
+    and is_close_enough(batch, target, source, spread)
+}
+
+spec fn is_close_enough(batch: Batch, target: Target, source: Fraction, spread: Spread) -> Bool {
+  opaque
+  units = target.tolerance.units
+  spread.low * made(target, source, batch.least_solution())
+      >= (hundred_percent - units) * wanted(target, source, batch.total_when_weakest())
+    and spread.high * made(target, source, batch.most_solution())
+      <= (hundred_percent + units) * wanted(target, source, batch.total_when_strongest())
 }
 
 pub spec fn all_serve(offers: [Offer], job: Job, target: Target, source: Fraction) -> Bool {
   every offer in offers { serves(offer.batch, job, target, source, offer.allows) }
+}
+
+// Returns the factor by which the source can be off, for the target to be at this percentage.
+fn factor_for(
+  target: Target,
+  source: Fraction,
+  solution: Int,
+  total: Int,
+  percent: Int,
+  rounding: Round,
+) -> Int? {
+  require solution > 0
+  claim if result is some(factor) {
+    big.is_rounded_quotient(
+      factor,
+      percent * wanted(target, source, total),
+      made(target, source, solution),
+      rounding,
+    )
+  }
+
+  divisor = source.numerator.mul(target.share.denominator)
+    .to_integer()
+    .mul_int(hundred_percent)
+    .mul_int(solution)
+  whole =
+    target.share.numerator.mul(source.denominator).to_integer().mul_int(billion).mul_int(total)
+  (try whole.mul_int(percent).div_rounded(divisor, rounding)).to_int()
 }
 
 // Returns none unless the batch can make the target from a source that has no error.
@@ -40,21 +84,29 @@ fn offer_of(job: Job, target: Target, source: Fraction, batch: Batch) -> Offer? 
 
   if not batch.fits(job) or batch.room(job) < target.volume * picoliters_per_ul { return none }
 
-  made = source.numerator.mul(target.share.denominator).to_integer().mul_int(hundred_percent)
-  wanted = target.share.numerator.mul(source.denominator).to_integer().mul_int(billion)
-  low = try wanted
-    .mul_int(hundred_percent - target.tolerance.units)
-    .mul_int(batch.total_when_weakest())
-    .div_rounded(made.mul_int(batch.least_solution()), :ceiling)
-    ?.to_int()
-  high = try wanted
-    .mul_int(hundred_percent + target.tolerance.units)
-    .mul_int(batch.total_when_strongest())
-    .div_rounded(made.mul_int(batch.most_solution()), :floor)
-    ?.to_int()
+  least = hundred_percent - target.tolerance.units
+  most = hundred_percent + target.tolerance.units
+  low = try factor_for(
+    target,
+    source,
+    batch.least_solution(),
+    batch.total_when_weakest(),
+    least,
+    :ceiling,
+  )
+  high = try factor_for(
+    target,
+    source,
+    batch.most_solution(),
+    batch.total_when_strongest(),
+    most,
+    :floor,
+  )
   if low > billion or high < billion { return none }
 
-  Offer { batch, allows: Spread { low, high: min(high, max_factor) } }
+  allows = Spread { low, high: min(high, max_factor) }
+  proof fraction.scaling_keeps_order(allows.high, high, made(target, source, batch.most_solution()))
+  Offer { batch, allows }
 }
 
 // The dilutions that a target allows, and the least error that any volume has for its size. These
@@ -182,9 +234,90 @@ pub fn for_target(job: Job, gauge: Gauge, target: Target, source: Fraction) -> L
 
 // Returns the offer that takes the least solution from a tube with this spread.
 pub fn best_for(offers: [Offer], spread: Spread) -> Batch? {
-  claim if result is some(batch) {
-    any offer in offers { offer.batch == batch and spread.is_within(offer.allows) }
+  claim every job: Job, target: Target, source: Fraction {
+    if all_serve(offers, job, target, source) and result is some(batch) {
+      serves(batch, job, target, source, spread)
+    }
   }
 
-  offers.first_where(offer => spread.is_within(offer.allows))?.batch
+  best = try offers.first_where(offer => spread.is_within(offer.allows))
+  prove every job: Job, target: Target, source: Fraction {
+    if serves(best.batch, job, target, source, best.allows) {
+      serves(best.batch, job, target, source, spread)
+    }
+  } by {
+    still_serves(best.batch, job, target, target, source, best.allows, spread)
+  }
+
+  best.batch
+}
+
+// A batch still serves if its source is more accurate, or the target's tolerance is wider.
+pub proof fn still_serves(
+  batch: Batch,
+  job: Job,
+  strict: Target,
+  target: Target,
+  source: Fraction,
+  allows: Spread,
+  spread: Spread,
+) {
+  require serves(batch, job, strict, source, allows) and spread.is_within(allows)
+  require strict.share == target.share
+    and strict.volume == target.volume
+    and strict.tolerance <= target.tolerance
+  claim serves(batch, job, target, source, spread)
+
+  spec narrow = strict.tolerance.units
+  spec wide = target.tolerance.units
+  fraction.scaling_keeps_order(allows.low, spread.low, made(target, source, batch.least_solution()))
+  fraction.scaling_keeps_order(
+    spread.high,
+    allows.high,
+    made(target, source, batch.most_solution()),
+  )
+  fraction.scaling_keeps_order(
+    hundred_percent - wide,
+    hundred_percent - narrow,
+    wanted(target, source, batch.total_when_weakest()),
+  )
+  fraction.scaling_keeps_order(
+    hundred_percent + narrow,
+    hundred_percent + wide,
+    wanted(target, source, batch.total_when_strongest()),
+  )
+}
+
+// Whatever a batch that serves a target really comes to, it's within the tolerance.
+pub proof fn served_is_near(
+  batch: Batch,
+  job: Job,
+  target: Target,
+  source: Fraction,
+  spread: Spread,
+  top: Int,
+  bottom: Int,
+) {
+  require serves(batch, job, target, source, spread)
+    and batch.could_give(source, spread, top, bottom)
+  claim safety_rules.is_near(target, top, bottom)
+
+  spec below = source.bottom() * billion
+  spec whole = target.share.bottom() * hundred_percent
+  fraction.order_is_transitive(
+    target.share.top() * (hundred_percent - target.tolerance.units),
+    whole,
+    batch.least_solution() * (source.top() * spread.low),
+    batch.total_when_weakest() * below,
+    top,
+    bottom,
+  )
+  fraction.order_is_transitive(
+    top,
+    bottom,
+    batch.most_solution() * (source.top() * spread.high),
+    batch.total_when_strongest() * below,
+    target.share.top() * (hundred_percent + target.tolerance.units),
+    whole,
+  )
 }

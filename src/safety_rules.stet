@@ -186,13 +186,3 @@ pub proof fn scaling_keeps_close(actual: Int, wanted: Int, tolerance: Tolerance,
   require scale > 0
   claim is_close(actual * scale, wanted * scale, tolerance) == is_close(actual, wanted, tolerance)
 }
-
-// If a/b is near a target, so is the same value in other terms.
-pub proof fn same_value_is_near(target: Target, a: Int, b: Int, c: Int, d: Int) {
-  require is_near(target, a, b) and b > 0 and d > 0 and a * d == c * b
-  claim is_near(target, c, d)
-
-  // Scaled by each other's denominators, the two comparisons are the same one.
-  scaling_keeps_close(a * target.share.bottom(), target.share.top() * b, target.tolerance, d)
-  scaling_keeps_close(c * target.share.bottom(), target.share.top() * d, target.tolerance, b)
-}

@@ -108,8 +108,8 @@ fn sharpen(job: Job, take menu: Menu, take best: Layout) -> Layout {
     invariant menu.is_right(job) and best.is_right(job)
 
     for share in stricter_shares(job) {
-      stricter = Target { ..target, tolerance: Percent.units(target.tolerance.units * share / 30) }
-      options = menu.options_from(job, best.used.picks.map(pick => pick.level), stricter)
+      stricter = Percent.units(target.tolerance.units * share / 30)
+      options = menu.options_from(job, best.used.picks.map(pick => pick.level), target, stricter)
       before = replace(edit menu.targets[at], options)
       tried = Layout(job, menu, best.used)
       if tried.rank() <= best.rank() {

@@ -4,6 +4,7 @@
 import ./batches { Batch, Spread, no_spread }
 import ./job { Job, PositiveVolume, have_error, max_volume, picoliters_per_ul }
 import ./levels { Menu }
+import ./mixes { Mix }
 import ./pipetting
 
 // A chosen level. If the pipettes have error, it's also chosen how accurate the level is: as much
@@ -23,12 +24,9 @@ pub spec fn Supply.can_make(
   level: Int,
   spread: Spread,
 ) -> Bool {
-  batch.can_be_made(job)
+  @can_dilute(batch, job, menu, level)
     and batch.most_solution() <= @room
     and batch.keeps(@spread, spread)
-    and menu.levels.get(level) is some(made)
-    and menu.levels.get(@pick.level) is some(source)
-    and batch.mix.gives(made.share, source.share)
 }
 
 spec fn Supply.has_its_room(self, earlier: [Supply], job: Job, menu: Menu) -> Bool {
@@ -54,9 +52,44 @@ const stock = Supply {
   fullest: none,
 }
 
+// Whether the batch is a tube of the level, if it's made from the source's.
+spec fn Supply.can_dilute(self, batch: Batch, job: Job, menu: Menu, level: Int) -> Bool {
+  batch.can_be_made(job)
+    and menu.levels.get(level) is some(made)
+    and menu.levels.get(@pick.level) is some(source)
+    and batch.mix.gives(made.share, source.share)
+}
+
+proof fn multiple_dilutes(
+  source: Supply,
+  batch: Batch,
+  dilution: Mix,
+  job: Job,
+  menu: Menu,
+  level: Int,
+) {
+  require menu.is_right(job)
+    and menu.levels.get(level) is some(made)
+    and made.dilution_from(source.pick.level) == dilution
+  require batch.can_be_made(job) and batch.mix.is_as_strong_as(dilution)
+  claim source.can_dilute(batch, job, menu, level)
+
+  mixes.multiple_gives_the_same(
+    batch.mix,
+    dilution,
+    menu.levels[level].share,
+    menu.levels[source.pick.level].share,
+  )
+}
+
 // Returns the tube that sets how accurate a level is, and the index of its source.
 fn pilot_for(job: Job, menu: Menu, earlier: [Supply], pick: Pick) -> (Size, Batch)? {
   proved require menu.is_right(job)
+  claim if result is some((at, batch)) {
+    earlier.get(at) is some(source)
+      and source.can_dilute(batch, job, menu, pick.level)
+      and batch.most_solution() <= source.room
+  }
 
   var pilot: (Size, Batch)? = none, nearest = Int.max_value()
   for at, source in reverse earlier {
@@ -69,6 +102,7 @@ fn pilot_for(job: Job, menu: Menu, earlier: [Supply], pick: Pick) -> (Size, Batc
       else => batches.largest(job, menu.gauge, dilution, source.room) else continue
     }
 
+    proof multiple_dilutes(source, batch, dilution, job, menu, pick.level)
     pilot = (at, batch)
     nearest = distance
   }
@@ -79,6 +113,7 @@ fn pilot_for(job: Job, menu: Menu, earlier: [Supply], pick: Pick) -> (Size, Batc
 // Returns none if the level can't be made from the earlier supplies.
 fn supply_for(job: Job, menu: Menu, earlier: [Supply], pick: Pick, space_price: F64) -> Supply? {
   proved require menu.is_right(job)
+  claim if result is some(supply) { supply.has_its_room(earlier, job, menu) }
 
   price = menu.levels[pick.level].strength + space_price
   var supply = Supply { pick, price, spread: no_spread, room: 0, fullest: none }
@@ -96,12 +131,16 @@ fn supply_for(job: Job, menu: Menu, earlier: [Supply], pick: Pick, space_price: 
   }
 
   for at, source in reverse earlier {
+    invariant supply.pick.level == pick.level
+    invariant supply.room <= 0 or supply.has_its_room(earlier, job, menu)
+
     if supply.room == (job.tube_capacity - job.tube_remainder) * picoliters_per_ul { break }
     if not source.spread.is_within(supply.spread) { continue }
 
     dilution = menu.levels[pick.level].dilution_from(source.pick.level) else continue
     largest = batches.largest(job, menu.gauge, dilution, source.room) else continue
     if largest.room(job) > supply.room and largest.keeps(source.spread, supply.spread) {
+      proof multiple_dilutes(source, largest, dilution, job, menu, pick.level)
       supply.room = largest.room(job)
       supply.fullest = (at, largest)
     }
@@ -126,8 +165,7 @@ pub fn supplies_for(job: Job, menu: Menu, picks: [Pick], space_price: F64) -> Li
 
 // Returns a tube of a supply, made from this source, that has just enough room for the load.
 pub fn Supply.batch_from(self, job: Job, menu: Menu, source: Supply, load: Int) -> Batch? {
-  proved require menu.is_right(job)
-  claim if result is some(batch) and batch.most_solution() <= source.room {
+  claim if menu.is_right(job) and result is some(batch) and batch.most_solution() <= source.room {
     source.can_make(batch, job, menu, @pick.level, @spread) and batch.room(job) >= load
   }
 
@@ -135,6 +173,10 @@ pub fn Supply.batch_from(self, job: Job, menu: Menu, source: Supply, load: Int) 
 
   dilution = try menu.levels[@pick.level].dilution_from(source.pick.level)
   batch = try batches.smallest(job, menu.gauge, dilution, @pick.aliquot, load)
+  prove if menu.is_right(job) { source.can_dilute(batch, job, menu, @pick.level) } by {
+    multiple_dilutes(source, batch, dilution, job, menu, @pick.level)
+  }
+
   if batch.keeps(source.spread, @spread) { batch } else { none }
 }
 
