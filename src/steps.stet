@@ -3,6 +3,7 @@ import big { Integer, is_rounded_quotient }
 import ./fraction { Fraction, ratio }
 import ./job { Job, Percent, Target, have_error, hundred_percent }
 import ./plan { Extreme, Plan, Source, Transfer, Tube, volume_of }
+import ./real_runs { Run, is_within_at }
 import ./safety { SafePlan }
 import ./safety_rules { denominator, denominator_at, filled, moved, numerator, numerator_at }
 import ./steps_rules as rules
@@ -79,10 +80,31 @@ fn error_at(job: Job, target: Target, tube: Tube, earlier: [Tube], extreme: Extr
 
 // Returns the furthest that the pipettes' error can take a target from its concentration.
 fn worst_error(job: Job, target: Target, tube: Tube, earlier: [Tube]) -> Int {
+  claim is_within_at(job, target, tube, earlier, :weakest, result)
+    and is_within_at(job, target, tube, earlier, :strongest, result)
+
+  // It's no more than it has to be.
+  claim not (is_within_at(job, target, tube, earlier, :weakest, result - 1)
+    and is_within_at(job, target, tube, earlier, :strongest, result - 1))
+
   max(
     error_at(job, target, tube, earlier, :weakest).abs(),
     error_at(job, target, tube, earlier, :strongest).abs(),
   )
+}
+
+// **At worst.** However the fills err, no target is further off than its figure.
+pub proof fn no_run_is_worse(safe: SafePlan, run: Run, at: Size, figure: Int) {
+  require run.follows(safe) and at < safe.job.targets.size
+  require worst_error(
+    safe.job,
+    safe.job.targets[at],
+    safe.plan.targets[at],
+    safe.plan.intermediates,
+  ) == figure
+  claim run.is_off_by_at_most(safe, at, figure)
+
+  real_runs.extremes_are_the_worst(safe, run, at, figure)
 }
 
 fn describe_percent(units: Int) -> Text {
