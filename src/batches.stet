@@ -227,12 +227,6 @@ proof fn same_side(
   claim (if gap <= 0 { real <= bound }) and (if gap >= 0 { real >= bound })
 
   spec scale = source.top() * made.bottom() * billion
-  prove real == factor * solution * scale
-  prove bound * mix.total
-    == (made.top() * (mix.total * source.bottom())) * (limit * total * billion)
-  prove bound * mix.total
-    == (mix.solution * source.top() * made.bottom()) * (limit * total * billion)
-  prove (real - bound) * mix.total == gap * scale
   fraction.same_sign(real - bound, mix.total, gap, scale)
 }
 

@@ -173,16 +173,12 @@ pub proof fn order_is_transitive(a: Int, b: Int, c: Int, d: Int, e: Int, f: Int)
 pub proof fn products_keep_order(a: Int, b: Int, c: Int, d: Int, e: Int, f: Int, g: Int, h: Int) {
   require in_order(a, b, c, d) and in_order(e, f, g, h)
   claim in_order(a * e, b * f, c * g, d * h)
-
-  prove (a * d) * (e * h) <= (c * b) * (g * f)
 }
 
 // More solution or less diluent never makes a mix weaker.
 pub proof fn mixes_keep_order(solution: Int, diluent: Int, more: Int, less: Int) {
   require 0 < solution <= more and 0 <= less <= diluent
   claim in_order(solution, solution + diluent, more, more + less)
-
-  prove solution * less <= more * diluent
 }
 
 pub proof fn same_sign(x: Int, positive: Int, y: Int, scale: Int) {

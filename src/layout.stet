@@ -195,7 +195,6 @@ pub fn Layout.new(job: Job, menu: Menu, choice: Choice) -> Layout {
   var drafts = List<Draft>(), unserved = List<Size>()
   drafts.reserve(menu.targets.size + supplies.size)
   for target in 0..menu.targets.size {
-    invariant every draft in drafts { draft.is_new(job, menu, supplies) }
     invariant if unserved.is_empty() {
       drafts.size == target and serve_targets(drafts, job, target)
     }

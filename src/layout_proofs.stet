@@ -230,7 +230,6 @@ proof fn has_its_share(
 
   spec solution = rules.solution_at(job, tubes[at], extreme)
   spec total = rules.filled_at(job, tubes[at], extreme)
-  prove draft.is_made_by(tubes[at], job, drafts.size)
   is_as_drafted(job, draft, tubes[at], drafts.size, extreme)
   if tubes[at].source is :intermediate(source) {
     spec index = drafts.size - 1 - source
@@ -238,7 +237,6 @@ proof fn has_its_share(
     spec above_top = rules.numerator_at(job, tubes[index], plan.intermediates[..source], extreme)
     spec above_bottom =
       rules.denominator_at(job, tubes[index], plan.intermediates[..source], extreme)
-    prove earlier[source] == tubes[index] and earlier[..source] == plan.intermediates[..source]
     prove above.gives(draft.source_share, draft.source_spread)
     has_its_share(job, drafts, tubes, plan, index, source, extreme)
     batches.stays_within(
@@ -249,7 +247,6 @@ proof fn has_its_share(
       draft.batch, draft.source_share, draft.source_spread, solution, total, above_top,
       above_bottom,
     )
-    prove top == solution * above_top and bottom == total * above_bottom
   } else {
     batches.errors_compound(
       draft.batch,

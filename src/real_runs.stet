@@ -114,6 +114,7 @@ pub proof fn every_intermediate_is_right(safe: SafePlan, run: Run, at: Size) {
   claim held <= job.tube_capacity * 1_000_000 * run.scale
   claim held - run.taken(safe, :intermediate(at)) >= job.tube_remainder * 1_000_000 * run.scale
 
+  // Both intermediates and targets draw from it.
   takes_at_most(job, safe.plan.intermediates, run.intermediates, run.scale, :intermediate(at))
   takes_at_most(job, safe.plan.targets, run.targets, run.scale, :intermediate(at))
   holds_between(
@@ -134,9 +135,9 @@ pub proof fn the_stock_lasts(safe: SafePlan, run: Run) {
 
   claim run.taken(safe, :stock) <= usable * run.scale
 
+  // Both intermediates and targets draw from it.
   takes_at_most(job, safe.plan.intermediates, run.intermediates, run.scale, :stock)
   takes_at_most(job, safe.plan.targets, run.targets, run.scale, :stock)
-  fraction.scaling_keeps_order(rules.most_taken(job, safe.plan, :stock), usable, run.scale)
 }
 
 proof fn fills_add_up(fills: [Int], least: Int, most: Int) {
@@ -158,11 +159,6 @@ proof fn moves_between(job: Job, transfers: [Transfer], fills: [List<Int>], scal
     spec leeway = rules.leeway(job.pipettes, transfers[last])
     moves_between(job, transfers[..last], fills[..last], scale)
     fills_add_up(fills[last], (setting - leeway) * scale, (setting + leeway) * scale)
-    prove total(fills) == total(fills[..last]) + fills[last].sum()
-    prove rules.least_moved(job, transfers)
-      == rules.least_moved(job, transfers[..last]) + (setting - leeway) * transfers[last].times
-    prove rules.most_moved(job, transfers)
-      == rules.most_moved(job, transfers[..last]) + (setting + leeway) * transfers[last].times
   }
 }
 
@@ -172,10 +168,9 @@ proof fn holds_between(job: Job, tube: Tube, pouring: Pouring, scale: Int, least
     and rules.most_filled(job, tube) <= job.tube_capacity * 1_000_000
   claim least * scale <= pouring.held() <= job.tube_capacity * 1_000_000 * scale
 
+  // Each liquid is between its least and its most.
   moves_between(job, tube.diluent, pouring.diluent, scale)
   moves_between(job, tube.solution, pouring.solution, scale)
-  fraction.scaling_keeps_order(least, rules.least_filled(job, tube), scale)
-  fraction.scaling_keeps_order(rules.most_filled(job, tube), job.tube_capacity * 1_000_000, scale)
 }
 
 proof fn takes_at_most(job: Job, tubes: [Tube], pourings: [Pouring], scale: Int, source: Source) {
@@ -186,9 +181,6 @@ proof fn takes_at_most(job: Job, tubes: [Tube], pourings: [Pouring], scale: Int,
     spec last = tubes.size - 1
     takes_at_most(job, tubes[..last], pourings[..last], scale, source)
     moves_between(job, tubes[last].solution, pourings[last].solution, scale)
-    prove rules.most_taken_by(job, tubes, source)
-      == rules.most_taken_by(job, tubes[..last], source)
-        + if tubes[last].source == source { rules.most_moved(job, tubes[last].solution) } else { 0 }
   }
 }
 
@@ -200,17 +192,9 @@ proof fn every_fill_moves_something(job: Job, transfers: [Transfer]) {
   if transfers.size > 0 {
     spec last = transfers.size - 1
     spec transfer = transfers[last]
-    spec pipette = job.pipettes[transfer.pipette]
     spec least = transfer.volume * 1_000_000 - rules.leeway(job.pipettes, transfer)
     every_fill_moves_something(job, transfers[..last])
-    fraction.scaling_keeps_order(
-      pipette.min,
-      transfer.volume,
-      1_000_000 - pipette.percent_error.units,
-    )
     prove least >= 1
-    prove rules.least_moved(job, transfers)
-      == rules.least_moved(job, transfers[..last]) + least * transfer.times
   }
 }
 
@@ -232,6 +216,7 @@ proof fn dilution_is_between(job: Job, tube: Tube, pouring: Pouring, scale: Int,
     rules.filled_at(job, tube, :strongest),
   )
 
+  // Each liquid is between its least and its most, and the least isn't negative.
   every_fill_moves_something(job, tube.diluent)
   every_fill_moves_something(job, tube.solution)
   moves_between(job, tube.diluent, pouring.diluent, scale)
@@ -258,9 +243,6 @@ proof fn scaled_mix_is_between(
   require diluents.0 * scale <= diluent <= diluents.1 * scale
   claim in_order(solutions.0, solutions.0 + diluents.1, solution, solution + diluent)
   claim in_order(solution, solution + diluent, solutions.1, solutions.1 + diluents.0)
-
-  fraction.mixes_keep_order(solutions.0 * scale, diluents.1 * scale, solution, diluent)
-  fraction.mixes_keep_order(solution, diluent, solutions.1 * scale, diluents.0 * scale)
 }
 
 proof fn share_is_between(

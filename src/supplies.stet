@@ -131,7 +131,6 @@ fn supply_for(job: Job, menu: Menu, earlier: [Supply], pick: Pick, space_price: 
   }
 
   for at, source in reverse earlier {
-    invariant supply.pick.level == pick.level
     invariant supply.room <= 0 or supply.has_its_room(earlier, job, menu)
 
     if supply.room == (job.tube_capacity - job.tube_remainder) * picoliters_per_ul { break }
