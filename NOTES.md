@@ -29,6 +29,7 @@ None.
 - The same job always gets the same steps.
 - There's one kind of tube, and as much diluent and as many tubes as the plan needs. The count of tubes includes the targets, and not the stock's.
 - A volume may take several fills of one pipette, and one fill of a second. A volume that needs more than that counts as unmeasurable.
+- Of the ways to measure a volume, the one with the least error is used, and then the one with the fewest fills.
 - A target may be made in a larger volume than was asked for, where the pipettes need that or it comes closer.
 - A target's error is printed rounded up, to four decimal places. So is its "at worst" figure, which every target has if any pipette has an error, even one that isn't used.
 - A job is refused if it has an unknown field, no pipette or no target, or a name that's blank, repeated or has control characters.

@@ -38,6 +38,42 @@ The steps above are the shared tree's.
 
 A job of 96 targets takes about a second, and one of 1,536 about 20.
 
+The amount of pipetting doesn't count, so a plan may fill a large tube in many transfers to save one tube. A smaller `capacity_ul` limits that.
+
+## Allowing for the pipettes' error
+Give a pipette `error_ul` and `error_percent`, and each of its fills is taken to move more or less than it's set to, by up to `error_ul` plus `error_percent` of that setting. The plan then keeps every rule however the fills err. examples/errors.json has a P20 of ±0.1 µL + 0.5%, a P200 of ±0.4 µL + 0.6% and a P1000 of ±2 µL + 0.6%, and asks for two targets within 6%.
+
+    tmp/dilute examples/errors.json
+
+```text
+Use a new tube for each step, and mix it well before you go on.
+
+1. Make tube 1: 1440 µL of stock diluted 1 in 360
+    Add 3 × 200 µL of diluent with P200.
+    Add 836 µL of diluent with P1000.
+    Add 4 µL of stock with P20.
+2. Make target high: 223 µL of 10 uM (0.3488% low, at worst 5.2705% off)
+    Add 143 µL of diluent with P200.
+    Add 4 × 20 µL of tube 1 with P20.
+3. Make target low: 1224 µL of 3 uM (0.1453% low, at worst 5.3888% off)
+    Add 200 µL of diluent with P200.
+    Add 892 µL of diluent with P1000.
+    Add 132 µL of tube 1 with P200.
+
+Plan             Stock  Tubes  Old checker
+Shared tree       4 µL      3  passed
+Separate chains   6 µL      4  passed, but unsafe with pipette error
+
+The steps above are the shared tree's.
+```
+
+**This is a worst case,** and not an estimate. It supposes that every fill, diluent too, is off by all of its error in whichever direction does most harm, in every tube that leads to a target. Real errors partly cancel, so a target will usually be much closer than its "at worst" figure. It only holds if each pipette stays within its stated error, and it doesn't cover poor mixing, evaporation or an error in the stock itself.
+
+- The volumes, the stock that's used and the first figure for each target go by the settings. A refusal for too little stock gives what's needed at worst.
+- Each volume is measured with the least error, even if that takes more fills or a second pipette.
+- Errors add up over the dilutions, so a tolerance can be too tight for any plan. These pipettes can't be sure to make 30 nM from 10 mM to within 5%.
+- The old module knows nothing of error. A plan that its checker passes, but that error could break, is marked as above and is never printed.
+
 ## The job
 The job is JSON, in the named file or on standard input. examples/assay.json is a whole one.
 
@@ -45,12 +81,13 @@ The job is JSON, in the named file or on standard input. examples/assay.json is 
 |-|-|
 | `stock` | `concentration`, `volume_ul`, and `remainder_ul`, which can't be drawn |
 | `tube` | `capacity_ul` and `remainder_ul`, for every intermediate and target |
-| each of `pipettes` | `name`, `min_ul`, `max_ul`, and `step_ul` if its dial doesn't have every microliter |
+| each of `pipettes` | `name`, `min_ul`, `max_ul`, `step_ul` if its dial doesn't have every microliter, and `error_ul` and `error_percent` if it isn't exact |
 | each of `targets` | `name`, `concentration`, `volume_ul` and `tolerance_percent` |
 
 - Volumes are whole microliters.
+- `error_ul` and `error_percent` have up to four decimal places, and are 0 if left out. Neither may be negative, and the error at `min_ul` has to be less than `min_ul`.
 - A concentration is a decimal, a space and a unit, such as `"2.5 nM"`. The units from M to fM convert to each other, and so do g/L, mg/mL, ng/µl and any other grams per liter with the prefixes m, µ, n, p or f. Any other unit works if the stock has the same one, and is taken to be linear. Logarithms such as `log10 CFU/mL` are refused, so write those out as `1000000 CFU/mL`. An amount can't have a space in it.
-- A tolerance is a percentage of the target's concentration, with up to four decimal places, and may be 0. The plan may use all of it to save stock, so leave out what your pipettes' own error needs.
+- A tolerance is a percentage of the target's concentration, with up to four decimal places, and may be 0. The plan may use all of it to save stock, so give your pipettes' errors too.
 
 | Exit code | Meaning |
 |-|-|
@@ -64,8 +101,10 @@ The job is JSON, in the named file or on standard input. examples/assay.json is 
 ## How it searches
 An intermediate may have one of twenty round concentrations in each power of ten (src/levels.stet), or one that leads to an exact target that those can't reach (src/bridges.stet). For a choice of these, src/layout.stet works out the tubes and their volumes. src/search.stet keeps changing the choice, looking for the least stock and then the fewest tubes.
 
+If the pipettes have error, the choice also says how accurately each intermediate is made (src/supplies.stet). A target then takes the least solution that's safe with its source's error (src/offers.stet).
+
 ## What's proved, and what's tested
-A plan is *safe* if it keeps these rules (src/safety_rules.stet):
+A plan is *safe* if it keeps these rules, with the pipettes' errors at their worst (src/safety_rules.stet):
 - Every transfer is a whole number of microliters that its pipette can measure.
 - No tube overflows, or is drawn from before it's made.
 - The stock and every intermediate keep their unusable remainders.
@@ -77,13 +116,14 @@ The proofs are about runs that finish, and take the claims of Stet's libraries a
 
 | Part | What's proved | Where the proof stops |
 |-|-|-|
-| Reading (src/job_file.stet) | An accepted job has just the file's volumes, pipettes and targets. Each target's share is exactly its written concentration over the stock's, with the units converted. The units that are said above to convert always do. No two pipettes have the same name, and no two targets. | It begins at what the JSON library decoded. It doesn't say which jobs are accepted, or that an unknown unit is linear. Refusing names that only look the same is just tested. |
+| Reading (src/job_file.stet) | An accepted job has just the file's volumes, pipettes, errors and targets. Each target's share is exactly its written concentration over the stock's, with the units converted. The units that are said above to convert always do. No two pipettes have the same name, and no two targets. | It begins at what the JSON library decoded. It doesn't say which jobs are accepted, or that an unknown unit is linear. Refusing names that only look the same is just tested. |
 | The search (src/search.stet) | Any plan that it finds is safe, given enough stock. A volume that it takes to be measurable can be split into transfers, and a level that it chooses can be supplied. | It doesn't say that a plan is found, or a good one. |
 | The check (src/safety.stet) | It accepts a plan exactly when the plan is safe. | |
+| Following the steps (src/real_runs.stet) | If each fill of a safe plan moves any amount within its pipette's error, every target has its volume and is within its tolerance, no tube overflows, and the stock and every intermediate keep their remainders. | It takes every tube to be perfectly mixed. |
 | Choosing (src/comparison.stet) | If the search or the old builder has a safe plan, the job is answered, unless the old module fails or its checker reports a problem. No safe plan of theirs takes less stock than the chosen one, or the same stock and fewer tubes. The old checker was given the chosen plan, and reported no problem. | It holds whatever the Python answers, so it doesn't say that those answers are right. |
-| Refusing (src/comparison.stet) | A refusal for too little stock gives the least that would make one of the two plans safe, and there's less than that. A target is only blamed if more stock would make neither safe. | A plan that neither builder found may need less. It doesn't cover which targets are named, or the message's text. |
-| The steps (src/steps.stet) | The text has a step for each tube of the chosen plan, in order, and a line for each transfer, with its volume, count, liquid and pipette. It has no other step. Each tube's volume and each intermediate's dilution are exact, and each target's error is rounded away from zero, and rightly called "exact", "low" or "high". | It doesn't cover writing that error's digits as a percentage. |
-| The comparison (src/summary.stet) | Each row has its own plan's stock and tubes, and the last line is the one for the builder whose steps are printed. | It ends at the cells that the table library is given, and doesn't cover the wording of the titles or the last line. |
+| Refusing (src/comparison.stet) | A refusal for too little stock gives the least whole number of microliters that would make one of the two plans safe, and there's less than that. A target is only blamed if more stock would make neither safe. | A plan that neither builder found may need less. It doesn't cover which targets are named, or the message's text. |
+| The steps (src/steps.stet) | The text has a step for each tube of the chosen plan, in order, and a line for each transfer, with its volume, count, liquid and pipette. It has no other step. Each tube's volume and each intermediate's dilution are exact, and each target's error is rounded away from zero, and rightly called "exact", "low" or "high". If any pipette has an error, each target has an "at worst" figure. No fills within the errors take it further off, and the figure is the further of its two extremes, rounded up. | It doesn't cover writing those figures' digits as percentages. |
+| The comparison (src/summary.stet) | Each row has its own plan's stock and tubes. A plan that the old checker passes is marked unsafe exactly when a pipette has an error and the plan isn't safe. The last line is the one for the builder whose steps are printed. | It ends at the cells that the table library is given, and doesn't cover the wording of the titles or the last line. |
 | The command (src/main.stet) | Apart from help, it prints nothing on standard output but those steps and that comparison, for the job that it read. It exits with 0 only if they were written, or the command line ended the run, as `--help` does. | It doesn't say which other exit code a failure gets. |
 
 ### Checked on every run
@@ -95,8 +135,9 @@ The proofs are about runs that finish, and take the claims of Stet's libraries a
 ### Only tested
 - Which jobs are accepted and refused, the messages, the exit codes, and the wording that the table above leaves out.
 - That the search finds a plan, and a good one. It can miss the best plan, and with no tolerance may take several times the least stock. With a very tight tolerance, coarse pipettes or tubes that are small for the pipettes, it can miss every plan.
-- That the same job always gets the same steps.
-- That very large volumes don't slow it down.
+- That the same job always gets the same steps, and that errors of 0 change nothing.
+- That each volume is measured with the least error. A coarse dial can make it miss that by a little.
+- That very large volumes don't slow it down. Pipettes that hold tens of milliliters and are set to the microliter still can.
 - All of the Python.
 
-test/follow_steps.py follows the built program's printed steps, with arithmetic of its own. Its jobs vary in their units, remainders, volumes and pipettes. It runs most of them again with just the stock that they took, and then with a microliter less. Others are run again with every volume scaled up.
+test/follow_steps.py follows the built program's printed steps, with arithmetic of its own. Its jobs vary in their units, remainders, volumes and pipettes. It runs most of them again with just the stock that they took, and then with a microliter less. Others are run again with every volume scaled up. test/follow_erring_steps.py does the like with fills that err, to each extreme and at random, and checks the "at worst" figures.

@@ -191,6 +191,8 @@ fn most_accurate_pick(job: Job, menu: Menu, earlier: [Supply], level: Int) -> Pi
   error = pipetting.least_relative_error(job.pipettes, job.tube_capacity)
   for source in earlier {
     dilution = menu.levels[level].dilution_from(source.pick.level) else continue
+
+    // No multiple is narrower than it would be if both of its liquids had the least error.
     bias = error * (2 * F64(dilution.solution) / F64(dilution.total) - 1)
     at_best = width(source.spread) * (1 + error) / (1 - error) * (1 - bias) / (1 + bias)
 
