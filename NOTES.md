@@ -1,7 +1,8 @@
 # Notes
 
 ## Open questions
-None.
+- May a mixing line name an amount that its pipette can't measure? The mixing ticket's amount can be between the dial's steps (371 µL for a P1000 that goes in twos), or below `min_ul`. Rule 1 is kept, so the line gives another pipette or a smaller amount.
+- May mixing draw a tube below its remainder for a moment, since it puts everything back? Half of 30 µL would, with a remainder of 20. That could draw air, so rules 3 and 8 are kept, and the line gives a smaller amount. If no pipette can measure so little, it says to mix without one.
 
 ## Rules that must always hold
 1. I'm never asked to pipette an amount that the named pipette can't measure. Every amount is a whole number of microliters.
@@ -14,6 +15,9 @@ None.
 8. Rules 2 to 5 hold however the fills err, as long as each pipette stays within its stated error. Reaching a limit exactly is allowed.
 9. No target can be further off than its "at worst" figure.
 10. A job whose errors are all 0 or left out gets the same output as before pipettes had errors, as quickly.
+11. Rules 1, 3 and 8 hold for what's drawn to mix a tube, too.
+12. Apart from the mixing lines, the steps and the comparison are just what they'd be without `mix_times`. A job without it has no mixing lines.
+13. A tube's mixing line comes after everything has gone into it, and before anything is made from it.
 
 ## Other rules
 - Less stock always wins, even if saving 1 µL takes another tube. Stock is counted by the pipettes' settings, among the plans that are safe at worst.
@@ -31,6 +35,9 @@ None.
 - A volume may take several fills of one pipette, and one fill of a second. A volume that needs more than that counts as unmeasurable.
 - Of the ways to measure a volume, the one with the least error is used, and then the one with the fewest fills.
 - A target may be made in a larger volume than was asked for, where the pipettes need that or it comes closer.
+- With `mix_times`, every tube that gets diluent has a mixing line, and no other does. It draws half of the tube's volume, rounded down, or the largest `max_ul` if that's less. Its pipette has the smallest `max_ul` that holds that, and is the first listed on a tie.
+- Where that would break rule 11, it draws the most that keeps the rule and is no more than half, with the smallest pipette that can. If there's no such amount, the line says to mix without a pipette.
+- A job is refused if `mix_times` is there and isn't a whole number from 1 to 100, even if it's `null`.
 - A target's error is printed rounded up, to four decimal places. So is its "at worst" figure, which every target has if any pipette has an error, even one that isn't used.
 - A job is refused if it has an unknown field, no pipette or no target, or a name that's blank, repeated or has control characters.
 - Two names are the same if they differ only in spacing, in invisible characters, or in how an accent or µ was typed. Case counts, and so does the alphabet.
