@@ -49,11 +49,14 @@ pub data Target {
   tolerance: Tolerance,
 }
 
+pub type MixTimes = Int where 1 <= it <= 100
+
 pub data Job {
   stock_volume: Volume,
   stock_remainder: Volume,
   tube_capacity: Volume,
   tube_remainder: Volume,
+  mix_times: MixTimes? = none,  // none if the steps needn't say how to mix
   pipettes: List<Pipette>,
   targets: List<Target>,
 }

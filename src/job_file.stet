@@ -5,7 +5,7 @@ import ./concentration { Concentration }
 import ./concentration_rules { is_share }
 import ./fraction
 import ./job {
-  FixedError, Job, Pipette, PositiveVolume, Target, Tolerance, Volume, fill_error,
+  FixedError, Job, MixTimes, Pipette, PositiveVolume, Target, Tolerance, Volume, fill_error,
   picoliters_per_ul,
 }
 
@@ -24,7 +24,7 @@ type Label = Text
 data StockEntry { concentration: Label, volume_ul: Volume, remainder_ul: Volume }
   where remainder_ul < volume_ul, "remainder_ul must be less than volume_ul"
 
-data TubeEntry { capacity_ul: Volume, remainder_ul: Volume }
+data TubeEntry { capacity_ul: Volume, remainder_ul: Volume, mix_times: MixTimes? }
   where remainder_ul < capacity_ul, "remainder_ul must be less than capacity_ul"
 
 data PipetteEntry {
@@ -56,6 +56,7 @@ data JobFile {
 }
 
 JobFile is Json
+TubeEntry is Json { null_is_none = false }
 
 pub data InvalidJob { message: Text }
 
@@ -81,6 +82,7 @@ spec fn is_as_written(job: Job, file: JobFile) -> Bool {
     and job.stock_remainder == file.stock.remainder_ul
     and job.tube_capacity == file.tube.capacity_ul
     and job.tube_remainder == file.tube.remainder_ul
+    and job.mix_times == file.tube.mix_times
     and job.pipettes.size == file.pipettes.size
     and (every at, entry in file.pipettes { is_pipette_as_written(job.pipettes[at], entry) })
     and job.targets.size == file.targets.size
@@ -166,6 +168,7 @@ pub fn read(source: [u8]) -> Job {
     stock_remainder: file.stock.remainder_ul,
     tube_capacity: file.tube.capacity_ul,
     tube_remainder: file.tube.remainder_ul,
+    mix_times: file.tube.mix_times,
     pipettes: file.pipettes.map(entry => Pipette {
       name: entry.name,
       min: entry.min_ul,

@@ -90,6 +90,19 @@ test "an error that's negative, too fine or as large as the least fill is refuse
   expect refusal(valid, with_error(fields)).contains(message)
 }
 
+fn with_mix_times(value: Str) -> Text { valid.replace("1500", "1500, \"mix_times\": {value}") }
+
+test "mix_times is read, and may be left out" {
+  times = each(1..=100)
+  expect read(with_mix_times("{times}")) == Job { ..read(valid), mix_times: MixTimes(times) }
+  expect read(valid).mix_times is none
+}
+
+test "any other mix_times is refused by name" {
+  value = each("0", "101", "-1", "2.5", "1e30", "99999999999999999999", `"5"`, "true", "null")
+  expect refusal(valid, with_mix_times(value)).contains("tube.mix_times")
+}
+
 expect refusal(target, "") == "there has to be at least one target"
 expect refusal(pipette, "") == "there has to be at least one pipette"
 expect refusal(target, "{target}, {target}") == "two targets are named A"
