@@ -33,7 +33,7 @@ fn least_moved(job: Job, transfers: [Transfer]) -> i128 {
   in_picoliters(volume_of(transfers)) - error_in(job.pipettes, transfers)
 }
 
-fn least_filled(job: Job, tube: Tube) -> i128 {
+pub fn least_filled(job: Job, tube: Tube) -> i128 {
   least_moved(job, tube.diluent) + least_moved(job, tube.solution)
 }
 
