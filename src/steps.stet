@@ -2,6 +2,7 @@
 import big { Integer, is_rounded_quotient }
 import ./fraction { Fraction, ratio }
 import ./job { Job, Percent, Target, have_error, hundred_percent }
+import ./mixing
 import ./plan { Extreme, Plan, Source, Transfer, Tube, volume_of }
 import ./real_runs { Run, is_within_at }
 import ./safety { SafePlan }
@@ -208,17 +209,32 @@ fn describe_transfers(job: Job, transfers: [Transfer], liquid: Str) -> Text {
   text
 }
 
+fn describe_mixing(job: Job, tube: Tube) -> Text {
+  claim result == rules.mixing_line(job, tube, mixing.stroke_for(job, tube))
+
+  times = job.mix_times else return ""
+  if tube.diluent.is_empty() { return "" }
+
+  stroke = mixing.stroke_for(job, tube)
+    else return "    Mix without a pipette, since there's too little to draw.\n"
+
+  repeats = if times == 1 { "once" } else { "{times} times" }
+  pipette = job.pipettes[stroke.pipette].name
+  "    Mix by drawing {stroke.volume} µL up and down {repeats} with {pipette}.\n"
+}
+
 fn describe_step(job: Job, number: Int, name: Str, tube: Tube, label: Str) -> Text {
   claim result == rules.step(job, number, name, tube, label)
 
   diluent = describe_transfers(job, tube.diluent, "diluent")
   solution = describe_transfers(job, tube.solution, name_of(tube.source))
-  "{number}. Make {name}: {tube.volume()} µL of {label}\n{diluent}{solution}"
+  mix = describe_mixing(job, tube)
+  "{number}. Make {name}: {tube.volume()} µL of {label}\n{diluent}{solution}{mix}"
 }
 
 pub fn describe(safe: SafePlan) -> Text {
   // **Faithful.** There's a step for each tube, in the plan's order, and a line for each transfer,
-  // with its volume, liquid and pipette. There's nothing else.
+  // with its volume, liquid and pipette. Any mixing line ends its step. There's nothing else.
   claim result == rules.steps(
     safe.job,
     safe.plan,

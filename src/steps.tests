@@ -50,3 +50,14 @@ test "a target has a worst case even if no error can affect it" {
   expect steps_for(job, plan).contains("1/10 M (exact, at worst 0% off)\n")
   expect steps_for(job, plan).contains("1/99 M (1% low, at worst 1% off)\n")
 }
+
+test "a tube is mixed without a pipette if none could leave its remainder" {
+  var job = Job { ..bench([target(ratio(1, 7), 1)]), mix_times: 3 }
+  plan = Plan { intermediates: [], targets: [samples.tube(:stock, 3, 18)] }
+  expect steps_for(job, plan)
+    .ends_with("P20.\n    Mix without a pipette, since there's too little to draw.\n")
+
+  job.tube_remainder = 19
+  expect steps_for(job, plan)
+    .ends_with("P20.\n    Mix by drawing 2 µL up and down 3 times with P20.\n")
+}
