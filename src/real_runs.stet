@@ -2,6 +2,7 @@
 // allows. The safety rules only look at the extremes, and this proves that those are enough.
 import ./fraction { in_order }
 import ./job { Job, Target }
+import ./mixing { Stroke }
 import ./plan { Extreme, Source, Transfer, Tube }
 import ./safety { SafePlan }
 import ./safety_rules as rules
@@ -138,6 +139,26 @@ pub proof fn the_stock_lasts(safe: SafePlan, run: Run) {
   // Both intermediates and targets draw from it.
   takes_at_most(job, safe.plan.intermediates, run.intermediates, run.scale, :stock)
   takes_at_most(job, safe.plan.targets, run.targets, run.scale, :stock)
+}
+
+// **Mixing draws no air.** However a tube was filled, and however much the stroke really draws, the
+// remainder stays in the tube.
+pub proof fn mixing_leaves_the_remainder(
+  job: Job,
+  tube: Tube,
+  pouring: Pouring,
+  scale: Int,
+  stroke: Transfer,
+  drawn: Int,
+) {
+  require could_pour(job, tube, pouring, scale)
+  require mixing.stroke_for(job, tube) == Stroke { pipette: stroke.pipette, volume: stroke.volume }
+  require could_fill(job, stroke, [drawn], scale)
+  claim rules.can_be_measured(job.pipettes, stroke)
+  claim pouring.held() - drawn >= job.tube_remainder * 1_000_000 * scale
+
+  moves_between(job, tube.diluent, pouring.diluent, scale)
+  moves_between(job, tube.solution, pouring.solution, scale)
 }
 
 proof fn fills_add_up(fills: [Int], least: Int, most: Int) {
