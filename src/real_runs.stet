@@ -240,6 +240,8 @@ proof fn dilution_is_between(job: Job, tube: Tube, pouring: Pouring, scale: Int,
   // Each liquid is between its least and its most, and the least isn't negative.
   every_fill_moves_something(job, tube.diluent)
   every_fill_moves_something(job, tube.solution)
+
+  // Each liquid is between its least and its most.
   moves_between(job, tube.diluent, pouring.diluent, scale)
   moves_between(job, tube.solution, pouring.solution, scale)
   scaled_mix_is_between(

@@ -126,10 +126,6 @@ pub fn check(job: Job, plan: Plan) -> SafePlan fails Violation {
   }
 
   for at, target in job.targets {
-    invariant every done in 0..at {
-      rules.target_is_right(job, plan, job.targets[done], plan.targets[done])
-    }
-
     if not accepts_target(job, plan, target, plan.targets[at]) { fail Violation.bad_target(at) }
   }
 

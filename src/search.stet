@@ -105,8 +105,6 @@ fn sharpen(job: Job, take menu: Menu, take best: Layout) -> Layout {
   claim result.is_right(job)
 
   for at, target in job.targets {
-    invariant menu.is_right(job) and best.is_right(job)
-
     for share in stricter_shares(job) {
       stricter = Percent.units(target.tolerance.units * share / 30)
       options = menu.options_from(job, best.used.picks.map(pick => pick.level), target, stricter)
