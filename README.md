@@ -74,17 +74,33 @@ The steps above are the shared tree's.
 - Errors add up over the dilutions, so a tolerance can be too tight for any plan. These pipettes can't be sure to make 30 nM from 10 mM to within 5%.
 - The old module knows nothing of error. A plan that its checker passes, but that error could break, is marked as above and is never printed.
 
+## Saying how to mix
+Give `tube` a `mix_times`, and each step that adds diluent ends with how to mix its tube. Nothing else in the output changes. With `"mix_times": 5` in examples/assay.json, the third step is:
+
+```text
+3. Make target middle: 278 µL of 300 nM (0.08% low)
+    Add 138 µL of diluent with P200.
+    Add 137 µL of diluent with P200.
+    Add 3 µL of tube 1 with P20.
+    Mix by drawing 139 µL up and down 5 times with P200.
+```
+
+The amount is half of the tube's volume, rounded down, or the largest `max_ul` if that's less. The pipette is the smallest that holds it, and the first listed on a tie. Mixing uses nothing up, and the old checker isn't told of it.
+
+That pipette may be unable to measure the amount, or drawing it may reach into the unusable remainder, counting any error. The line then gives the most, up to half, that avoids both, with the smallest pipette that can draw it. So a P1000 that's set in twos mixes 742 µL by drawing 370, and 30 µL with a remainder of 20 is mixed by drawing 10. This can be well under half, if the tube holds little more than its remainder or there's a gap between the pipettes. If no amount will do, the line is `Mix without a pipette, since there's too little to draw.`
+
 ## The job
 The job is JSON, in the named file or on standard input. examples/assay.json is a whole one.
 
 | Part | Fields |
 |-|-|
 | `stock` | `concentration`, `volume_ul`, and `remainder_ul`, which can't be drawn |
-| `tube` | `capacity_ul` and `remainder_ul`, for every intermediate and target |
+| `tube` | `capacity_ul` and `remainder_ul`, for every intermediate and target, and `mix_times` if the steps should say how to mix |
 | each of `pipettes` | `name`, `min_ul`, `max_ul`, `step_ul` if its dial doesn't have every microliter, and `error_ul` and `error_percent` if it isn't exact |
 | each of `targets` | `name`, `concentration`, `volume_ul` and `tolerance_percent` |
 
 - Volumes are whole microliters.
+- `mix_times` is a whole number from 1 to 100.
 - `error_ul` and `error_percent` have up to four decimal places, and are 0 if left out. Neither may be negative, and the error at `min_ul` has to be less than `min_ul`.
 - A concentration is a decimal, a space and a unit, such as `"2.5 nM"`. The units from M to fM convert to each other, and so do g/L, mg/mL, ng/µl and any other grams per liter with the prefixes m, µ, n, p or f. Any other unit works if the stock has the same one, and is taken to be linear. Logarithms such as `log10 CFU/mL` are refused, so write those out as `1000000 CFU/mL`. An amount can't have a space in it.
 - A tolerance is a percentage of the target's concentration, with up to four decimal places, and may be 0. The plan may use all of it to save stock, so give your pipettes' errors too.
@@ -116,13 +132,14 @@ The proofs are about runs that finish, and take the claims of Stet's libraries a
 
 | Part | What's proved | Where the proof stops |
 |-|-|-|
-| Reading (src/job_file.stet) | An accepted job has just the file's volumes, pipettes, errors and targets. Each target's share is exactly its written concentration over the stock's, with the units converted. The units that are said above to convert always do. No two pipettes have the same name, and no two targets. | It begins at what the JSON library decoded. It doesn't say which jobs are accepted, or that an unknown unit is linear. Refusing names that only look the same is just tested. |
+| Reading (src/job_file.stet) | An accepted job has just the file's volumes, pipettes, errors, `mix_times` and targets. Each target's share is exactly its written concentration over the stock's, with the units converted. The units that are said above to convert always do. No two pipettes have the same name, and no two targets. | It begins at what the JSON library decoded. It doesn't say which jobs are accepted, or that an unknown unit is linear. Refusing names that only look the same is just tested. |
 | The search (src/search.stet) | Any plan that it finds is safe, given enough stock. A volume that it takes to be measurable can be split into transfers, and a level that it chooses can be supplied. | It doesn't say that a plan is found, or a good one. |
 | The check (src/safety.stet) | It accepts a plan exactly when the plan is safe. | |
 | Following the steps (src/real_runs.stet) | If each fill of a safe plan moves any amount within its pipette's error, every target has its volume and is within its tolerance, no tube overflows, and the stock and every intermediate keep their remainders. | It takes every tube to be perfectly mixed. |
 | Choosing (src/comparison.stet) | If the search or the old builder has a safe plan, the job is answered, unless the old module fails or its checker reports a problem. No safe plan of theirs takes less stock than the chosen one, or the same stock and fewer tubes. The old checker was given the chosen plan, and reported no problem. | It holds whatever the Python answers, so it doesn't say that those answers are right. |
 | Refusing (src/comparison.stet) | A refusal for too little stock gives the least whole number of microliters that would make one of the two plans safe, and there's less than that. A target is only blamed if more stock would make neither safe. | A plan that neither builder found may need less. It doesn't cover which targets are named, or the message's text. |
-| The steps (src/steps.stet) | The text has a step for each tube of the chosen plan, in order, and a line for each transfer, with its volume, count, liquid and pipette. It has no other step. Each tube's volume and each intermediate's dilution are exact, and each target's error is rounded away from zero, and rightly called "exact", "low" or "high". If any pipette has an error, each target has an "at worst" figure. No fills within the errors take it further off, and the figure is the further of its two extremes, rounded up. | It doesn't cover writing those figures' digits as percentages. |
+| Mixing (src/mixing.stet) | The pipette can measure the amount, which is at most half of the tube, and drawing it leaves the remainder however the fills and the draw err. The usual amount and pipette are chosen whenever they keep those rules. Otherwise it's the most that does, with the smallest pipette that can, and there's none only if nothing does. | It doesn't say that this mixes the tube well. |
+| The steps (src/steps.stet) | The text has a step for each tube of the chosen plan, in order, and a line for each transfer, with its volume, count, liquid and pipette. It has no other step. A step has a mixing line exactly when the job has `mix_times` and the tube gets diluent. That line is the step's last, and gives `mix_times` and the chosen amount and pipette, or says to use none if there are none. Each tube's volume and each intermediate's dilution are exact, and each target's error is rounded away from zero, and rightly called "exact", "low" or "high". If any pipette has an error, each target has an "at worst" figure. No fills within the errors take it further off, and the figure is the further of its two extremes, rounded up. | It doesn't cover writing those figures' digits as percentages. |
 | The comparison (src/summary.stet) | Each row has its own plan's stock and tubes. A plan that the old checker passes is marked unsafe exactly when a pipette has an error and the plan isn't safe. The last line is the one for the builder whose steps are printed. | It ends at the cells that the table library is given, and doesn't cover the wording of the titles or the last line. |
 | The command (src/main.stet) | Apart from help, it prints nothing on standard output but those steps and that comparison, for the job that it read. It exits with 0 only if they were written, or the command line ended the run, as `--help` does. | It doesn't say which other exit code a failure gets. |
 
@@ -136,8 +153,9 @@ The proofs are about runs that finish, and take the claims of Stet's libraries a
 - Which jobs are accepted and refused, the messages, the exit codes, and the wording that the table above leaves out.
 - That the search finds a plan, and a good one. It can miss the best plan, and with no tolerance may take several times the least stock. With a very tight tolerance, coarse pipettes or tubes that are small for the pipettes, it can miss every plan.
 - That the same job always gets the same steps, and that errors of 0 change nothing.
+- That `mix_times` changes neither the plan nor the comparison.
 - That each volume is measured with the least error. A coarse dial can make it miss that by a little.
 - That very large volumes don't slow it down. Pipettes that hold tens of milliliters and are set to the microliter still can.
 - All of the Python.
 
-test/follow_steps.py follows the built program's printed steps, with arithmetic of its own. Its jobs vary in their units, remainders, volumes and pipettes. It runs most of them again with just the stock that they took, and then with a microliter less. Others are run again with every volume scaled up. test/follow_erring_steps.py does the like with fills that err, to each extreme and at random, and checks the "at worst" figures.
+test/follow_steps.py follows the built program's printed steps, with arithmetic of its own. Its jobs vary in their units, remainders, volumes and pipettes. It runs most of them again with just the stock that they took, and then with a microliter less. Others are run again with every volume scaled up. test/follow_erring_steps.py does the like with fills that err, to each extreme and at random, and checks the "at worst" figures. test/follow_mixing.py runs jobs with and without `mix_times`, and works out each mixing line for itself.
