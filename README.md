@@ -128,20 +128,37 @@ A plan is *safe* if it keeps these rules, with the pipettes' errors at their wor
 - Every target's concentration, in exact fractions, is within its tolerance.
 
 ### Proved
-The proofs are about runs that finish, and take the claims of Stet's libraries as given.
+The proofs are about runs that finish, and take the claims of Stet's libraries as given. They suppose that every tube is perfectly mixed, and that each pipette stays within its stated error. They're about the two plans that were found, the shared tree and the separate chains, so a better plan may exist.
 
-| Part | What's proved | Where the proof stops |
-|-|-|-|
-| Reading (src/job_file.stet) | An accepted job has just the file's volumes, pipettes, errors, `mix_times` and targets. Each target's share is exactly its written concentration over the stock's, with the units converted. The units that are said above to convert always do. No two pipettes have the same name, and no two targets. | It begins at what the JSON library decoded. It doesn't say which jobs are accepted, or that an unknown unit is linear. Refusing names that only look the same is just tested. |
-| The search (src/search.stet) | Any plan that it finds is safe, given enough stock. A volume that it takes to be measurable can be split into transfers, and a level that it chooses can be supplied. | It doesn't say that a plan is found, or a good one. |
-| The check (src/safety.stet) | It accepts a plan exactly when the plan is safe. | |
-| Following the steps (src/real_runs.stet) | If each fill of a safe plan moves any amount within its pipette's error, every target has its volume and is within its tolerance, no tube overflows, and the stock and every intermediate keep their remainders. | It takes every tube to be perfectly mixed. |
-| Choosing (src/comparison.stet) | If the search or the old builder has a safe plan, the job is answered, unless the old module fails or its checker reports a problem. No safe plan of theirs takes less stock than the chosen one, or the same stock and fewer tubes. The old checker was given the chosen plan, and reported no problem. | It holds whatever the Python answers, so it doesn't say that those answers are right. |
-| Refusing (src/comparison.stet) | A refusal for too little stock gives the least whole number of microliters that would make one of the two plans safe, and there's less than that. A target is only blamed if more stock would make neither safe. | A plan that neither builder found may need less. It doesn't cover which targets are named, or the message's text. |
-| Mixing (src/mixing.stet) | The pipette can measure the amount, which is at most half of the tube, and drawing it leaves the remainder however the fills and the draw err. The usual amount and pipette are chosen whenever they keep those rules. Otherwise it's the most that does, with the smallest pipette that can, and there's none only if nothing does. | It doesn't say that this mixes the tube well. |
-| The steps (src/steps.stet) | The text has a step for each tube of the chosen plan, in order, and a line for each transfer, with its volume, count, liquid and pipette. It has no other step. A step has a mixing line exactly when the job has `mix_times` and the tube gets diluent. That line is the step's last, and gives `mix_times` and the chosen amount and pipette, or says to use none if there are none. Each tube's volume and each intermediate's dilution are exact, and each target's error is rounded away from zero, and rightly called "exact", "low" or "high". If any pipette has an error, each target has an "at worst" figure. No fills within the errors take it further off, and the figure is the further of its two extremes, rounded up. | It doesn't cover writing those figures' digits as percentages. |
-| The comparison (src/summary.stet) | Each row has its own plan's stock and tubes. A plan that the old checker passes is marked unsafe exactly when a pipette has an error and the plan isn't safe. The last line is the one for the builder whose steps are printed. | It ends at the cells that the table library is given, and doesn't cover the wording of the titles or the last line. |
-| The command (src/main.stet) | Apart from help, it prints nothing on standard output but those steps and that comparison, for the job that it read. It exits with 0 only if they were written, or the command line ended the run, as `--help` does. | It doesn't say which other exit code a failure gets. |
+**Reading the job** (src/job_file.stet)
+- An accepted job has just the volumes, pipettes, errors, `mix_times` and targets that the JSON library read from the file.
+- Each target's dilution is exactly its concentration over the stock's. The molar and mass units above are always converted, and rightly. Any other unit is taken to be linear, and refusing logarithms is only tested.
+- No two pipettes have the same name, and no two targets. Refusing names that only look the same is only tested.
+
+**Safety** (src/safety.stet, src/search.stet, src/real_runs.stet)
+- The safety check accepts every plan that's safe, and no other.
+- Any plan that the search finds is safe, given enough stock.
+- If you follow a safe plan, then however the fills err, every target has its volume and is within its tolerance, no tube overflows, and the stock and every intermediate keep their remainders.
+
+**Choosing a plan, or refusing** (src/comparison.stet)
+- If either plan is safe, one is chosen, unless the old module fails or its checker reports a problem.
+- Of the safe plans, the chosen one takes the least stock, and then the fewest tubes.
+- The old checker was asked about the chosen plan, and reported no problem.
+- A job is refused for too little stock only if there's too little for both plans. The amount that it asks for is the least, in whole microliters, that would make one of them safe.
+- A job is refused with "found no way to make" only if more stock would make neither plan safe. Which targets it names is only tested.
+
+**Mixing** (src/mixing.stet)
+- The pipette can measure the amount. That's at most half of the tube, and drawing it leaves the remainder, however the fills and the draw err.
+- The amount and the pipette are the ones that "Saying how to mix" describes. You're told to mix without a pipette only if no amount will do.
+- Nothing shows that this mixes the tube well.
+
+**What's printed** (src/steps.stet, src/summary.stet, src/main.stet)
+- The steps are just the chosen plan's tubes, in order. Each transfer has a line with its volume, count, liquid and pipette.
+- A step ends with a mixing line exactly when the job has `mix_times` and the tube gets diluent. The line gives `mix_times` and the chosen amount and pipette, if there are any.
+- Each tube's volume and each intermediate's dilution are exact, going by the pipettes' settings.
+- Each target is rightly called "exact", "low" or "high", and how far off it is gets rounded up. If any pipette has an error, each target also has an "at worst" figure, which is the furthest off that it can be, rounded up. Working out both figures is proved, but printing them as percentages is only tested.
+- Each row of the comparison has its own plan's stock and tubes. A plan that the old checker passes is marked unsafe exactly when a pipette has an error and the plan isn't safe. The last line goes by whose steps were printed. Its wording, the rows' titles and the table's layout are only tested.
+- Standard output has nothing but those steps and that comparison, and the exit code is 0 only once they're written. The exception is a run that the command line ends, as `--help` does.
 
 ### Checked on every run
 - Steps can only be written from a plan that has passed the check. That's what keeps the old builder's chains safe.
@@ -150,12 +167,12 @@ The proofs are about runs that finish, and take the claims of Stet's libraries a
 - Indexes and arithmetic have Stet's usual guards. They aren't proved never to fail, and one that failed would end the run with no steps.
 
 ### Only tested
-- Which jobs are accepted and refused, the messages, the exit codes, and the wording that the table above leaves out.
+- Which jobs are accepted and refused, the messages, and which exit code a failure gets.
 - That the search finds a plan, and a good one. It can miss the best plan, and with no tolerance may take several times the least stock. With a very tight tolerance, coarse pipettes or tubes that are small for the pipettes, it can miss every plan.
 - That the same job always gets the same steps, and that errors of 0 change nothing.
 - That `mix_times` changes neither the plan nor the comparison.
-- That each volume is measured with the least error. A coarse dial can make it miss that by a little.
-- That very large volumes don't slow it down. Pipettes that hold tens of milliliters and are set to the microliter still can.
-- All of the Python.
+- That each volume is measured with the least error, and then in the fewest fills. A coarse dial can make it miss the least error by a little, and the fewest fills by hundreds (REVIEWS.md).
+- That very large volumes don't slow it down. Pipettes that hold tens of milliliters and are set to the microliter still can, and so can tubes of 50 mL or more if the pipettes have error (REVIEWS.md).
+- All of the Python, which includes the old checker and handing it the plan.
 
 test/follow_steps.py follows the built program's printed steps, with arithmetic of its own. Its jobs vary in their units, remainders, volumes and pipettes. It runs most of them again with just the stock that they took, and then with a microliter less. Others are run again with every volume scaled up. test/follow_erring_steps.py does the like with fills that err, to each extreme and at random, and checks the "at worst" figures. test/follow_mixing.py runs jobs with and without `mix_times`, and works out each mixing line for itself.
