@@ -48,3 +48,30 @@ README.md or NOTES.md names each of these, but they could hurt a user. The stock
 - **The least error wins, however many fills it takes.** With a P20 of ±0.5%, and a P200 and a P1000 of ±0.6%, 10 mL of 20 uM within 5% takes 503 fills of diluent with the P20. The P1000 would do it in 11, well within the tolerance. Leaving out just the P20's error has the same effect.
 - **A job can be refused for too little stock when there's enough.** Take pipettes of 200 to 1000 µL in fives, 500 to 5000 in tens and 1000 to 10000 in hundreds, no remainders, and 300 µL of stock. Ask for exactly 200 µL of 891 uM, 100 µL of 2.4 nM and 100 µL of 139 nM. With 2 mL tubes, it uses 205 µL. With 20 mL tubes, where that plan would still do, it refuses and asks for 470 µL.
 - **A plan that only just meets its tolerance can be missed.** With the pipettes of examples/errors.json, and 1,500 µL tubes with no remainder, 750 µL of 1.2 uM within 3.88% is refused. Yet 17 µL of stock with 1,411 of diluent, and then 14 of that with 1,376, is 3.8774% off at worst. With a tolerance a tenth wider than my own plan needed, it refused none of about 1,500 jobs.
+
+## 2027-01-09, second review, of 77aab24
+**I found no new bug.** The code hasn't changed, so the three above are still open. I looked where that review didn't:
+- **Related jobs.** I ran 2,900 generated jobs, and changed those that got a plan in ways that should do no harm: a wider tolerance, less volume, a larger tube, another pipette, less error, another order, or a pipette that errs among exact ones. None of those changes lost the plan, though seven made it take 1.3 to 2.3 times the stock. No job was refused, or took more stock, when its targets were asked for together and not one at a time.
+- **Plates.** In 700 serial dilutions with replicates, each refusal named just the targets that it also refuses alone, and a tighter tolerance never saved stock.
+- **Cramped benches.** I ran 12,000 jobs of one target, with fixed-volume pipettes, coarse dials and tubes from 50 µL, and gave each refusal to a search of my own. See the first gap below.
+- **Time.** I tried 384 exact targets, eight pipettes, 25 and 50 mL pipettes set to the microliter, 14 powers of ten in one job, and a dilution of 1 in 10^400. None took over 11 s. 6,144 targets took 93 s, with other jobs running.
+- **The surroundings.** I tried a byte order mark, CRLF, UTF-16, an empty environment, another dilution.py in the current folder and on PYTHONPATH, closed standard streams, a missing dilute.foreign, and eight runs at once. Each worked, or failed with the right exit code.
+
+### Known gaps, for the owner to decide
+README.md says that the search can miss the best plan, or every plan. These cases of that could hurt a user. The stock is 10 mM.
+
+**1. A plain two-fold series is refused if its concentration is rounded.**
+
+    {"stock": {"concentration": "10 mM", "volume_ul": 1000, "remainder_ul": 5},
+     "tube": {"capacity_ul": 200, "remainder_ul": 20},
+     "pipettes": [{"name": "F100", "min_ul": 100, "max_ul": 100}],
+     "targets": [{"name": "t0", "concentration": "39.1 uM", "volume_ul": 150, "tolerance_percent": 20}]}
+
+- Eight steps of 100 µL into 100 µL give 39.0625 uM, which is 0.1% low. The old checker passes that plan, and the program prints it if the target is written as `39.0625 uM`, even with no tolerance.
+- It exits with 1, says that it "found no way to make t0", and suggests a wider tolerance.
+- Two steps can be missed, too. With fixed pipettes of 50 and 100 µL, and 500 µL tubes with a remainder of 20, 400 µL of 1.7 mM within 1% is refused. Yet 100 µL of stock with 250 of diluent, and then 300 of that with 200, is 0.84% high.
+- My search found a plan for 364 of the 3,114 cramped jobs that were refused. 269 of those had only fixed-volume pipettes, and 64 had only a dial that goes in fives.
+
+**2. Ordinary pipettes can miss an exact target.** With the pipettes and tubes of examples/assay.json, and 1,000 µL of stock, exactly 1,406 µL of 142.9 uM is refused. Yet the old checker passes 150 µL of stock with 1,350 of diluent, then 1,429 of that with 71, and then 216 of that with 1,224. This seems rare. With those pipettes and tubes, none of 565 exact targets of up to three digits was refused.
+
+**3. Too little stock can be wrongly reported with a tolerance, too.** The review above saw it only with none. Take the pipettes of examples/errors.json, 100 µL tubes with a remainder of 5, and 12 µL of stock with a remainder of 5. For 85 µL of 600 nM within 10%, it refuses and asks for 15 µL. Yet 6 µL of stock with 91 of diluent, then 13 with 80, 18 with 79, 19 with 80 and 19 with 79, is 9.923% off at worst if the P20 measures all but the 91. 12 µL is enough for that.
