@@ -478,3 +478,39 @@ test "a mix_times that's out of range exits with 2" with scenarios {
       == refused(2, `"tube.mix_times": must be 1 to 100`)
   })
 }
+
+fn titer_job(unit: Str) -> Text {
+  job_with(1000, (1500, 20), "{p20}, {p200}", targets(1, "6 {unit}", 100, "0"))
+    .replace("10 mM", "8 {unit}")
+}
+
+test "a logarithm exits with 2" with scenarios {
+  unit = each("Lg CFU/mL", "LG CFU/mL", "Ln CFU/mL", "pH units")
+  with_tool(() => {
+    expect run_command("", input: titer_job(unit)) == refused(
+      2,
+      "stock: \"8 {unit}\" isn't an amount above zero and a linear unit, such as \"2.5 nM\"",
+    )
+  })
+}
+
+test "a unit of the European Pharmacopoeia isn't taken for a pH" with scenarios {
+  with_tool(() => {
+    expect run_command("", input: titer_job("Ph. Eur. U/mL")) == CommandResult {
+      stdout: """
+        Use a new tube for each step, and mix it well before you go on.
+
+        1. Make target t1: 120 µL of 6 Ph. Eur. U/mL (exact)
+            Add 30 µL of diluent with P200.
+            Add 90 µL of stock with P200.
+
+        Plan             Stock  Tubes  Old checker
+        Shared tree      90 µL      1  passed
+        Separate chains  90 µL      1  passed
+
+        The steps above are the shared tree's.
+
+        """,
+    }
+  })
+}
