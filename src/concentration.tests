@@ -86,3 +86,44 @@ test "a unit isn't refused for looking a little like a logarithm" {
   unit = each("LNP/mL", "mg/mL analog", "mM (pH 7.4)", "mg/mL IgG", "nM LgBiT")
   expect share("1 {unit}", "4 {unit}") == ratio(1, 4)
 }
+
+// Returns the word with a capital wherever `capitals` has a bit.
+fn capitalized(word: Str, capitals: u8) -> Text {
+  List
+    .filled_by(word.size, at => {
+      letter = word[at..at + 1]
+      if (capitals >> at) & 1 == 1 { letter.upper_ascii() } else { letter.lower_ascii() }
+    })
+    .join("")
+}
+
+fn is_refused(unit: Str) -> Bool { Concentration.read("6 {unit}") is none }
+
+// What may come before a word, and after one.
+const openings: [Str] = ["CFU/mL ", "CFU/mL (", "[", "10^6/", "TCID50", "Ед·"]
+const endings: [Str] = ["", " CFU/mL", "(A)", "10", "₁₀ M", "-units", "/mL", "\u{a0}Ед"]
+
+test "log, lg and ln are refused as any word of a unit, in capitals or not" {
+  word = capitalized(each("log", "lg", "ln"), u8(each(0..8)))
+  for ending in endings {
+    expect is_refused("{word}{ending}")
+    for opening in openings { expect is_refused("{opening}{word}{ending}") }
+  }
+}
+
+test "a unit that begins with log or lg is refused, whatever follows" (capitals: u8, rest: Text) {
+  expect is_refused("{capitalized(each("log", "lg"), capitals)}{rest}")
+}
+
+test "pH and dB are refused as a unit's first word, and nowhere else" {
+  word = each("pH", "PH", "ph", "dB")
+  for ending in endings {
+    expect is_refused("{word}{ending}")
+    expect not is_refused("mM ({word}{ending})")
+  }
+}
+
+test "a longer word isn't refused for its first letters" {
+  unit = each("phage/mL", "PHA U/mL", "pHrodo U", "dBase U", "Ph. Eur. U/mL", "LnCaP/mL", "nM LGR5")
+  expect not is_refused(unit)
+}
