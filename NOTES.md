@@ -18,6 +18,7 @@
 11. Rules 1, 3 and 8 hold for what's drawn to mix a tube, too.
 12. Apart from the mixing lines, the steps and the comparison are just what they'd be without `mix_times`. A job without it has no mixing lines.
 13. A tube's mixing line comes after everything has gone into it, and before anything is made from it.
+14. A unit that's a logarithm, by the rule below, never gets steps.
 
 ## Other rules
 - Less stock always wins, even if saving 1 µL takes another tube. Stock is counted by the pipettes' settings, among the plans that are safe at worst.
@@ -42,7 +43,7 @@
 - A job is refused if it has an unknown field, no pipette or no target, or a name that's blank, repeated or has control characters.
 - Two names are the same if they differ only in spacing, in invisible characters, or in how an accent or µ was typed. Case counts, and so does the alphabet.
 - A unit begins with a letter, `10^` or one of `% ‰ ° × * / # [`. So `"1 500 U/mL"` and `"1 ½ X"` are refused, and not read as 1 of `500 U/mL` or of `½ X`.
-- A unit is refused as a logarithm if it's `pH` or `dB`, has the word `ln`, or has a word that begins with `log` or `lg`.
+- A unit is refused as a logarithm if it has the word `lg` or `ln`, has a word that begins with `log`, or begins with `lg`, in capitals or not. So is one that has a word that begins with `lg` in lower case, or that begins with the word `pH`, `PH`, `ph` or `dB`. A word is a run of letters.
 - A job is refused if a target is stronger than the stock, even within its tolerance, or doesn't fit in a tube with the remainder.
 - A pipette's `min_ul` and `max_ul` have to be multiples of its `step_ul`.
 - A tolerance has to be under 100%, so that plain diluent never passes as a target.

@@ -62,12 +62,15 @@ fn begins_like_a_unit(text: Str) -> Bool {
 }
 
 // A titer of "6 log10 CFU/mL" is a hundredth of one of 8, so the amounts can't just be divided.
+// Capitals matter where they tell a logarithm from a name, as in "Ph. Eur. U/mL" and "nM LgBiT".
 fn is_logarithmic(unit: Str) -> Bool {
   words = unicode.split_where(unit, char => not unicode.is_letter(char))
-  unit is "pH" | "dB"
-    or words.any(
-      word => word.lower_ascii().starts_with("log") or word.starts_with("lg") or word == "ln"
-    )
+  words[0] is "pH" | "PH" | "ph" | "dB"
+    or unit.lower_ascii().starts_with("lg")
+    or words.any(word => {
+      lower = word.lower_ascii()
+      lower is "lg" | "ln" or lower.starts_with("log") or word.starts_with("lg")
+    })
 }
 
 // Reads an amount above zero, a space and a linear unit.
