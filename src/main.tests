@@ -514,3 +514,28 @@ test "a unit of the European Pharmacopoeia isn't taken for a pH" with scenarios 
     }
   })
 }
+
+test "a large volume is measured with the large pipette, though its dial is coarse" with scenarios {
+  s10 = `{"name": "S10", "min_ul": 1000, "max_ul": 10000, "step_ul": 100}`
+  input = job_with(50, (15_000, 20), "{p20}, {s10}", targets(1, "2 uM", 9980, "0"))
+  with_tool(() => {
+    expect run_command("", input) == CommandResult {
+      stdout: """
+        Use a new tube for each step, and mix it well before you go on.
+
+        1. Make target t1: 10000 µL of 2 uM (exact)
+            Add 3 × 20 µL of diluent with P20.
+            Add 2 × 19 µL of diluent with P20.
+            Add 9900 µL of diluent with S10.
+            Add 2 µL of stock with P20.
+
+        Plan             Stock  Tubes  Old checker
+        Shared tree       2 µL      1  passed
+        Separate chains   2 µL      1  passed
+
+        The steps above are the shared tree's.
+
+        """,
+    }
+  })
+}

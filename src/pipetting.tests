@@ -21,6 +21,12 @@ test "a volume takes the fewest fills, of the smallest pipette" {
 expect describe(bench([]).pipettes, 999) == "1x996 P1000, 1x3 P20"
 expect describe(bench([]).pipettes, 1101) == "1x1000 P1000, 1x101 P200"
 
+// A coarse dial needs the small pipette to make up the difference, and no more.
+expect describe([pipette(2, 20), pipette(1000, 10_000, step: 100)], 9998)
+  == "3x20 P20, 2x19 P20, 1x9900 P10000"
+
+expect describe([pipette(1, 2), pipette(200, 1000, step: 5)], 499) == "2x2 P2, 1x495 P1000"
+
 // Pipettes with a fixed volume.
 expect describe([pipette(50, 50), pipette(7, 7)], 157) == "3x50 P50, 1x7 P7"
 expect describe([pipette(50, 50)], 157) == "can't"
