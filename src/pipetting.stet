@@ -30,6 +30,30 @@ pub spec fn is_measurable(pipettes: [Pipette], volume: Int) -> Bool {
   volume == 0 or any at in 0..pipettes.size { can_lead(pipettes, at, volume) }
 }
 
+// Whether the volume can be measured in just this many fills, with the bulk in this pipette.
+spec fn can_lead_in(pipettes: [Pipette], at: Int, volume: Int, fills: Int) -> Bool {
+  pipettes.get(at) is some(bulk)
+    and (can_fill(bulk, fills, volume) or any other_at, other in pipettes {
+      other_at != at and can_share_in(bulk, other, volume, fills)
+    })
+}
+
+spec fn can_share_in(bulk: Pipette, other: Pipette, volume: Int, fills: Int) -> Bool {
+  any rest in 1..=volume {
+    can_fill(other, 1, rest) and can_fill(bulk, fills - 1, volume - rest)
+  }
+}
+
+// Whether exact pipettes have no way to measure the volume in fewer fills than these.
+pub spec fn are_few_enough(fills: Int, pipettes: [Pipette], volume: Int) -> Bool {
+  opaque
+  every at: Int, fewer: Int {
+    if can_lead_in(pipettes, at, volume, fewer) { have_error(pipettes) or fills <= fewer }
+  }
+}
+
+pub spec fn fills_in(transfers: [Transfer]) -> Int { transfers.sum(transfer => transfer.times) }
+
 // Whether the transfers can all be measured, and add up to the volume.
 pub spec fn are_transfers_for(transfers: [Transfer], pipettes: [Pipette], volume: Int) -> Bool {
   moved(transfers) == volume and every transfer in transfers { can_be_measured(pipettes, transfer) }
@@ -316,6 +340,9 @@ pub fn transfers_for(pipettes: [Pipette], volume: Volume) -> List<Transfer>? {
       total_leeway(pipettes, transfers) == error
     }
   }
+
+  // **Few fills.**
+  claim if result is some(transfers) { are_few_enough(fills_in(transfers), pipettes, volume) }
 
   if volume == 0 { return [] }
 

@@ -31,25 +31,32 @@ expect describe([pipette(1, 2), pipette(200, 1000, step: 5)], 499) == "2x2 P2, 1
 expect describe([pipette(50, 50), pipette(7, 7)], 157) == "3x50 P50, 1x7 P7"
 expect describe([pipette(50, 50)], 157) == "can't"
 
+data Way { error: Int, fills: Int }
+
 // Tries every number of fills of one pipette, with every setting of another.
-fn is_possible(pipettes: [Pipette], volume: Int) -> Bool {
+fn every_way(pipettes: [Pipette], volume: Int) -> List<Way> {
+  var ways = List<Way>()
   for at, bulk in pipettes {
-    var rests: List<Int> = [0]
+    var rests: List<(Int, Way)> = [(0, Way { error: 0, fills: 0 })]
     for other, small in pipettes {
       for rest in small.min..=small.max by small.step {
-        if other != at { rests.push(rest) }
+        error = job.fill_error(small.fixed_error, small.percent_error, rest)
+        if other != at { rests.push((rest, Way { error, fills: 1 })) }
       }
     }
 
-    for rest in rests {
+    for (rest, way) in rests {
+      left = volume - rest
       for fills in 0..=volume {
-        left = volume - rest
-        if fills * bulk.min <= left <= fills * bulk.max and left % bulk.step == 0 { return true }
+        if fills * bulk.min <= left <= fills * bulk.max and left % bulk.step == 0 {
+          error = 100 * bulk.fixed_error.units * fills + bulk.percent_error.units * left
+          ways.push(Way { error: way.error + error, fills: way.fills + fills })
+        }
       }
     }
   }
 
-  false
+  ways
 }
 
 test "transfers add up, can be measured, and are found whenever they exist" (
@@ -59,7 +66,7 @@ test "transfers add up, can be measured, and are found whenever they exist" (
 ) {
   pipettes = [first.pipette()] + others.first_items(2).map(other => other.pipette())
   found = transfers_for(pipettes, volume)
-  expect (found is not none) == is_possible(pipettes, volume)
+  expect (found is not none) == not every_way(pipettes, volume).is_empty()
   expect (found is not none) == can_measure(pipettes, volume)
 
   transfers = found else return
@@ -70,6 +77,25 @@ test "transfers add up, can be measured, and are found whenever they exist" (
   }
 }
 
+test "exact pipettes take the fewest fills, whatever their dials" (
+  first: AnyPipette,
+  second: AnyPipette,
+  third: AnyPipette?,
+) {
+  var pipettes = [first.pipette(), second.pipette()].list()
+  if third is some(other) { pipettes.push(other.pipette()) }
+  for volume in 0..=150 {
+    fills = transfers_for(pipettes, volume).map(transfers => transfers.sum(each => each.times))
+    expect fills == every_way(pipettes, volume).map(way => way.fills).min()
+  }
+}
+
+test "two pipettes that take a fill each come in a set order" {
+  pipettes = [pipette(2, 20), pipette(100, 1000, step: 2)]
+  expect describe(pipettes, 739) == "1x736 P1000, 1x3 P20"
+  expect describe(pipettes, 103) == "1x3 P20, 1x100 P1000"
+}
+
 test "a volume is measured as accurately as it can be, however many fills that takes" {
   pipettes = erring_bench([]).pipettes
   expect describe(pipettes, 20) == "1x20 P20"
@@ -78,34 +104,6 @@ test "a volume is measured as accurately as it can be, however many fills that t
   expect describe(pipettes, 220) == "1x20 P20, 1x200 P200"
   expect describe(pipettes, 1000) == "1x1000 P1000"
   expect error_for(pipettes, 220) == 1_800_000
-}
-
-// Tries every number of fills of one pipette, with every setting of another.
-fn least_error(pipettes: [Pipette], volume: Int) -> Int? {
-  var errors = List<Int>()
-  for at, bulk in pipettes {
-    var rests: List<(Int, Int)> = [(0, 0)]
-    for other, small in pipettes {
-      for rest in small.min..=small.max by small.step {
-        if other != at {
-          rests.push((rest, job.fill_error(small.fixed_error, small.percent_error, rest)))
-        }
-      }
-    }
-
-    for (rest, rest_error) in rests {
-      left = volume - rest
-      for fills in 1..=volume {
-        if fills * bulk.min <= left <= fills * bulk.max and left % bulk.step == 0 {
-          errors.push(
-            rest_error + 100 * bulk.fixed_error.units * fills + bulk.percent_error.units * left
-          )
-        }
-      }
-    }
-  }
-
-  errors.min()
 }
 
 type Digit = Int where 0 <= it <= 9
@@ -127,9 +125,7 @@ test "no split has less error than the chosen one" (
   pipettes = [first.pipette()] + others.first_items(2).map(other => other.pipette())
   transfers = transfers_for(pipettes, volume) else return
   expect error_in(pipettes, transfers) == error_for(pipettes, volume)
-  if volume > 0 {
-    expect error_for(pipettes, volume) == least_error(pipettes, volume)
-  }
+  expect error_for(pipettes, volume) == every_way(pipettes, volume).map(way => way.error).min()
 }
 
 test "a large pipette's settings aren't tried one by one" {
