@@ -91,6 +91,9 @@ fn portion(pipettes: [Pipette], at: Size, volume: Int) -> Portion? {
   require at < pipettes.size
   claim (result is not none) == can_move(pipettes[at], volume)
   claim if result is some(found) { found.is_right(pipettes) and found.volume == volume }
+  claim every fills: Int {
+    if can_fill(pipettes[at], fills, volume) { result is some(found) and found.fills <= fills }
+  }
 
   pipette = pipettes[at]
   if volume < pipette.min or volume % pipette.step != 0 { return none }
@@ -104,14 +107,14 @@ fn portion(pipettes: [Pipette], at: Size, volume: Int) -> Portion? {
 
 // Returns the largest volume up to `limit` that the pipette can move, or 0.
 fn most_movable(pipette: Pipette, limit: Volume) -> Int {
-  claim 0 <= result <= limit
-  claim every more in result + 1..=limit { not can_move(pipette, more) }
-
   min(limit / pipette.step * pipette.step, limit / pipette.min * pipette.max)
 }
 
 // Returns the smallest from `limit` up.
 fn least_movable(pipette: Pipette, limit: Volume) -> Int {
+  claim result >= limit
+  claim every less in limit..result { not can_move(pipette, less) }
+
   max(limit.round_up(pipette.step), limit.ceil_div(pipette.max) * pipette.min)
 }
 
@@ -124,24 +127,13 @@ fn split_with_rest(
   least: Int,
 ) -> Split? {
   require bulk_at < pipettes.size and rest_at < pipettes.size
-  claim if result is some(split) {
-    split.is_right(pipettes, volume) and can_share(pipettes[bulk_at], pipettes[rest_at], volume)
-  }
-
-  claim if result is none and least == 0 {
-    not can_share(pipettes[bulk_at], pipettes[rest_at], volume)
-  }
+  claim if result is some(split) { split.is_right(pipettes, volume) }
 
   other = pipettes[rest_at]
   most = min(other.max, volume - pipettes[bulk_at].min)
   var rest = max(other.min, least.round_up(other.step))
   while rest <= most {
     invariant rest % other.step == 0 and rest >= other.min
-    invariant if least == 0 {
-      every less in 1..rest {
-        not (can_fill(other, 1, less) and can_move(pipettes[bulk_at], volume - less))
-      }
-    }
 
     if portion(pipettes, bulk_at, volume - rest) is some(bulk) {
       return Split { bulk, rest: Portion { pipette: rest_at, volume: rest, fills: 1 } }
@@ -153,31 +145,26 @@ fn split_with_rest(
   none
 }
 
-fn split_between(pipettes: [Pipette], bulk_at: Size, rest_at: Size, volume: Volume) -> Split? {
+// Finds the largest rest, which leaves the fewest fills for the bulk.
+fn quickest_between(pipettes: [Pipette], bulk_at: Size, rest_at: Size, volume: Volume) -> Split? {
   require bulk_at < pipettes.size and rest_at < pipettes.size
   claim (result is not none) == can_share(pipettes[bulk_at], pipettes[rest_at], volume)
   claim if result is some(split) { split.is_right(pipettes, volume) }
-
-  // A rest that covers the bulk's last, partial fill saves that fill.
-  partial_fill = volume % pipettes[bulk_at].max
-  split_with_rest(pipettes, bulk_at, rest_at, volume, partial_fill)
-    else split_with_rest(pipettes, bulk_at, rest_at, volume, 0)
-}
-
-fn split_with_most_rest(
-  pipettes: [Pipette],
-  bulk_at: Size,
-  rest_at: Size,
-  volume: Volume,
-) -> Split? {
-  require bulk_at < pipettes.size and rest_at < pipettes.size
-  claim if result is some(split) { split.is_right(pipettes, volume) }
+  claim every fills: Int {
+    if can_share_in(pipettes[bulk_at], pipettes[rest_at], volume, fills) {
+      result is some(split) and split.fills() <= fills
+    }
+  }
 
   other = pipettes[rest_at]
   var least_bulk = max(volume - other.max, 1)
   while least_bulk <= volume {
+    invariant every less in 1..least_bulk {
+      not (can_fill(other, 1, volume - less) and can_move(pipettes[bulk_at], less))
+    }
+
     rest = (volume - least_movable(pipettes[bulk_at], least_bulk)) / other.step * other.step
-    if not other.min <= rest <= other.max { break }
+    if rest < other.min { break }
     if portion(pipettes, bulk_at, volume - rest) is some(bulk) {
       return Split { bulk, rest: Portion { pipette: rest_at, volume: rest, fills: 1 } }
     }
@@ -188,42 +175,15 @@ fn split_with_most_rest(
   none
 }
 
-// Returns the same split, or a more accurate one between the same two pipettes. The error is least
-// when the rest is as small or as large as it can be, or just saves a fill of the bulk.
-fn most_accurate(
-  pipettes: [Pipette],
-  take split: Split,
-  bulk_at: Size,
-  rest_at: Size,
-  volume: Volume,
-) -> Split {
-  require bulk_at < pipettes.size and rest_at < pipettes.size
-  proved require split.is_right(pipettes, volume)
-  claim result.is_right(pipettes, volume)
-
-  if not have_error(pipettes) { return split }
-
-  bulk = pipettes[bulk_at]
-  fewest_fills = max((volume - pipettes[rest_at].max).ceil_div(bulk.max), 1)
-  for other in [
-    split_with_rest(pipettes, bulk_at, rest_at, volume, 0),
-    split_with_rest(pipettes, bulk_at, rest_at, volume, max(volume - fewest_fills * bulk.max, 0)),
-    split_with_most_rest(pipettes, bulk_at, rest_at, volume),
-  ] {
-    if other is some(found) and found.error(pipettes) < split.error(pipettes) { split = found }
-  }
-
-  split
-}
-
-// The least error comes first, then fewer fills, then one pipette before two, and then the smaller.
-fn rank(pipettes: [Pipette], split: Split) -> (Int, Int, Bool, Int) {
-  (split.error(pipettes), split.fills(), split.rest is not none, pipettes[split.bulk.pipette].max)
-}
-
-fn all_splits(pipettes: [Pipette], volume: Volume) -> List<Split> {
+// Returns the split with the fewest fills for each pipette, and for each pair.
+fn quickest_splits(pipettes: [Pipette], volume: Volume) -> List<Split> {
   claim every split in result { split.is_right(pipettes, volume) }
   claim (result.size > 0) == any at in 0..pipettes.size { can_lead(pipettes, at, volume) }
+  claim every at: Int, fills: Int {
+    if can_lead_in(pipettes, at, volume, fills) {
+      any split in result { split.fills() <= fills }
+    }
+  }
 
   var splits = List<Split>()
   for at in 0..pipettes.size {
@@ -238,8 +198,8 @@ fn all_splits(pipettes: [Pipette], volume: Volume) -> List<Split> {
           done != at and can_share(pipettes[at], pipettes[done], volume)
         })
 
-      if other != at and split_between(pipettes, at, other, volume) is some(split) {
-        splits.push(most_accurate(pipettes, split, at, other, volume))
+      if other != at and quickest_between(pipettes, at, other, volume) is some(split) {
+        splits.push(split)
       }
     }
   }
@@ -247,12 +207,57 @@ fn all_splits(pipettes: [Pipette], volume: Volume) -> List<Split> {
   splits
 }
 
+// The least error comes first, and then fewer fills.
+fn Split.cost(self, pipettes: [Pipette]) -> (Int, Int) { (@error(pipettes), @fills()) }
+
+// Returns the best split between the same pipettes. The error is least when the rest is as small or
+// as large as it can be, or just saves a fill of the bulk. In a tie, the smaller rest is taken.
+fn most_accurate(pipettes: [Pipette], take split: Split, volume: Volume) -> Split {
+  proved require split.is_right(pipettes, volume)
+  claim result.is_right(pipettes, volume)
+  claim result.cost(pipettes) <= (old split).cost(pipettes)
+
+  bulk_at = split.bulk.pipette
+  rest_at = split.rest?.pipette else return split
+  for least in [0, max(volume - split.bulk.fills * pipettes[bulk_at].max, 0)] {
+    if split_with_rest(pipettes, bulk_at, rest_at, volume, least) is some(found)
+        and found.cost(pipettes) <= split.cost(pipettes) {
+      split = found
+    }
+  }
+
+  split
+}
+
+// Whether the rest does more than top the bulk up, and is no more accurate for it. To top up is to
+// cover the bulk's last, partial fill, or else to add as little as possible.
+fn Split.has_long_rest(self, pipettes: [Pipette], volume: Volume) -> Bool {
+  rest = @rest else return false
+  partial_fill = volume % pipettes[@bulk.pipette].max
+  topped_up = split_with_rest(pipettes, @bulk.pipette, rest.pipette, volume, partial_fill)
+    else split_with_rest(pipettes, @bulk.pipette, rest.pipette, volume, 0)
+  topped_up is some(other)
+    and other.fills() > @fills()
+    and other.error(pipettes) == @error(pipettes)
+}
+
+// In a tie, one pipette comes before two, 736 + 3 before 3 + 736, and then the smaller pipette.
+fn rank(pipettes: [Pipette], split: Split, volume: Volume) -> ((Int, Int), Bool, Bool, Int) {
+  (
+    split.cost(pipettes),
+    split.rest is not none,
+    split.has_long_rest(pipettes, volume),
+    pipettes[split.bulk.pipette].max,
+  )
+}
+
 fn best_split(pipettes: [Pipette], volume: Volume) -> Split? {
   claim (result is not none) == any at in 0..pipettes.size { can_lead(pipettes, at, volume) }
   claim if result is some(split) { split.is_right(pipettes, volume) }
+  claim if result is some(split) { are_few_enough(split.fills(), pipettes, volume) }
 
-  splits = all_splits(pipettes, volume)
-  try splits.min_by(split => rank(pipettes, split))
+  splits = quickest_splits(pipettes, volume).map(split => most_accurate(pipettes, split, volume))
+  try splits.min_by(split => rank(pipettes, split, volume))
 }
 
 // Whether the transfers that are chosen for this volume can be off by this many picoliters in all.
@@ -293,6 +298,7 @@ fn transfers_of(pipettes: [Pipette], part: Portion) -> List<Transfer> {
   proved require part.is_right(pipettes)
   claim are_transfers_for(result, pipettes, part.volume)
   claim total_leeway(pipettes, result) == part.error(pipettes)
+  claim fills_in(result) == part.fills
 
   step = pipettes[part.pipette].step
   volume = part.volume / step / part.fills * step
@@ -324,7 +330,7 @@ pub fn can_measure(pipettes: [Pipette], volume: Volume) -> Bool {
     invariant every done in 0..at { not can_lead(pipettes, done, volume) }
 
     for other in 0..pipettes.size {
-      if other != at and split_between(pipettes, at, other, volume) is not none { return true }
+      if other != at and quickest_between(pipettes, at, other, volume) is not none { return true }
     }
   }
 
