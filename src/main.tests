@@ -539,3 +539,30 @@ test "a large volume is measured with the large pipette, though its dial is coar
     }
   })
 }
+
+test "one fill isn't traded for a hundred that are slightly more accurate" with scenarios {
+  pipettes = """
+    \{"name": "F10", "min_ul": 10, "max_ul": 10, "error_percent": 0.5},
+    \{"name": "F1000", "min_ul": 1000, "max_ul": 1000, "error_percent": 0.6}
+    """
+
+  input = job_with(1000, (1500, 20), pipettes, targets(1, "100 uM", 900, "1.5"))
+  with_tool(() => {
+    expect run_command("", input: input.replace("10 mM", "10.1 mM")) == CommandResult {
+      stdout: """
+        Use a new tube for each step, and mix it well before you go on.
+
+        1. Make target t1: 1010 µL of 100 uM (exact, at worst 1.0956% off)
+            Add 1000 µL of diluent with F1000.
+            Add 10 µL of stock with F10.
+
+        Plan             Stock  Tubes  Old checker
+        Shared tree      10 µL      1  passed
+        Separate chains  10 µL      1  passed, but unsafe with pipette error
+
+        The steps above are the shared tree's.
+
+        """,
+    }
+  })
+}

@@ -106,6 +106,20 @@ test "a volume is measured as accurately as it can be, however many fills that t
   expect error_for(pipettes, 220) == 1_800_000
 }
 
+test "a slightly better pipette isn't filled hundreds of times" {
+  pipettes = [
+    erring(pipette(2, 20), 0, 0.5),
+    erring(pipette(20, 200), 0, 0.6),
+    erring(pipette(100, 1000), 0, 0.6),
+  ]
+
+  expect describe(pipettes, 10_020) == "10x1000 P1000, 1x20 P20"
+
+  // The P200 could do these in one fill, so the P20 may take seven.
+  expect describe(pipettes, 140) == "7x20 P20"
+  expect describe(pipettes, 141) == "6x20 P20, 1x21 P200"
+}
+
 type Digit = Int where 0 <= it <= 9
 data AnyErring { least: Digit, spread: u8, tenths: Digit, percent: Digit }
 
