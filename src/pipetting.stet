@@ -44,11 +44,14 @@ spec fn can_share_in(bulk: Pipette, other: Pipette, volume: Int, fills: Int) -> 
   }
 }
 
-// Whether exact pipettes have no way to measure the volume in fewer fills than these.
+// Whether these fills are at most twice the fewest that can measure the volume, plus five. With
+// exact pipettes, they have to be the fewest.
 pub spec fn are_few_enough(fills: Int, pipettes: [Pipette], volume: Int) -> Bool {
   opaque
   every at: Int, fewer: Int {
-    if can_lead_in(pipettes, at, volume, fewer) { have_error(pipettes) or fills <= fewer }
+    if can_lead_in(pipettes, at, volume, fewer) {
+      fills <= if have_error(pipettes) { 2 * fewer + 5 } else { fewer }
+    }
   }
 }
 

@@ -96,7 +96,7 @@ test "two pipettes that take a fill each come in a set order" {
   expect describe(pipettes, 103) == "1x3 P20, 1x100 P1000"
 }
 
-test "a volume is measured as accurately as it can be, however many fills that takes" {
+test "a volume takes a few more fills if that's more accurate" {
   pipettes = erring_bench([]).pipettes
   expect describe(pipettes, 20) == "1x20 P20"
   expect describe(pipettes, 40) == "2x20 P20"
@@ -131,15 +131,40 @@ fn AnyErring.pipette(self) -> Pipette {
   )
 }
 
-test "no split has less error than the chosen one" (
+fn chosen_way(pipettes: [Pipette], volume: Volume) -> Way? {
+  transfers = try transfers_for(pipettes, volume)
+  expect error_in(pipettes, transfers) == error_for(pipettes, volume)
+  Way { error: error_for(pipettes, volume), fills: transfers.sum(transfer => transfer.times) }
+}
+
+fn best_way(pipettes: [Pipette], volume: Volume) -> Way? {
+  ways = every_way(pipettes, volume)
+  fewest = try ways.map(way => way.fills).min()
+  allowed = ways.filter(way => way.fills <= 2 * fewest + 5)
+  try allowed.min_by(way => (way.error, way.fills))
+}
+
+test "of the ways that take few enough fills, the most accurate and then the quickest is chosen" (
   first: AnyErring,
   others: [AnyErring],
   volume: u8,
 ) {
   pipettes = [first.pipette()] + others.first_items(2).map(other => other.pipette())
-  transfers = transfers_for(pipettes, volume) else return
-  expect error_in(pipettes, transfers) == error_for(pipettes, volume)
-  expect error_for(pipettes, volume) == every_way(pipettes, volume).map(way => way.error).min()
+  expect chosen_way(pipettes, volume) == best_way(pipettes, volume)
+}
+
+test "the same goes for coarse dials and fixed volumes" (drawn: [(AnyPipette, Digit, Digit); 3]) {
+  pipettes = drawn.map(
+    ((any_pipette, tenths, percent)) => erring(
+      any_pipette.pipette(),
+      job.Microliters.units(1000 * tenths),
+      job.Percent.units(10_000 * percent),
+    )
+  )
+
+  for volume in 0..=150 {
+    expect chosen_way(pipettes, volume) == best_way(pipettes, volume)
+  }
 }
 
 test "a large pipette's settings aren't tried one by one" {
