@@ -19,6 +19,7 @@
 12. Apart from the mixing lines, the steps and the comparison are just what they'd be without `mix_times`. A job without it has no mixing lines.
 13. A tube's mixing line comes after everything has gone into it, and before anything is made from it.
 14. A unit that's a logarithm, by the rule below, never gets steps.
+15. No volume takes more than twice the fewest fills, plus five. With exact pipettes, it takes the fewest.
 
 ## Other rules
 - Less stock always wins, even if saving 1 µL takes another tube. Stock is counted by the pipettes' settings, among the plans that are safe at worst.
@@ -34,7 +35,7 @@
 - The same job always gets the same steps.
 - There's one kind of tube, and as much diluent and as many tubes as the plan needs. The count of tubes includes the targets, and not the stock's.
 - A volume may take several fills of one pipette, and one fill of a second. A volume that needs more than that counts as unmeasurable.
-- Of the ways to measure a volume, the one with the least error is used, and then the one with the fewest fills.
+- Of the ways to measure a volume that keep rule 15, the one with the least error is used, and then the one with the fewest fills. That holds even if the job then needs more stock, or is refused.
 - A target may be made in a larger volume than was asked for, where the pipettes need that or it comes closer.
 - With `mix_times`, every tube that gets diluent has a mixing line, and no other does. It draws half of the tube's volume, rounded down, or the largest `max_ul` if that's less. Its pipette has the smallest `max_ul` that holds that, and is the first listed on a tie.
 - Where that would break rule 11, it draws the most that keeps the rule and is no more than half, with the smallest pipette that can. If there's no such amount, the line says to mix without a pipette.

@@ -70,7 +70,7 @@ The steps above are the shared tree's.
 **This is a worst case,** and not an estimate. It supposes that every fill, diluent too, is off by all of its error in whichever direction does most harm, in every tube that leads to a target. Real errors partly cancel, so a target will usually be much closer than its "at worst" figure. It only holds if each pipette stays within its stated error, and it doesn't cover poor mixing, evaporation or an error in the stock itself.
 
 - The volumes, the stock that's used and the first figure for each target go by the settings. A refusal for too little stock gives what's needed at worst.
-- Each volume is measured with the least error, even if that takes more fills or a second pipette.
+- A volume may take more fills or a second pipette to lessen its error, but at most twice the fewest fills, plus five. Within that limit it's measured with the least error, and then in the fewest fills. The limit holds even if the job then needs more stock, or is refused.
 - Errors add up over the dilutions, so a tolerance can be too tight for any plan. These pipettes can't be sure to make 30 nM from 10 mM to within 5%.
 - The old module knows nothing of error. A plan that its checker passes, but that error could break, is marked as above and is never printed.
 
@@ -172,7 +172,7 @@ The proofs are about runs that finish, and take the claims of Stet's libraries a
 - That the search finds a plan, and a good one. It can miss the best plan, and with no tolerance may take several times the least stock. With a very tight tolerance, coarse pipettes or tubes that are small for the pipettes, it can miss every plan.
 - That the same job always gets the same steps, and that errors of 0 change nothing.
 - That `mix_times` changes neither the plan nor the comparison.
-- That each volume is measured with the least error, and then in the fewest fills. A coarse dial can make it miss the least error by a little, and the fewest fills by hundreds (REVIEWS.md).
+- That, within the limit on fills, each volume is measured with the least error, and then in the fewest fills.
 - That very large volumes don't slow it down. Pipettes that hold tens of milliliters and are set to the microliter still can, and so can tubes of 50 mL or more if the pipettes have error (REVIEWS.md).
 - All of the Python, which includes the old checker and handing it the plan.
 

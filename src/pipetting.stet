@@ -110,6 +110,8 @@ fn portion(pipettes: [Pipette], at: Size, volume: Int) -> Portion? {
 
 // Returns the largest volume up to `limit` that the pipette can move, or 0.
 fn most_movable(pipette: Pipette, limit: Volume) -> Int {
+  claim 0 <= result <= limit
+
   min(limit / pipette.step * pipette.step, limit / pipette.min * pipette.max)
 }
 
@@ -131,12 +133,17 @@ fn split_with_rest(
 ) -> Split? {
   require bulk_at < pipettes.size and rest_at < pipettes.size
   claim if result is some(split) { split.is_right(pipettes, volume) }
+  claim every fills: Int {
+    if result is some(split) and volume - least <= fills * pipettes[bulk_at].max {
+      split.fills() <= fills + 1
+    }
+  }
 
   other = pipettes[rest_at]
   most = min(other.max, volume - pipettes[bulk_at].min)
   var rest = max(other.min, least.round_up(other.step))
   while rest <= most {
-    invariant rest % other.step == 0 and rest >= other.min
+    invariant rest % other.step == 0 and rest >= other.min and rest >= least
 
     if portion(pipettes, bulk_at, volume - rest) is some(bulk) {
       return Split { bulk, rest: Portion { pipette: rest_at, volume: rest, fills: 1 } }
@@ -192,10 +199,27 @@ fn quickest_splits(pipettes: [Pipette], volume: Volume) -> List<Split> {
   for at in 0..pipettes.size {
     invariant every split in splits { split.is_right(pipettes, volume) }
     invariant (splits.size > 0) == any done in 0..at { can_lead(pipettes, done, volume) }
+    invariant every done in 0..at {
+      every fills: Int {
+        if can_lead_in(pipettes, done, volume, fills) {
+          any split in splits { split.fills() <= fills }
+        }
+      }
+    }
 
     if portion(pipettes, at, volume) is some(bulk) { splits.push(Split { bulk, rest: none }) }
     spec had_some = splits.size > 0
+    spec before = splits
     for other in 0..pipettes.size {
+      invariant splits.size >= before.size and splits[..before.size] == before
+      invariant every done in 0..other {
+        every fills: Int {
+          if done != at and can_share_in(pipettes[at], pipettes[done], volume, fills) {
+            any split in splits { split.fills() <= fills }
+          }
+        }
+      }
+
       invariant (splits.size > 0)
         == (had_some or any done in 0..other {
           done != at and can_share(pipettes[at], pipettes[done], volume)
@@ -213,23 +237,27 @@ fn quickest_splits(pipettes: [Pipette], volume: Volume) -> List<Split> {
 // The least error comes first, and then fewer fills.
 fn Split.cost(self, pipettes: [Pipette]) -> (Int, Int) { (@error(pipettes), @fills()) }
 
-// Returns the best split between the same pipettes. The error is least when the rest is as small or
-// as large as it can be, or just saves a fill of the bulk. In a tie, the smaller rest is taken.
-fn most_accurate(pipettes: [Pipette], take split: Split, volume: Volume) -> Split {
-  proved require split.is_right(pipettes, volume)
-  claim result.is_right(pipettes, volume)
-  claim result.cost(pipettes) <= (old split).cost(pipettes)
+// Returns the best split between the same pipettes that takes at most `most_fills`. For each count
+// of fills, the error is least when the rest is as large or as small as it can be.
+fn most_accurate(pipettes: [Pipette], quickest: Split, volume: Volume, most_fills: Int) -> Split {
+  proved require quickest.is_right(pipettes, volume) and quickest.fills() <= most_fills
+  claim result.is_right(pipettes, volume) and result.fills() <= most_fills
+  claim if not have_error(pipettes) { result.cost(pipettes) <= (0, quickest.fills()) }
 
-  bulk_at = split.bulk.pipette
-  rest_at = split.rest?.pipette else return split
-  for least in [0, max(volume - split.bulk.fills * pipettes[bulk_at].max, 0)] {
-    if split_with_rest(pipettes, bulk_at, rest_at, volume, least) is some(found)
-        and found.cost(pipettes) <= split.cost(pipettes) {
-      split = found
-    }
+  bulk_at = quickest.bulk.pipette
+  rest_at = quickest.rest?.pipette else return quickest
+  var best = quickest, bulk_fills = most_fills - 1
+  while bulk_fills >= quickest.bulk.fills {
+    invariant bulk_fills < most_fills and best.fills() <= most_fills
+    invariant best.is_right(pipettes, volume) and best.cost(pipettes) <= quickest.cost(pipettes)
+
+    least = max(volume - bulk_fills * pipettes[bulk_at].max, 0)
+    found = split_with_rest(pipettes, bulk_at, rest_at, volume, least) else break
+    if found.cost(pipettes) <= best.cost(pipettes) { best = found }
+    bulk_fills = found.bulk.fills - 1
   }
 
-  split
+  best
 }
 
 // Whether the rest does more than top the bulk up, and is no more accurate for it. To top up is to
@@ -254,12 +282,21 @@ fn rank(pipettes: [Pipette], split: Split, volume: Volume) -> ((Int, Int), Bool,
   )
 }
 
+// How many fills a volume may take for the sake of accuracy.
+fn fills_allowed(fewest: Int) -> Int { 2 * fewest + 5 }
+
 fn best_split(pipettes: [Pipette], volume: Volume) -> Split? {
   claim (result is not none) == any at in 0..pipettes.size { can_lead(pipettes, at, volume) }
   claim if result is some(split) { split.is_right(pipettes, volume) }
   claim if result is some(split) { are_few_enough(split.fills(), pipettes, volume) }
+  claim if result is some(split) and not have_error(pipettes) { split.error(pipettes) == 0 }
 
-  splits = quickest_splits(pipettes, volume).map(split => most_accurate(pipettes, split, volume))
+  quickest = quickest_splits(pipettes, volume)
+  most_fills = fills_allowed((try quickest.min_by(split => split.fills())).fills())
+  splits = quickest
+    .filter(split => split.fills() <= most_fills)
+    .map(split => most_accurate(pipettes, split, volume, most_fills))
+
   try splits.min_by(split => rank(pipettes, split, volume))
 }
 
@@ -318,6 +355,15 @@ fn transfers_of(pipettes: [Pipette], part: Portion) -> List<Transfer> {
   transfers
 }
 
+fn Split.transfers(self, pipettes: [Pipette], volume: Volume) -> List<Transfer> {
+  proved require @is_right(pipettes, volume)
+  claim are_transfers_for(result, pipettes, volume)
+  claim total_leeway(pipettes, result) == @error(pipettes) and fills_in(result) == @fills()
+
+  bulk = transfers_of(pipettes, @bulk)
+  if @rest is some(rest) { bulk + transfers_of(pipettes, rest) } else { bulk }
+}
+
 // Whether `transfers_for` has an answer. The search asks this far more often, so it stops early.
 pub fn can_measure(pipettes: [Pipette], volume: Volume) -> Bool {
   claim result == is_measurable(pipettes, volume)
@@ -355,9 +401,7 @@ pub fn transfers_for(pipettes: [Pipette], volume: Volume) -> List<Transfer>? {
 
   if volume == 0 { return [] }
 
-  best = try best_split(pipettes, volume)
-  bulk = transfers_of(pipettes, best.bulk)
-  if best.rest is some(rest) { bulk + transfers_of(pipettes, rest) } else { bulk }
+  (try best_split(pipettes, volume)).transfers(pipettes, volume)
 }
 
 // No smaller volume can be measured, apart from none at all.
@@ -389,4 +433,12 @@ pub fn least_relative_error(pipettes: [Pipette], most: Volume) -> F64 {
   }
 
   least
+}
+
+// Whether the most accurate pipette is too small to measure `most` in the fills that are allowed.
+pub fn favors_small_volumes(pipettes: [Pipette], most: Volume) -> Bool {
+  largest = pipettes.max_by(pipette => pipette.max) else panic("a job has a pipette")
+  most_fills = fills_allowed(most.ceil_div(largest.max))
+  large = pipettes.filter(pipette => most.ceil_div(pipette.max) <= most_fills)
+  least_relative_error(pipettes, most) < least_relative_error(large, most)
 }

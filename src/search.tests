@@ -178,11 +178,16 @@ test "it finds a plan that error can take exactly to every limit" {
 
 test "it uses an accurate pipette where a nearer one would miss" {
   job = Job {
-    ..bench([target(ratio(1, 10_000), 100, 0)]),
+    ..bench([target(ratio(1, 64), 50, 0)]),
     pipettes: [erring(pipette(2, 1000), 0, 1), pipette(9, 9)],
   }
 
   expect usage(job) == (9, 2)
+
+  // The exact pipette may take seven fills where the other takes one, so it can't make this much.
+  expect shared_plan(Job { ..job, targets: [target(ratio(1, 10_000), 100, 0)] }) fails Unreachable {
+    targets: [0],
+  }
 }
 
 test "it takes more stock by the settings if the least could run out" {

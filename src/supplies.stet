@@ -189,6 +189,7 @@ fn most_accurate_pick(job: Job, menu: Menu, earlier: [Supply], level: Int) -> Pi
   if not have_error(job.pipettes) { return best }
 
   error = pipetting.least_relative_error(job.pipettes, job.tube_capacity)
+  favors_small = pipetting.favors_small_volumes(job.pipettes, job.tube_capacity)
   for source in earlier {
     dilution = menu.levels[level].dilution_from(source.pick.level) else continue
 
@@ -196,7 +197,8 @@ fn most_accurate_pick(job: Job, menu: Menu, earlier: [Supply], level: Int) -> Pi
     bias = error * (2 * F64(dilution.solution) / F64(dilution.total) - 1)
     at_best = width(source.spread) * (1 + error) / (1 - error) * (1 - bias) / (1 + bias)
 
-    // Doubling every fill is just as accurate, so the larger half of the multiples is enough.
+    // Doubling every fill is just as accurate, so the larger half of the multiples is enough,
+    // unless that takes more fills than are allowed.
     var limit = source.room / picoliters_per_ul, least = 0
     while at_best < narrowest
         and dilution.largest_multiple(job, limit) is some(mix)
@@ -207,7 +209,7 @@ fn most_accurate_pick(job: Job, menu: Menu, earlier: [Supply], level: Int) -> Pi
         continue
       }
 
-      least = max(least, mix.solution / 2)
+      if not favors_small { least = max(least, mix.solution / 2) }
       if batch.spread_from(source.spread) is some(spread) and width(spread) < narrowest {
         best = Pick { level, source: source.pick.level, aliquot: mix.solution }
         narrowest = width(spread)
