@@ -566,3 +566,44 @@ test "one fill isn't traded for a hundred that are slightly more accurate" with 
     }
   })
 }
+
+// The old builder measures 1,998 µL with one pipette, which has to be the P20.
+test "the chains' steps take no more fills than the tree's would" with scenarios {
+  pipettes = "{p20}, {p1000.replace("}", `, "step_ul": 5}`)}"
+  input = job_with(50, (2000, 20), pipettes, targets(1, "10 fM", 100, "0"))
+  with_tool(() => {
+    expect run_command("", input) == CommandResult {
+      stdout: """
+        Use a new tube for each step, and mix it well before you go on.
+
+        1. Make tube 1: 2000 µL of stock diluted 1 in 1,000
+            Add 1000 µL of diluent with P1000.
+            Add 995 µL of diluent with P1000.
+            Add 3 µL of diluent with P20.
+            Add 2 µL of stock with P20.
+        2. Make tube 2: 2000 µL of stock diluted 1 in 1,000,000
+            Add 1000 µL of diluent with P1000.
+            Add 995 µL of diluent with P1000.
+            Add 3 µL of diluent with P20.
+            Add 2 µL of tube 1 with P20.
+        3. Make tube 3: 2000 µL of stock diluted 1 in 1,000,000,000
+            Add 1000 µL of diluent with P1000.
+            Add 995 µL of diluent with P1000.
+            Add 3 µL of diluent with P20.
+            Add 2 µL of tube 2 with P20.
+        4. Make target t1: 2000 µL of 10 fM (exact)
+            Add 1000 µL of diluent with P1000.
+            Add 995 µL of diluent with P1000.
+            Add 3 µL of diluent with P20.
+            Add 2 µL of tube 3 with P20.
+
+        Plan             Stock  Tubes  Old checker
+        Shared tree       2 µL      5  passed
+        Separate chains   2 µL      4  passed
+
+        The steps above are the separate chains', since the search found nothing as cheap.
+
+        """,
+    }
+  })
+}
