@@ -2,6 +2,7 @@
 import glue
 import ./job { Job }
 import ./old_module { OldModule, Replay }
+import ./pipetting
 import ./plan { Plan }
 import ./ruled_out { ruled_out }
 import ./safety { SafePlan, Violation }
@@ -122,6 +123,9 @@ spec fn was_replayed(job: Job, plan: Plan, replay: Replay) -> Bool {
 
 pub fn compare(job: Job) -> Comparison fails Refusal | glue.LibraryError {
   claim if succeeds { result.chosen.job == job }
+
+  // **Few fills.** Whoever built the chosen plan, none of its volumes takes too many.
+  claim if succeeds { pipetting.has_few_fills(result.chosen.plan, job.pipettes) }
 
   // **Replayed.** The old checker was given the chosen plan, and found nothing wrong with it.
   claim if succeeds {

@@ -248,6 +248,7 @@ pub fn Layout.rank(self) -> (Int, i128, Cost) { (@unserved.size, @shortfall, @co
 fn transfers_for(job: Job, volume: Int) -> List<Transfer> {
   proved require pipetting.is_measurable(job.pipettes, volume)
   claim pipetting.are_transfers_for(result, job.pipettes, volume)
+  claim pipetting.are_few(result, job.pipettes)
   claim every error: Int {
     if pipetting.has_error(job.pipettes, volume, error) {
       rules.total_leeway(job.pipettes, result) == error
@@ -260,6 +261,7 @@ fn transfers_for(job: Job, volume: Int) -> List<Transfer> {
 fn Layout.tube(self, job: Job, draft: Draft) -> Tube {
   proved require draft.batch.can_be_made(job)
   claim draft.is_made_by(result, job, @drafts.size)
+  claim pipetting.tube_has_few_fills(result, job.pipettes)
 
   // A plan has its intermediates in the opposite order.
   source: Source = if draft.source is some(at) {
@@ -279,6 +281,7 @@ pub fn Layout.plan(self, job: Job) -> Plan {
   require @unserved.is_empty()
   proved require @is_right(job)
   claim rules.is_workable(job, result)
+  claim pipetting.has_few_fills(result, job.pipettes)
 
   tubes = @drafts.map(draft => @tube(job, draft))
   plan = Plan {

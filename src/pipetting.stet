@@ -1,6 +1,6 @@
 // Turns a volume into transfers that the pipettes can measure.
 import ./job { Pipette, PositiveVolume, Volume, fill_error, have_error, picoliters_per_ul }
-import ./plan { Transfer }
+import ./plan { Plan, Transfer, Tube }
 import ./ruled_out { ruled_out }
 import ./safety_rules { can_be_measured, moved, total_leeway }
 
@@ -46,7 +46,7 @@ spec fn can_share_in(bulk: Pipette, other: Pipette, volume: Int, fills: Int) -> 
 
 // Whether these fills are at most twice the fewest that can measure the volume, plus five. With
 // exact pipettes, they have to be the fewest.
-pub spec fn are_few_enough(fills: Int, pipettes: [Pipette], volume: Int) -> Bool {
+spec fn are_few_enough(fills: Int, pipettes: [Pipette], volume: Int) -> Bool {
   opaque
   every at: Int, fewer: Int {
     if can_lead_in(pipettes, at, volume, fewer) {
@@ -55,7 +55,20 @@ pub spec fn are_few_enough(fills: Int, pipettes: [Pipette], volume: Int) -> Bool
   }
 }
 
-pub spec fn fills_in(transfers: [Transfer]) -> Int { transfers.sum(transfer => transfer.times) }
+spec fn fills_in(transfers: [Transfer]) -> Int { transfers.sum(transfer => transfer.times) }
+
+pub spec fn are_few(transfers: [Transfer], pipettes: [Pipette]) -> Bool {
+  are_few_enough(fills_in(transfers), pipettes, moved(transfers))
+}
+
+pub spec fn tube_has_few_fills(tube: Tube, pipettes: [Pipette]) -> Bool {
+  are_few(tube.diluent, pipettes) and are_few(tube.solution, pipettes)
+}
+
+pub spec fn has_few_fills(plan: Plan, pipettes: [Pipette]) -> Bool {
+  (every tube in plan.intermediates { tube_has_few_fills(tube, pipettes) })
+    and every tube in plan.targets { tube_has_few_fills(tube, pipettes) }
+}
 
 // Whether the transfers can all be measured, and add up to the volume.
 pub spec fn are_transfers_for(transfers: [Transfer], pipettes: [Pipette], volume: Int) -> Bool {
@@ -300,12 +313,16 @@ fn best_split(pipettes: [Pipette], volume: Volume) -> Split? {
   try splits.min_by(split => rank(pipettes, split, volume))
 }
 
+fn chosen_error(pipettes: [Pipette], volume: Volume) -> Int? {
+  (try best_split(pipettes, volume)).error(pipettes)
+}
+
 // Whether the transfers that are chosen for this volume can be off by this many picoliters in all.
 pub spec fn has_error(pipettes: [Pipette], volume: Volume, error: Int) -> Bool {
   opaque
   if volume == 0 or not have_error(pipettes) { return error == 0 }
 
-  best_split(pipettes, volume) is some(split) and split.error(pipettes) == error
+  chosen_error(pipettes, volume) == error
 }
 
 // Returns the error of a volume that can be measured, without working out its transfers.
@@ -315,8 +332,7 @@ pub fn error_for(pipettes: [Pipette], volume: Volume) -> Int {
 
   if volume == 0 or not have_error(pipettes) { return 0 }
 
-  split = best_split(pipettes, volume) else ruled_out("a volume can't be measured")
-  split.error(pipettes)
+  chosen_error(pipettes, volume) else ruled_out("a volume can't be measured")
 }
 
 // Shared as evenly as the dial allows, a volume puts every fill within the pipette's range.
@@ -397,7 +413,7 @@ pub fn transfers_for(pipettes: [Pipette], volume: Volume) -> List<Transfer>? {
   }
 
   // **Few fills.**
-  claim if result is some(transfers) { are_few_enough(fills_in(transfers), pipettes, volume) }
+  claim if result is some(transfers) { are_few(transfers, pipettes) }
 
   if volume == 0 { return [] }
 

@@ -150,6 +150,7 @@ fn menu_for(job: Job) -> Menu {
 pub fn shared_plan(job: Job, effort: Int = default_effort) -> Plan {
   // **Sound.** Whatever it finds keeps every rule, as long as there's enough stock.
   claim if succeeds { safety_rules.is_workable(job, result) }
+  claim if succeeds { pipetting.has_few_fills(result, job.pipettes) }
 
   menu = menu_for(job)
   unserved = unserved_by(job, menu)

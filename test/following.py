@@ -2,11 +2,13 @@
 
 It shares no code with the program or the old module, so it also covers reading and printing.
 """
+import itertools
 import json
 import os
 import random
 import re
 import subprocess
+from collections import Counter
 from decimal import Decimal
 from fractions import Fraction
 
@@ -63,6 +65,36 @@ def follow(job, lines):
 def error_of(pipette, setting):
     fixed, percent = (Fraction(str(pipette.get(key, 0))) for key in ("error_ul", "error_percent"))
     return fixed + percent * setting / 100
+
+
+def fewest_fills(pipettes, volume):
+    """Tries every pipette for the bulk, with every setting of another for one fill."""
+    counts = []
+    for bulk in pipettes:
+        others = [other for other in pipettes if other is not bulk]
+        settings = [range(each["min_ul"], each["max_ul"] + 1, each.get("step_ul", 1)) for each in others]
+        for rest in itertools.chain([0], *settings):
+            left = volume - rest
+            fills = -(-left // bulk["max_ul"])
+            if left >= max(fills * bulk["min_ul"], 0) and left % bulk.get("step_ul", 1) == 0:
+                counts.append(fills + (rest > 0))
+    return min(counts)
+
+
+def check_fills(job, lines, has_error):
+    volumes, fills = Counter(), Counter()
+    for line in lines:
+        if make := MAKE.fullmatch(line):
+            tube = make[1]
+            continue
+
+        times, volume, source, _ = ADD.fullmatch(line).groups()
+        volumes[tube, source] += int(volume) * int(times or 1)
+        fills[tube, source] += int(times or 1)
+
+    for liquid, volume in volumes.items():
+        fewest = fewest_fills(job["pipettes"], volume)
+        assert fills[liquid] <= (2 * fewest + 5 if has_error else fewest), (liquid, job)
 
 
 def follow_badly(job, lines, lean):
@@ -130,6 +162,7 @@ def check(job, timeout=30):
     volumes, strengths, labels = follow(job, steps.splitlines())
     has_error = any(error_of(pipette, 1) for pipette in job["pipettes"])
     worst = has_error and check_with_error(job, steps.splitlines())[0]
+    check_fills(job, steps.splitlines(), has_error)
 
     for target in job["targets"]:
         tube, wanted = f"target {target['name']}", strength_of(target["concentration"])
