@@ -1,8 +1,7 @@
 # Notes
 
 ## Open questions
-- May a mixing line name an amount that its pipette can't measure? The mixing ticket's amount can be between the dial's steps (371 µL for a P1000 that goes in twos), or below `min_ul`. Rule 1 is kept, so the line gives another pipette or a smaller amount.
-- May mixing draw a tube below its remainder for a moment, since it puts everything back? Half of 30 µL would, with a remainder of 20. That could draw air, so rules 3 and 8 are kept, and the line gives a smaller amount. If no pipette can measure so little, it says to mix without one.
+- Does the limit on fills outrank rule 7? The old chains may be safe only because they fill an accurate pipette hundreds of times. The ticket says that the limit "holds even if a job then needs more stock, or is refused", so rule 15 wins, and those chains count as unsafe.
 
 ## Rules that must always hold
 1. I'm never asked to pipette an amount that the named pipette can't measure. Every amount is a whole number of microliters.
@@ -11,11 +10,11 @@
 4. Every target's concentration, worked out in exact fractions, is within its tolerance.
 5. I get every target that I asked for, and enough of it. Otherwise I get no steps at all.
 6. I'm never given steps that the old checker rejects.
-7. The steps never use more stock than the old separate chains would, if those keep rules 1 to 5.
+7. The steps never use more stock than the old separate chains would, if those keep rules 1 to 5. If the pipettes err, the chains have to keep them when they're measured by rule 15, too.
 8. Rules 2 to 5 hold however the fills err, as long as each pipette stays within its stated error. Reaching a limit exactly is allowed.
 9. No target can be further off than its "at worst" figure.
-10. A job whose errors are all 0 or left out gets the same output as before pipettes had errors, as quickly.
-11. Rules 1, 3 and 8 hold for what's drawn to mix a tube, too.
+10. A job whose errors are all 0 gets the same output as one that leaves them out, as quickly.
+11. Rules 1, 3 and 8 hold for what's drawn to mix a tube, too, though it's put back.
 12. Apart from the mixing lines, the steps and the comparison are just what they'd be without `mix_times`. A job without it has no mixing lines.
 13. A tube's mixing line comes after everything has gone into it, and before anything is made from it.
 14. A unit that's a logarithm, by the rule below, never gets steps.
@@ -28,6 +27,7 @@
 - Each fill errs on its own, diluent too, and its source loses what it really moves.
 - A job is refused if a pipette's error is negative, or is `min_ul` or more at `min_ul`.
 - If the old checker passes a plan that error could break, its row says `passed, but unsafe with pipette error`, and its steps are never printed.
+- The old chains keep their tubes and volumes, but each volume is measured as the tree's are, before they're replayed. Chains that are unsafe as the old module built them are left as they are.
 - If the search has nothing as cheap as the old chains, and those keep the rules, their steps are printed, and the output says so.
 - If the old builder has no chain for a target, or its chains overdraw the stock, the comparison says so, and the tree's steps are still printed.
 - If the old checker rejects the cheaper safe plan, no steps are printed, even if it passes the other, since the two checkers should never disagree.

@@ -1,9 +1,10 @@
 // Plans a job both ways, replays both plans through the old checker, and picks the one to follow.
 import glue
-import ./job { Job }
+import ./job { Job, have_error }
 import ./old_module { OldModule, Replay }
 import ./pipetting
 import ./plan { Plan }
+import ./remeasuring { remeasured }
 import ./ruled_out { ruled_out }
 import ./safety { SafePlan, Violation }
 import ./safety_rules as rules
@@ -55,7 +56,8 @@ fn try_tree(job: Job) -> Attempt {
 }
 
 fn try_chains(job: Job) -> Attempt {
-  plan = OldModule.build_chains(job) catch old_module.NoChain(e) { return :gave_up([e.target]) }
+  built = OldModule.build_chains(job) catch old_module.NoChain(e) { return :gave_up([e.target]) }
+  plan = remeasured(job, built)
   :planned(plan, OldModule.replay(job, plan))
 }
 
@@ -112,7 +114,9 @@ fn choose(job: Job, tree: Attempt, chains: Attempt) -> (SafePlan, Builder) fails
 // Whether the search or the old builder has proposed this plan for the job.
 spec fn was_proposed(job: Job, plan: Plan) -> Bool {
   (any search.shared_plan(asked, _) returned tree { asked == job and tree == plan })
-    or (any OldModule.build_chains(asked) returned chains { asked == job and chains == plan })
+    or (any OldModule.build_chains(asked) returned chains {
+      asked == job and remeasured(job, chains) == plan
+    })
 }
 
 spec fn was_replayed(job: Job, plan: Plan, replay: Replay) -> Bool {
@@ -142,7 +146,7 @@ pub fn compare(job: Job) -> Comparison fails Refusal | glue.LibraryError {
   }
 
   claim if succeeds and result.chains is :planned(plan, replay) {
-    (any OldModule.build_chains(_) returned chains { chains == plan })
+    (any OldModule.build_chains(_) returned chains { remeasured(job, chains) == plan })
       and was_replayed(job, plan, replay)
   }
 
@@ -197,10 +201,14 @@ pub fn compare(job: Job) -> Comparison fails Refusal | glue.LibraryError {
     }
   }
 
-  // **No dearer.** The chosen plan takes no more stock than the old chains, if those are safe.
+  // **No dearer.** The chosen plan takes no more stock than the old chains, if those are safe. With
+  // pipettes that err, they also have to be safe in the fills that are allowed.
   claim if succeeds {
     every OldModule.build_chains(_) returned chains {
-      if rules.keeps_all(job, chains) { costs_no_more(result.chosen.plan, chains) }
+      if rules.keeps_all(job, chains)
+          and (not have_error(job.pipettes) or rules.keeps_all(job, remeasured(job, chains))) {
+        costs_no_more(result.chosen.plan, chains)
+      }
     }
   }
 
