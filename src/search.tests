@@ -1,7 +1,9 @@
 import ./job { Microliters, Tolerance }
 import ./old_module { OldModule, Replay }
 import ./safety
-import ./samples { AnyPipette, bench, erring, erring_bench, pipette, target, tube }
+import ./samples {
+  AnyChain, AnyFixedBench, AnyPipette, bench, erring, erring_bench, pipette, target, tube,
+}
 
 // Returns the stock and the tubes that the plan uses, once it has passed the check.
 fn usage(job: Job) -> (Int, Int) {
@@ -202,4 +204,19 @@ test "it takes more stock by the settings if the least could run out" {
   // That needs 368 + 8 * 2 + 5 µL at worst.
   expect usage(Job { ..job, stock_volume: 389 }) == (368, 8)
   expect usage(Job { ..job, stock_volume: 388 }) == (380, 9)
+}
+
+test "with fixed pipettes, it finds whatever two tubes or a repeated step make, on their stock" (
+  fixed: AnyFixedBench,
+  chains: (AnyChain, [AnyChain]),
+) {
+  set_time_limit(120s)
+  var job = fixed.job()
+  made = ([chains.0] + chains.1.first_items(3)).filter_map(chain => chain.target(job))
+  if made.is_empty() { return }
+
+  job.targets = made.map(((wanted, _)) => wanted)
+  job.stock_volume = job.stock_remainder + made.sum(((_, needed)) => needed)
+  plan = shared_plan(job, effort: 20)
+  expect safety.check(job, plan).plan == plan
 }
