@@ -129,6 +129,15 @@ pub fn Fraction.to_float(self) -> F64 {
   @numerator.to_integer().divide_to_float(@denominator.to_integer()) else F64.infinity()
 }
 
+fn ln_of(number: Nat) -> F64 {
+  dropped = max(number.bit_length() - 64, 0)
+  top_bits = number.shr(dropped).to_u64() else panic("64 bits are left")
+  F64(top_bits).ln() + F64(dropped) * F64(2).ln()
+}
+
+// Returns the natural logarithm, even of a fraction that's too small for a float.
+pub fn Fraction.ln(self) -> F64 { ln_of(@numerator) - ln_of(@denominator) }
+
 // If `x` is a/b and `y` is c/d, their product is ac/bd.
 pub proof fn multiplies(
   product: Fraction,

@@ -21,3 +21,8 @@ test "fractions agree with integer arithmetic" (a: Small, b: Small, c: Small, d:
 
 expect ratio(1, 8).to_float() == 0.125
 expect power_of_ten(-400).to_float() == 0 and power_of_ten(400).to_float() == F64.infinity()
+
+test "a logarithm is right however large or small the fraction" {
+  exponent = each(-400, -20, -1, 0, 19, 400)
+  expect (power_of_ten(exponent).ln() - F64(exponent) * F64(10).ln()).abs() < 1e-12
+}

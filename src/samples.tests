@@ -181,10 +181,12 @@ pub fn AnyFixedBench.job(self) -> Job {
   }
 }
 
-// Either two tubes, or the first step repeated. A step picks its solution and its diluent.
-pub data AnyChain { first: (u8, u8), second: (u8, u8)?, repeats: Digit, is_rounded: Bool }
+type Pick = Int where 0 <= it <= 255
 
-fn any_tube(job: Job, picks: (u8, u8)) -> Tube {
+// Either two tubes, or the first step repeated. A step picks its solution and its diluent.
+pub data AnyChain { first: (Pick, Pick), second: (Pick, Pick)?, repeats: Digit, is_rounded: Bool }
+
+fn any_tube(job: Job, picks: (Pick, Pick)) -> Tube {
   ways = List
     .filled_by(job.tube_capacity + 1, volume => pipetting.transfers_for(job.pipettes, volume))
     .filter_map(way => way)

@@ -1,0 +1,194 @@
+// Finds a target's own route from the stock: one step, repeated any number of times, and then one
+// more for the target's tube.
+//
+// Fixed pipettes and small tubes allow so few dilutions that the round levels miss many targets.
+// They also allow few enough to try them all.
+import ./batches { Batch }
+import ./fraction { Fraction, ratio }
+import ./gauge { Gauge }
+import ./job { Job, Target, Volume, hundred_percent, picoliters_per_ul }
+import ./mixes { Mix }
+import ./pipetting { can_measure, has_few_fills, tube_has_few_fills }
+import ./plan { Plan, Source, Tube }
+import ./safety
+
+// Routes are looked for if a tube holds at most this many fills of the smallest pipette.
+const most_fills = 20
+
+pub data Route { step: Mix, repeats: Size, last: Mix }
+
+// `weakest` and `strongest` are the logarithms of the dilution at its extremes.
+data Step { batch: Batch, weakest: F64, strongest: F64 }
+
+// More than those logarithms can be off. A route that's this near to its tolerance is checked
+// exactly.
+const slack = 1e-9
+
+pub fn Route.stock_used(self) -> Int {
+  if @repeats == 0 { @last.solution } else { @step.solution }
+}
+
+// Returns the shares of its intermediates.
+pub fn Route.shares(self) -> List<Fraction> {
+  var shares = List<Fraction>(), share = ratio(1, 1)
+  for _ in 0..@repeats {
+    share = share.mul(ratio(@step.solution, @step.total))
+    shares.push(share)
+  }
+
+  shares
+}
+
+fn tube_of(job: Job, mix: Mix, source: Source) -> Tube {
+  claim tube_has_few_fills(result, job.pipettes)
+
+  diluent = pipetting.transfers_for(job.pipettes, mix.total - mix.solution)
+    else panic("a route's diluent can be measured")
+  solution = pipetting.transfers_for(job.pipettes, mix.solution)
+    else panic("a route's solution can be measured")
+  Tube { source, diluent, solution }
+}
+
+// Adds its intermediates to the plan, and its target at this index.
+pub fn Route.add_to(self, edit plan: Plan, job: Job, at: Size) {
+  claim if has_few_fills(old plan, job.pipettes) { has_few_fills(plan, job.pipettes) }
+
+  var source: Source = :stock
+  for _ in 0..@repeats {
+    plan.intermediates.push(tube_of(job, @step, source))
+    source = :intermediate(plan.intermediates.size - 1)
+  }
+
+  plan.targets.insert(at, tube_of(job, @last, source))
+}
+
+fn Route.is_workable(self, job: Job, target: Target) -> Bool {
+  var plan = Plan { intermediates: [], targets: [] }
+  @add_to(edit plan, job, 0)
+  _ = safety.check(Job { ..job, targets: [target] }, plan) catch violation {
+    return violation is :too_little_stock(_)
+  }
+
+  true
+}
+
+// Returns every volume that some fills of one pipette and one of another can put in a tube.
+fn all_volumes(job: Job) -> List<Volume> {
+  rests = [0].list() + job.pipettes.map(pipette => Int(pipette.max))
+  var volumes = Set<Volume>()
+  for bulk in job.pipettes {
+    for rest in rests {
+      for volume in rest..=job.tube_capacity by bulk.max { volumes.add(volume) }
+    }
+  }
+
+  volumes.keys().sorted()
+}
+
+fn all_steps(job: Job) -> List<Step> {
+  gauge = Gauge(job)
+  volumes = all_volumes(job)
+  var steps = List<Step>()
+  for solution in volumes[1..] {
+    for diluent in volumes {
+      if solution + diluent > job.tube_capacity { break }
+      if not can_measure(job.pipettes, solution) or not can_measure(job.pipettes, diluent) {
+        continue
+      }
+
+      batch = Batch(job, gauge, Mix { solution, total: solution + diluent })
+      if not batch.fits(job) { continue }
+
+      steps.push(Step {
+        batch,
+        weakest: (F64(batch.least_solution()) / F64(batch.total_when_weakest())).ln(),
+        strongest: (F64(batch.most_solution()) / F64(batch.total_when_strongest())).ln(),
+      })
+    }
+  }
+
+  steps
+}
+
+// Keeps the route that's closest to a target at worst. `off` is how far that is, as a share of the
+// target, and is the tolerance until there's a route. `ideal` is the target's logarithm.
+type Closest { ideal: F64, off: F64, route: Route? = none }
+
+fn Closest.lowest(self) -> F64 { @ideal + (1 - @off).ln() - slack }
+fn Closest.highest(self) -> F64 { @ideal + (1 + @off).ln() + slack }
+
+fn Closest.consider(edit self, job: Job, target: Target, step: Step, repeats: Size, last: Step) {
+  weakest = F64(repeats) * step.weakest + last.weakest
+  strongest = F64(repeats) * step.strongest + last.strongest
+  off = max(1 - (weakest - @ideal).exp(), (strongest - @ideal).exp() - 1)
+  route = Route { step: step.batch.mix, repeats, last: last.batch.mix }
+  if off < @off - slack
+      or (@route is none and off <= @off + slack and route.is_workable(job, target)) {
+    @off = off
+    @route = route
+  }
+}
+
+// Returns the route with the fewest tubes that begins with one of `firsts`. `lasts` are the steps
+// that make enough of the target, weakest first.
+fn shortest(job: Job, target: Target, firsts: [Step], lasts: [Step]) -> Route? {
+  var closest = Closest {
+    ideal: target.share.ln(),
+    off: F64(target.tolerance.units) / F64(hundred_percent),
+  }
+
+  for step in firsts {
+    if step.is_enough_for(job, target) { closest.consider(job, target, step, 0, step) }
+  }
+
+  var steps = firsts.filter(step => step.batch.mix.solution < step.batch.mix.total), repeats = 0
+  while closest.route is none and not steps.is_empty() {
+    repeats += 1
+    for step in steps {
+      lowest = closest.lowest() - F64(repeats) * step.weakest
+      highest = closest.highest() - F64(repeats) * step.strongest
+      for last in lasts[lasts.partition_point(each => each.weakest < lowest)..] {
+        if last.weakest > highest { break }
+        if last.can_follow(job, step) { closest.consider(job, target, step, repeats, last) }
+      }
+    }
+
+    steps.retain(
+      step => step.can_follow(job, step) and F64(repeats + 1) * step.weakest >= closest.lowest()
+    )
+  }
+
+  closest.route
+}
+
+fn Step.is_enough_for(self, job: Job, target: Target) -> Bool {
+  @batch.room(job) >= target.volume * picoliters_per_ul
+}
+
+fn Step.can_follow(self, job: Job, source: Step) -> Bool {
+  @batch.most_solution() <= source.batch.room(job)
+}
+
+// Returns the route for each target that takes the least stock at worst, then the fewest tubes, and
+// then comes closest. There are none unless the pipettes are fixed and the tubes are small.
+pub fn for_targets(job: Job) -> List<Route?> {
+  claim result.size == job.targets.size
+
+  if job.pipettes.any(pipette => pipette.min != pipette.max)
+      or job.tube_capacity / pipetting.least_volume(job.pipettes) > most_fills {
+    return List.filled(job.targets.size, none)
+  }
+
+  steps = all_steps(job)
+  by_stock = steps.sorted_by(step => step.batch.most_solution())
+  groups = by_stock.chunks_by(step => step.batch.most_solution())
+  by_dilution = steps.sorted_by(step => step.weakest)
+  job.targets.map(target => {
+    lasts = by_dilution.filter(step => step.is_enough_for(job, target))
+    for firsts in groups {
+      if shortest(job, target, firsts, lasts) is some(route) { return route }
+    }
+
+    none
+  })
+}
