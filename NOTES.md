@@ -32,6 +32,7 @@
 - If the old builder has no chain for a target, or its chains overdraw the stock, the comparison says so, and the tree's steps are still printed.
 - If the old checker rejects the cheaper safe plan, no steps are printed, even if it passes the other, since the two checkers should never disagree.
 - If there's too little stock, the refusal gives the least that either the tree or the chains would need at worst, rounded up to a whole microliter.
+- Where every pipette has a fixed volume, and a tube holds at most twenty whole fills of the smallest, a target is always found if one step, repeated any number of times, and then one more can safely make it. Such targets never need more stock together than those routes would take apart.
 - The same job always gets the same steps.
 - There's one kind of tube, and as much diluent and as many tubes as the plan needs. The count of tubes includes the targets, and not the stock's.
 - A volume may take several fills of one pipette, and one fill of a second. A volume that needs more than that counts as unmeasurable.

@@ -120,6 +120,8 @@ An intermediate may have one of twenty round concentrations in each power of ten
 
 If the pipettes have error, the choice also says how accurately each intermediate is made (src/supplies.stet). A target then takes the least solution that's safe with its source's error (src/offers.stet).
 
+Where every pipette has a fixed volume, and a tube holds at most twenty of the smallest, it also tries every *route* to each target: one step, repeated any number of times, and then the target's own tube (src/routes.stet). So it finds any target that two tubes, or one step repeated, can safely make, with or without error and whatever else the job asks for. The tree may share a route's tubes, and a target gets tubes of its own if that's the only way, or takes less stock. **Elsewhere, the search may miss a plan,** so "found no way" doesn't mean that there's none.
+
 ## What's proved, and what's tested
 A plan is *safe* if it keeps these rules, with the pipettes' errors at their worst (src/safety_rules.stet):
 - Every transfer is a whole number of microliters that its pipette can measure.

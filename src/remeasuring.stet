@@ -55,9 +55,7 @@ pub fn remeasured(job: Job, chains: Plan) -> Plan {
     rules.keeps_all(job, result)
   }
 
-  _ = safety.check(job, chains) catch violation {
-    if violation is not :too_little_stock(_) { return chains }
-  }
+  if safety.stock_lacking(job, chains) is none { return chains }
 
   plan = Plan {
     intermediates: tubes_like(job, chains.intermediates),

@@ -65,11 +65,7 @@ pub fn Route.add_to(self, edit plan: Plan, job: Job, at: Size) {
 fn Route.is_workable(self, job: Job, target: Target) -> Bool {
   var plan = Plan { intermediates: [], targets: [] }
   @add_to(edit plan, job, 0)
-  _ = safety.check(Job { ..job, targets: [target] }, plan) catch violation {
-    return violation is :too_little_stock(_)
-  }
-
-  true
+  safety.stock_lacking(Job { ..job, targets: [target] }, plan) is not none
 }
 
 // Returns every volume that some fills of one pipette and one of another can put in a tube.
@@ -110,12 +106,15 @@ fn all_steps(job: Job) -> List<Step> {
   steps
 }
 
-// Keeps the route that's closest to a target at worst. `off` is how far that is, as a share of the
-// target, and is the tolerance until there's a route. `ideal` is the target's logarithm.
-type Closest { ideal: F64, off: F64, route: Route? = none }
+// The route that's closest to a target at worst. `off` is how far that is, as a share of the
+// target, and is the tolerance until there's a route. `ideal` is the target's logarithm, and any
+// closer route's stays from `lowest` to `highest`.
+type Closest { route: Route?, off: F64, ideal: F64, lowest: F64, highest: F64 }
 
-fn Closest.lowest(self) -> F64 { @ideal + (1 - @off).ln() - slack }
-fn Closest.highest(self) -> F64 { @ideal + (1 + @off).ln() + slack }
+fn Closest.new(route: Route?, off: F64, ideal: F64) -> Closest {
+  lowest = ideal + (1 - off).ln() - slack
+  Closest { route, off, ideal, lowest, highest: ideal + (1 + off).ln() + slack }
+}
 
 fn Closest.consider(edit self, job: Job, target: Target, step: Step, repeats: Size, last: Step) {
   weakest = F64(repeats) * step.weakest + last.weakest
@@ -124,19 +123,16 @@ fn Closest.consider(edit self, job: Job, target: Target, step: Step, repeats: Si
   route = Route { step: step.batch.mix, repeats, last: last.batch.mix }
   if off < @off - slack
       or (@route is none and off <= @off + slack and route.is_workable(job, target)) {
-    @off = off
-    @route = route
+    self = Closest(route, off, @ideal)
   }
 }
 
 // Returns the route with the fewest tubes that begins with one of `firsts`. `lasts` are the steps
 // that make enough of the target, weakest first.
 fn shortest(job: Job, target: Target, firsts: [Step], lasts: [Step]) -> Route? {
-  var closest = Closest {
-    ideal: target.share.ln(),
-    off: F64(target.tolerance.units) / F64(hundred_percent),
-  }
-
+  weakest_last = (try lasts.first()).weakest
+  tolerance = F64(target.tolerance.units) / F64(hundred_percent)
+  var closest = Closest(none, tolerance, target.share.ln())
   for step in firsts {
     if step.is_enough_for(job, target) { closest.consider(job, target, step, 0, step) }
   }
@@ -145,8 +141,10 @@ fn shortest(job: Job, target: Target, firsts: [Step], lasts: [Step]) -> Route? {
   while closest.route is none and not steps.is_empty() {
     repeats += 1
     for step in steps {
-      lowest = closest.lowest() - F64(repeats) * step.weakest
-      highest = closest.highest() - F64(repeats) * step.strongest
+      lowest = closest.lowest - F64(repeats) * step.weakest
+      highest = closest.highest - F64(repeats) * step.strongest
+      if highest < weakest_last { continue }
+
       for last in lasts[lasts.partition_point(each => each.weakest < lowest)..] {
         if last.weakest > highest { break }
         if last.can_follow(job, step) { closest.consider(job, target, step, repeats, last) }
@@ -154,7 +152,7 @@ fn shortest(job: Job, target: Target, firsts: [Step], lasts: [Step]) -> Route? {
     }
 
     steps.retain(
-      step => step.can_follow(job, step) and F64(repeats + 1) * step.weakest >= closest.lowest()
+      step => step.can_follow(job, step) and F64(repeats + 1) * step.weakest >= closest.lowest
     )
   }
 

@@ -137,6 +137,17 @@ pub fn check(job: Job, plan: Plan) -> SafePlan fails Violation {
   SafePlan { job, plan }
 }
 
+// Returns how much more stock the plan needs, or none if no amount would make it safe.
+pub fn stock_lacking(job: Job, plan: Plan) -> Int? {
+  claim (result is not none) == rules.is_workable(job, plan)
+
+  _ = check(job, plan) catch violation {
+    return if violation is :too_little_stock(needed) { needed - job.stock_volume } else { none }
+  }
+
+  0
+}
+
 // **Never dry.** Wherever someone stops among the targets, the stock and each intermediate still
 // hold their remainders at worst, so no pipette draws air.
 pub proof fn nothing_runs_dry_partway(safe: SafePlan, done: Size, at: Size) {

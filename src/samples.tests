@@ -229,10 +229,5 @@ pub fn AnyChain.target(self, job: Job) -> (Target, Int)? {
 
 // Returns the stock that the plan needs above the remainder, if that's all that it lacks.
 pub fn stock_needed(job: Job, wanted: Target, plan: Plan) -> Int? {
-  dry = Job { ..job, stock_volume: 0, stock_remainder: 0, targets: [wanted] }
-  _ = safety.check(dry, plan) catch violation {
-    return if violation is :too_little_stock(needed) { needed } else { none }
-  }
-
-  panic("every plan takes some stock")
+  safety.stock_lacking(Job { ..job, stock_volume: 0, stock_remainder: 0, targets: [wanted] }, plan)
 }

@@ -8,9 +8,11 @@ import ./fraction { ratio }
 import ./job { Job, Percent, PositiveVolume, Target, have_error, max_volume }
 import ./layout { Choice, Layout }
 import ./levels { Menu }
-import ./pipetting
+import ./pipetting { has_few_fills }
 import ./plan { Plan }
-import ./safety_rules
+import ./routes { Route }
+import ./safety
+import ./safety_rules { is_workable }
 import ./supplies { Pick, every_level }
 
 // The targets that the search found no way to make.
@@ -21,6 +23,9 @@ const space_prices: [F64] = [1e-1, 1e-2, 1e-3, 1e-4, 1e-5, 1e-6, 1e-8, 1e-12]
 
 // How many changes each start tries. It isn't a time, so that a job always gets the same plan.
 const default_effort = 8000
+
+// How many levels may be added to the round ones, for a job with routes, before it tries fewer.
+const levels_at_full_effort = 40
 
 const history_size = 100
 
@@ -128,8 +133,8 @@ fn unserved_by(job: Job, menu: Menu) -> List<Size> {
   Layout(job, menu, Choice { picks: every_level(job, menu), space_price: 0 }).unserved
 }
 
-// Returns a menu of the round levels, with bridges to any targets that those can't reach.
-fn menu_for(job: Job) -> Menu {
+// Returns a menu of the round levels, with more for any targets that those can't reach.
+fn menu_for(job: Job, own_routes: [Route?]) -> Menu {
   claim result.is_right(job)
 
   var shares = levels.round_shares(job)
@@ -139,6 +144,7 @@ fn menu_for(job: Job) -> Menu {
 
   for target in unserved {
     if bridges.shares_for(job, job.targets[target]) is some(bridge) { shares.append(bridge) }
+    if own_routes[target] is some(route) { shares.append(route.shares()) }
   }
 
   shares.sort_with((a, b) => not a.is_at_most(b))
@@ -147,14 +153,10 @@ fn menu_for(job: Job) -> Menu {
   Menu(job, [whole].list() + shares.filter(share => share != whole))
 }
 
-pub fn shared_plan(job: Job, effort: Int = default_effort) -> Plan {
-  // **Sound.** Whatever it finds keeps every rule, as long as there's enough stock.
-  claim if succeeds { safety_rules.is_workable(job, result) }
-  claim if succeeds { pipetting.has_few_fills(result, job.pipettes) }
-
-  menu = menu_for(job)
-  unserved = unserved_by(job, menu)
-  if not unserved.is_empty() { fail Unreachable { targets: unserved } }
+// The menu has to serve every target.
+fn best_tree(job: Job, menu: Menu, effort: Int) -> Plan {
+  proved require menu.is_right(job)
+  claim is_workable(job, result) and has_few_fills(result, job.pipettes)
 
   var rng = random.new(1)
   picks = every_level(job, menu)
@@ -163,4 +165,55 @@ pub fn shared_plan(job: Job, effort: Int = default_effort) -> Plan {
   )
   best = layouts.min_by(each => each.rank()) else panic("there's a layout for each price")
   sharpen(job, menu, best).plan(job)
+}
+
+// Makes each target by the route that it's given, and those that have none from one tree.
+fn tree_beside(job: Job, menu: Menu, given: [Route?], effort: Int) -> Plan {
+  proved require menu.is_right(job)
+  claim has_few_fills(result, job.pipettes)
+
+  var rest = Job { ..job, targets: [] }
+  for at, route in given {
+    if route is none { rest.targets.push(job.targets[at]) }
+  }
+
+  var plan = best_tree(rest, Menu(rest, menu.levels.map(level => level.share)), effort)
+  for at, route in given {
+    if route is some(own) { own.add_to(edit plan, job, at) }
+  }
+
+  plan
+}
+
+// Checks a plan, and ranks it as a layout is: by the stock that it lacks, its stock and its tubes.
+fn checked_rank(job: Job, plan: Plan) -> (Int, Int, Int) {
+  claim is_workable(job, plan)
+
+  lacking = safety.stock_lacking(job, plan) else panic("a route and a tree are safe side by side")
+  (lacking, plan.drawn_from(:stock), plan.tube_count())
+}
+
+pub fn shared_plan(job: Job, effort: Int = default_effort) -> Plan {
+  // **Sound.** Whatever it finds keeps every rule, as long as there's enough stock.
+  claim if succeeds {
+    is_workable(job, result) and has_few_fills(result, job.pipettes)
+  }
+
+  own_routes = routes.for_targets(job)
+  menu = menu_for(job, own_routes)
+  unserved = unserved_by(job, menu)
+  unreachable = unserved.filter(target => own_routes[target] is none)
+  if not unreachable.is_empty() { fail Unreachable { targets: unreachable } }
+  if own_routes.all(route => route is none) { return best_tree(job, menu, effort) }
+
+  // Each change takes longer as routes add levels, so fewer are tried.
+  added = menu.levels.size - levels.round_shares(job).size
+  eased = effort * levels_at_full_effort / max(added, levels_at_full_effort)
+
+  // A tree usually saves stock. But it can miss a target, or take more than the routes would.
+  needed =
+    List.filled_by(own_routes.size, at => if unserved.has(at) { own_routes[at] } else { none })
+  shared = tree_beside(job, menu, needed, eased)
+  apart = tree_beside(job, menu, own_routes, eased)
+  if checked_rank(job, shared) <= checked_rank(job, apart) { shared } else { apart }
 }

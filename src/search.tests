@@ -220,3 +220,24 @@ test "with fixed pipettes, it finds whatever two tubes or a repeated step make, 
   plan = shared_plan(job, effort: 20)
   expect safety.check(job, plan).plan == plan
 }
+
+test "a rounded series shares its tubes, beside a target that only the round levels reach" {
+  halvings = [1, 8, 9, 10, 11].map(count => target(ratio(10_001, 10_000 << count), 150, 0.1))
+  other = target(ratio(1, 3 * 4 * 4 * 5 * 5), 150, 0)
+  job = Job { ..bench(halvings + [other]), tube_capacity: 500, pipettes: [pipette(100, 100)] }
+  expect routes.for_targets(job).map(route => route is none)
+    == [false, false, false, false, false, true]
+
+  // The strongest takes one fill of stock, and all of the others share another.
+  expect usage(job).0 == 200
+}
+
+test "only the targets that have no route are named" {
+  job = Job {
+    ..bench([target(ratio(1, 3)), target(ratio(391, 100_000))]),
+    tube_capacity: 200,
+    pipettes: [pipette(100, 100)],
+  }
+
+  expect shared_plan(job) fails Unreachable { targets: [0] }
+}
