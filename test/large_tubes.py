@@ -1,5 +1,7 @@
 #!/usr/bin/env python3
 """Checks that jobs with large tubes and pipettes that err are planned in seconds."""
+import random
+
 from following import check, dilute
 
 FIELDS = "name min_ul max_ul step_ul error_ul error_percent".split()
@@ -41,3 +43,13 @@ for job, seconds, stock in [
 
 run = dilute(series(96, 20_000, 50_000, stock=2000), timeout=5)
 assert (run.returncode, run.stdout) == (1, "") and "needs" in run.stderr, run
+
+# So is a plate in any tube up to a liter, whichever of the larger pipettes there are.
+random.seed(1)
+for capacity in [15_000, 30_000, 60_000, 125_000, 250_000, 500_000, 1_000_000]:
+    pipettes = PIPETTES[:1] + random.sample(PIPETTES[1:], random.randint(2, 4))
+    volume = random.randint(capacity // 10, capacity * 9 // 10)
+    check(series(96, volume, capacity, stock=capacity, pipettes=pipettes), timeout=10)
+
+# Larger tubes are slower, but even the largest doesn't take minutes.
+check(series(24, 400_000_000, 1_000_000_000, stock=1_000_000_000), timeout=45)
