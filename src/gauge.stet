@@ -2,8 +2,8 @@
 import ./job { Job, Volume, have_error }
 import ./pipetting { can_measure, error_for, has_error, is_measurable }
 
-// The error of a larger volume is worked out each time.
-const largest_remembered = 15_000
+// A liter, which takes under a second to fill in. A larger volume's error is worked out each time.
+const largest_remembered = 1_000_000
 
 // In picoliters, indexed by the volume. It's none for a volume that can't be measured.
 pub type Gauge { errors: List<Int?> }

@@ -168,6 +168,29 @@ fn split_with_rest(
   none
 }
 
+proof fn multiple_of_multiple(volume: Int, step: Int, common: Int) {
+  require step > 0 and common > 0 and step % common == 0
+  claim if volume % step == 0 { volume % common == 0 }
+
+  prove if volume % step == 0 { volume == volume / step * (step / common) * common }
+}
+
+// Whether steps of the two dials could add up to the volume.
+fn dials_can_meet(bulk: Pipette, other: Pipette, volume: Volume) -> Bool {
+  claim result
+    or every rest in 1..=volume { rest % other.step != 0 or (volume - rest) % bulk.step != 0 }
+
+  common = bulk.step.gcd(other.step)
+  prove every rest in 1..=volume {
+    if rest % other.step == 0 and (volume - rest) % bulk.step == 0 { volume % common == 0 }
+  } by {
+    multiple_of_multiple(rest, other.step, common)
+    multiple_of_multiple(volume - rest, bulk.step, common)
+  }
+
+  volume % common == 0
+}
+
 // Finds the largest rest, which leaves the fewest fills for the bulk.
 fn quickest_between(pipettes: [Pipette], bulk_at: Size, rest_at: Size, volume: Volume) -> Split? {
   require bulk_at < pipettes.size and rest_at < pipettes.size
@@ -179,7 +202,10 @@ fn quickest_between(pipettes: [Pipette], bulk_at: Size, rest_at: Size, volume: V
     }
   }
 
+  // The loop would try every setting to find this out.
   other = pipettes[rest_at]
+  if not dials_can_meet(pipettes[bulk_at], other, volume) { return none }
+
   var least_bulk = max(volume - other.max, 1)
   while least_bulk <= volume {
     invariant every less in 1..least_bulk {
