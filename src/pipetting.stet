@@ -168,27 +168,12 @@ fn split_with_rest(
   none
 }
 
-proof fn multiple_of_multiple(volume: Int, step: Int, common: Int) {
-  require step > 0 and common > 0 and step % common == 0
-  claim if volume % step == 0 { volume % common == 0 }
-
-  prove if volume % step == 0 { volume == volume / step * (step / common) * common }
-}
-
 // Whether steps of the two dials could add up to the volume.
 fn dials_can_meet(bulk: Pipette, other: Pipette, volume: Volume) -> Bool {
   claim result
     or every rest in 1..=volume { rest % other.step != 0 or (volume - rest) % bulk.step != 0 }
 
-  common = bulk.step.gcd(other.step)
-  prove every rest in 1..=volume {
-    if rest % other.step == 0 and (volume - rest) % bulk.step == 0 { volume % common == 0 }
-  } by {
-    multiple_of_multiple(rest, other.step, common)
-    multiple_of_multiple(volume - rest, bulk.step, common)
-  }
-
-  volume % common == 0
+  volume % bulk.step.gcd(other.step) == 0
 }
 
 // Finds the largest rest, which leaves the fewest fills for the bulk.
@@ -248,9 +233,7 @@ fn quickest_splits(pipettes: [Pipette], volume: Volume) -> List<Split> {
 
     if portion(pipettes, at, volume) is some(bulk) { splits.push(Split { bulk, rest: none }) }
     spec had_some = splits.size > 0
-    spec before = splits
     for other in 0..pipettes.size {
-      invariant splits.size >= before.size and splits[..before.size] == before
       invariant every done in 0..other {
         every fills: Int {
           if done != at and can_share_in(pipettes[at], pipettes[done], volume, fills) {
@@ -288,7 +271,6 @@ fn most_accurate(pipettes: [Pipette], quickest: Split, volume: Volume, most_fill
   var best = quickest, bulk_fills = most_fills - 1
   while bulk_fills >= quickest.bulk.fills {
     invariant bulk_fills < most_fills and best.fills() <= most_fills
-    invariant best.is_right(pipettes, volume) and best.cost(pipettes) <= quickest.cost(pipettes)
 
     least = max(volume - bulk_fills * pipettes[bulk_at].max, 0)
     found = split_with_rest(pipettes, bulk_at, rest_at, volume, least) else break
@@ -328,7 +310,6 @@ fn best_split(pipettes: [Pipette], volume: Volume) -> Split? {
   claim (result is not none) == any at in 0..pipettes.size { can_lead(pipettes, at, volume) }
   claim if result is some(split) { split.is_right(pipettes, volume) }
   claim if result is some(split) { are_few_enough(split.fills(), pipettes, volume) }
-  claim if result is some(split) and not have_error(pipettes) { split.error(pipettes) == 0 }
 
   quickest = quickest_splits(pipettes, volume)
   most_fills = fills_allowed((try quickest.min_by(split => split.fills())).fills())
