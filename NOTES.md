@@ -2,6 +2,7 @@
 
 ## Open questions
 - Does the limit on fills outrank rule 7? The old chains may be safe only because they fill an accurate pipette hundreds of times. The ticket says that the limit "holds even if a job then needs more stock, or is refused", so rule 15 wins, and those chains count as unsafe.
+- Does `[pH]` begin with the word `pH`? It's taken not to, since it begins with a bracket, so it's still read as linear.
 
 ## Rules that must always hold
 1. I'm never asked to pipette an amount that the named pipette can't measure. Every amount is a whole number of microliters.

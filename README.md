@@ -36,9 +36,9 @@ Separate chains   7 µL      7  passed
 The steps above are the shared tree's.
 ```
 
-A job of 96 targets takes about a second, and one of 1,536 about 20.
+A job of 96 targets takes about a second, and one of 1,536 about 20. "Limits" below has the exceptions.
 
-The amount of pipetting doesn't count, so a plan may fill a large tube in many transfers to save one tube. A smaller `capacity_ul` limits that.
+A volume may take several fills of one pipette, and one fill of a second. Exact pipettes always take the fewest fills. But the amount of pipetting doesn't count in choosing the volumes, so a plan may fill a large tube in many transfers to save one tube. A smaller `capacity_ul` limits that.
 
 ## Allowing for the pipettes' error
 Give a pipette `error_ul` and `error_percent`, and each of its fills is taken to move more or less than it's set to, by up to `error_ul` plus `error_percent` of that setting. The plan then keeps every rule however the fills err. examples/errors.json has a P20 of ±0.1 µL + 0.5%, a P200 of ±0.4 µL + 0.6% and a P1000 of ±2 µL + 0.6%, and asks for two targets within 6%.
@@ -73,6 +73,7 @@ The steps above are the shared tree's.
 - A volume may take more fills or a second pipette to lessen its error, but at most twice the fewest fills, plus five. Within that limit it's measured with the least error, and then in the fewest fills. The limit holds even if the job then needs more stock, or is refused.
 - Errors add up over the dilutions, so a tolerance can be too tight for any plan. These pipettes can't be sure to make 30 nM from 10 mM to within 5%.
 - The old module knows nothing of error. A plan that its checker passes, but that error could break, is marked as above and is never printed.
+- The old chains' volumes are measured in the same way as the tree's, if the chains were safe as built. So chains that need too many fills to be accurate are marked as unsafe, too.
 
 ## Saying how to mix
 Give `tube` a `mix_times`, and each step that adds diluent ends with how to mix its tube. Nothing else in the output changes. With `"mix_times": 5` in examples/assay.json, the third step is:
@@ -120,7 +121,14 @@ An intermediate may have one of twenty round concentrations in each power of ten
 
 If the pipettes have error, the choice also says how accurately each intermediate is made (src/supplies.stet). A target then takes the least solution that's safe with its source's error (src/offers.stet).
 
-Where every pipette has a fixed volume, and a tube holds at most twenty of the smallest, it also tries every *route* to each target: one step, repeated any number of times, and then the target's own tube (src/routes.stet). So it finds any target that two tubes, or one step repeated, can safely make, with or without error and whatever else the job asks for. The tree may share a route's tubes, and a target gets tubes of its own if that's the only way, or takes less stock. **Elsewhere, the search may miss a plan,** so "found no way" doesn't mean that there's none.
+Where every pipette has a fixed volume, and a tube holds at most twenty of the smallest, it also tries every *route* to each target: one step, repeated any number of times, and then the target's own tube (src/routes.stet). So it finds any target that two tubes, or one step repeated, can safely make, with or without error and whatever else the job asks for. The tree may share a route's tubes, and a target gets tubes of its own if that's the only way, or takes less stock.
+
+## Limits
+REVIEWS.md has a job for most of these.
+- **The search may miss a plan,** except for those routes, so "found no way" doesn't mean that there's none. That's likeliest with fixed pipettes and larger tubes, coarse dials, or tubes that are small for the pipettes. It can also happen if a plan only just meets its tolerance, or, rarely, for an exact target with ordinary pipettes.
+- **It may miss the plan that takes the least stock,** and so refuse a job for too little stock when there's enough. With no tolerance it may ask for several times the least, and with a tolerance and pipette error for somewhat more. A larger tube or a wider tolerance can even make it take more.
+- **A mixing stroke can be too small to mix the tube,** and the steps don't warn of it. The tolerances and the "at worst" figures suppose perfect mixing.
+- **Some jobs are slow.** With pipette error, 96 targets take about 10 s if they need tubes of several liters. They can take 10 to 30 s with several fixed pipettes of odd sizes, such as 50, 73 and 111 µL. Pipettes that hold tens of milliliters and are set to the microliter can be slow too.
 
 ## What's proved, and what's tested
 A plan is *safe* if it keeps these rules, with the pipettes' errors at their worst (src/safety_rules.stet):
@@ -131,7 +139,7 @@ A plan is *safe* if it keeps these rules, with the pipettes' errors at their wor
 - Every target's concentration, in exact fractions, is within its tolerance.
 
 ### Proved
-The proofs are about runs that finish, and take the claims of Stet's libraries as given. They suppose that every tube is perfectly mixed, and that each pipette stays within its stated error. They're about the two plans that were found, the shared tree and the separate chains, so a better plan may exist.
+The proofs are about runs that finish, and take the claims of Stet's libraries as given. They suppose that every tube is perfectly mixed, and that each pipette stays within its stated error. They're about the two plans that were found, the shared tree and the separate chains, so a better plan may exist. The chains are taken as they are once their volumes have been measured again.
 
 **Reading the job** (src/job_file.stet)
 - An accepted job has just the volumes, pipettes, errors, `mix_times` and targets that the JSON library read from the file.
@@ -140,8 +148,12 @@ The proofs are about runs that finish, and take the claims of Stet's libraries a
 
 **Safety** (src/safety.stet, src/search.stet, src/real_runs.stet)
 - The safety check accepts every plan that's safe, and no other.
-- Any plan that the search finds is safe, given enough stock.
+- Any plan that the search finds is safe, given enough stock. If a target has a route, that's checked on every run instead.
 - If you follow a safe plan, then however the fills err, every target has its volume and is within its tolerance, no tube overflows, and the stock and every intermediate keep their remainders.
+
+**Fills** (src/pipetting.stet, src/remeasuring.stet, src/comparison.stet)
+- No volume in the chosen plan takes more than twice the fewest fills, plus five. If all of the pipettes are exact, each takes the fewest. The fewest is among the ways that fill one pipette any number of times, and a second at most once.
+- Measuring the old chains again doesn't change their stock or their count of tubes. If all of the pipettes are exact, chains that were safe stay safe.
 
 **Choosing a plan, or refusing** (src/comparison.stet)
 - If either plan is safe, one is chosen, unless the old module fails or its checker reports a problem.
@@ -165,17 +177,18 @@ The proofs are about runs that finish, and take the claims of Stet's libraries a
 
 ### Checked on every run
 - Steps can only be written from a plan that has passed the check. That's what keeps the old builder's chains safe.
+- If a target has a route, the search checks its own plan, and panics if more stock wouldn't make it safe.
 - The old checker replays the plan.
 - The library's greatest common divisor isn't proved, so the program panics if that leaves a remainder.
 - Indexes and arithmetic have Stet's usual guards. They aren't proved never to fail, and one that failed would end the run with no steps.
 
 ### Only tested
 - Which jobs are accepted and refused, the messages, and which exit code a failure gets.
-- That the search finds a plan, and a good one. It can miss the best plan, and with no tolerance may take several times the least stock. With a very tight tolerance, coarse pipettes or tubes that are small for the pipettes, it can miss every plan.
+- That the search finds a plan, and a good one, within the limits above. That includes finding every target that has a route.
 - That the same job always gets the same steps, and that errors of 0 change nothing.
 - That `mix_times` changes neither the plan nor the comparison.
 - That, within the limit on fills, each volume is measured with the least error, and then in the fewest fills.
-- That very large volumes don't slow it down. Pipettes that hold tens of milliliters and are set to the microliter still can, and so can tubes of 50 mL or more if the pipettes have error (REVIEWS.md).
+- How long it takes, even with very large volumes.
 - All of the Python, which includes the old checker and handing it the plan.
 
-test/follow_steps.py follows the built program's printed steps, with arithmetic of its own. Its jobs vary in their units, remainders, volumes and pipettes. It runs most of them again with just the stock that they took, and then with a microliter less. Others are run again with every volume scaled up. test/follow_erring_steps.py does the like with fills that err, to each extreme and at random, and checks the "at worst" figures. test/follow_mixing.py runs jobs with and without `mix_times`, and works out each mixing line for itself.
+test/follow_steps.py follows the built program's printed steps, with arithmetic of its own. Its jobs vary in their units, remainders, volumes and pipettes. It runs most of them again with just the stock that they took, and then with a microliter less. Others are run again with every volume scaled up. test/follow_erring_steps.py does the like with fills that err, to each extreme and at random, and checks the "at worst" figures. test/follow_mixing.py runs jobs with and without `mix_times`, and works out each mixing line for itself. test/large_tubes.py times jobs with error in tubes from 15 mL to 1,000 L. All but test/follow_mixing.py also count each volume's fills against the fewest.

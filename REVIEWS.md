@@ -1,4 +1,5 @@
 # Reviews
+Since these reviews, the three bugs have been fixed, and so have two gaps: the least error winning however many fills it takes, and the refused two-fold series. The other gaps stay, and README.md gives them under "Limits".
 
 ## 2027-01-09, of 8b12dca
 I ran the built program on about 600 generated jobs, with 14 kinds of pipette and tubes from 200 µL to 1 L, and followed the steps and the mixing lines with the pipettes' errors at their extremes. No printed plan broke a rule of SPEC.md. I compared its refusals and its ways of measuring a volume with searches of my own, and changed one thing in a job at a time. For 150 jobs, the stock that a refusal asked for was enough, a microliter less wasn't, and `mix_times` changed only the mixing lines. I also tried odd units, names and numbers, JSON that's cut short or repeated, links, a full disk, piping it into itself, and up to 1,536 targets.
