@@ -104,7 +104,11 @@ The job is JSON, in the named file or on standard input. examples/assay.json is 
 - `mix_times` is a whole number from 1 to 100.
 - `error_ul` and `error_percent` have up to four decimal places, and are 0 if left out. Neither may be negative, and the error at `min_ul` has to be less than `min_ul`.
 - A concentration is a decimal, a space and a unit, such as `"2.5 nM"`. The units from M to fM convert to each other, and so do g/L, mg/mL, ng/µl and any other grams per liter with the prefixes m, µ, n, p or f. Any other unit works if the stock has the same one, and is taken to be linear. An amount can't have a space in it.
-- Logarithms that are written with `log`, `lg`, `ln`, `pH` or `dB` are refused, so write `6 log10 CFU/mL` out as `1000000 CFU/mL`. **Any other logarithm, such as `Ct`, is taken as linear,** and gets steps that are wrong for it.
+- Some logarithms are refused, so write `6 log10 CFU/mL` out as `1000000 CFU/mL`. Taking a word to be a run of letters, a unit is refused if:
+  - it has the word `lg` or `ln`, or a word that begins with `log`, in capitals or not.
+  - it begins with `lg` in capitals or not, or has a word that begins with `lg` in lower case.
+  - it begins with the word `pH`, `PH`, `ph` or `dB`, with nothing before it.
+- **Any other logarithm, such as `Ct`, `[pH]` or `dBm`, is taken as linear,** and gets steps that are wrong for it.
 - A tolerance is a percentage of the target's concentration, with up to four decimal places, and may be 0. The plan may use all of it to save stock, so give your pipettes' errors too.
 
 | Exit code | Meaning |
