@@ -12,7 +12,7 @@ const job_text = """
   }
   """
 
-const printed = """
+const steps_text = """
   Use a new tube for each step, and mix it well before you go on.
 
   1. Make target A: 400 µL of 5 uM (exact)
@@ -31,14 +31,23 @@ fn with_tool(scene: fn()) {
   scenarios.run(main, autostart: false, files: [("job.json", job_text)], scene)
 }
 
-fn refused(exit_code: u8, message: Str) -> CommandResult {
+// Runs the command with this job on its standard input.
+pub fn run_job(job: Str) -> CommandResult {
+  var ended = CommandResult {}
+  scenarios.run(main, autostart: false, () => { ended = run_command("", input: job) })
+  ended
+}
+
+pub fn printed(stdout: Str) -> CommandResult { CommandResult { stdout } }
+
+pub fn refused(exit_code: u8, message: Str) -> CommandResult {
   CommandResult { exit_code, stderr: "dilute: {message}\n" }
 }
 
 test "a job is read from a file or from standard input" with scenarios {
   with_tool(() => {
-    expect run_command("job.json") == CommandResult { stdout: printed }
-    expect run_command("", input: job_text) == CommandResult { stdout: printed }
+    expect run_command("job.json") == CommandResult { stdout: steps_text }
+    expect run_command("", input: job_text) == CommandResult { stdout: steps_text }
   })
 }
 
@@ -300,184 +309,9 @@ test "a pipette that may move nothing exits with 2" with scenarios {
   })
 }
 
-fn mixed(input: Str, times: Int) -> Text {
-  input.replace(`"capacity_ul"`, "\"mix_times\": {times}, \"capacity_ul\"")
-}
-
-fn named_target(name: Str, concentration: Str, volume: Int, tolerance: Int) -> Text {
-  targets(1, concentration, volume, "{tolerance}")[0].replace("t1", name)
-}
-
 const p20 = `{"name": "P20", "min_ul": 2, "max_ul": 20}`
 const p200 = `{"name": "P200", "min_ul": 20, "max_ul": 200}`
 const p1000 = `{"name": "P1000", "min_ul": 100, "max_ul": 1000}`
-
-test "each step ends with how to mix its tube" with scenarios {
-  in_twos = p1000.replace("}", `, "step_ul": 2}`)
-  wanted = [
-    named_target("high", "1 uM", 200, 1),
-    named_target("middle", "300 nM", 200, 1),
-    named_target("low", "75 nM", 200, 2),
-  ]
-
-  input = mixed(job_with(50, (1500, 20), "{p20}, {p200}, {in_twos}", wanted), 5)
-  with_tool(() => {
-    expect run_command("", input) == CommandResult {
-      stdout: """
-        Use a new tube for each step, and mix it well before you go on.
-
-        1. Make tube 1: 720 µL of stock diluted 1 in 360
-            Add 718 µL of diluent with P1000.
-            Add 2 µL of stock with P20.
-            Mix by drawing 360 µL up and down 5 times with P1000.
-        2. Make target high: 250 µL of 1 uM (exact)
-            Add 121 µL of diluent with P200.
-            Add 120 µL of diluent with P200.
-            Add 9 µL of tube 1 with P20.
-            Mix by drawing 125 µL up and down 5 times with P200.
-        3. Make target middle: 278 µL of 300 nM (0.08% low)
-            Add 138 µL of diluent with P200.
-            Add 137 µL of diluent with P200.
-            Add 3 µL of tube 1 with P20.
-            Mix by drawing 139 µL up and down 5 times with P200.
-        4. Make target low: 741 µL of 75 nM (0.035% low)
-            Add 736 µL of diluent with P1000.
-            Add 3 µL of diluent with P20.
-            Add 2 µL of tube 1 with P20.
-            Mix by drawing 370 µL up and down 5 times with P1000.
-
-        Plan             Stock  Tubes  Old checker
-        Shared tree       2 µL      4  passed
-        Separate chains   7 µL      7  passed
-
-        The steps above are the shared tree's.
-
-        """,
-    }
-  })
-}
-
-test "pipettes that err mix tubes too" with scenarios {
-  pipettes = [
-    p20.replace("}", `, "error_ul": 0.1, "error_percent": 0.5}`),
-    p200.replace("}", `, "error_ul": 0.4, "error_percent": 0.6}`),
-    p1000.replace("}", `, "error_ul": 2, "error_percent": 0.6}`),
-  ]
-
-  wanted = [named_target("high", "10 uM", 200, 6), named_target("low", "3 uM", 200, 6)]
-  input = mixed(job_with(50, (1500, 20), pipettes.join(", "), wanted), 10)
-  with_tool(() => {
-    expect run_command("", input) == CommandResult {
-      stdout: """
-        Use a new tube for each step, and mix it well before you go on.
-
-        1. Make tube 1: 1440 µL of stock diluted 1 in 360
-            Add 3 × 200 µL of diluent with P200.
-            Add 836 µL of diluent with P1000.
-            Add 4 µL of stock with P20.
-            Mix by drawing 720 µL up and down 10 times with P1000.
-        2. Make target high: 223 µL of 10 uM (0.3488% low, at worst 5.2705% off)
-            Add 143 µL of diluent with P200.
-            Add 4 × 20 µL of tube 1 with P20.
-            Mix by drawing 111 µL up and down 10 times with P200.
-        3. Make target low: 1224 µL of 3 uM (0.1453% low, at worst 5.3888% off)
-            Add 200 µL of diluent with P200.
-            Add 892 µL of diluent with P1000.
-            Add 132 µL of tube 1 with P200.
-            Mix by drawing 612 µL up and down 10 times with P1000.
-
-        Plan             Stock  Tubes  Old checker
-        Shared tree       4 µL      3  passed
-        Separate chains   6 µL      4  passed, but unsafe with pipette error
-
-        The steps above are the shared tree's.
-
-        """,
-    }
-  })
-}
-
-test "a tube with no diluent isn't mixed, and another is mixed once" with scenarios {
-  wanted = [named_target("t1", "10 mM", 20, 0), named_target("t2", "1 mM", 20, 0)]
-  input = mixed(job_with(1000, (1500, 10), "{p1000}, {p200}, {p20}", wanted), 1)
-  with_tool(() => {
-    expect run_command("", input) == CommandResult {
-      stdout: """
-        Use a new tube for each step, and mix it well before you go on.
-
-        1. Make target t1: 30 µL of 10 mM (exact)
-            Add 30 µL of stock with P200.
-        2. Make target t2: 30 µL of 1 mM (exact)
-            Add 27 µL of diluent with P200.
-            Add 3 µL of stock with P20.
-            Mix by drawing 15 µL up and down once with P20.
-
-        Plan             Stock  Tubes  Old checker
-        Shared tree      33 µL      2  passed
-        Separate chains  33 µL      2  passed
-
-        The steps above are the shared tree's.
-
-        """,
-    }
-  })
-}
-
-test "a large tube is mixed with all that the largest pipette holds" with scenarios {
-  input = mixed(job_with(1000, (1500, 20), "{p20}, {p200}", targets(1, "100 uM", 980, "0")), 100)
-  with_tool(() => {
-    expect run_command("", input) == CommandResult {
-      stdout: """
-        Use a new tube for each step, and mix it well before you go on.
-
-        1. Make target t1: 1000 µL of 100 uM (exact)
-            Add 5 × 198 µL of diluent with P200.
-            Add 10 µL of stock with P20.
-            Mix by drawing 200 µL up and down 100 times with P200.
-
-        Plan             Stock  Tubes  Old checker
-        Shared tree      10 µL      1  passed
-        Separate chains  10 µL      1  passed
-
-        The steps above are the shared tree's.
-
-        """,
-    }
-  })
-}
-
-test "of two pipettes of a size, the first listed mixes" with scenarios {
-  pipettes = "{p1000}, {p200.replace("P200", "Yellow")}, {p200.replace("P200", "Spare")}, {p20}"
-  input = mixed(job_with(1000, (1500, 20), pipettes, targets(1, "1 mM", 380, "0")), 3)
-  with_tool(() => {
-    expect run_command("", input) == CommandResult {
-      stdout: """
-        Use a new tube for each step, and mix it well before you go on.
-
-        1. Make target t1: 400 µL of 1 mM (exact)
-            Add 360 µL of diluent with P1000.
-            Add 40 µL of stock with Yellow.
-            Mix by drawing 200 µL up and down 3 times with Yellow.
-
-        Plan             Stock  Tubes  Old checker
-        Shared tree      40 µL      1  passed
-        Separate chains  40 µL      1  passed
-
-        The steps above are the shared tree's.
-
-        """,
-    }
-  })
-}
-
-test "a mix_times that's out of range exits with 2" with scenarios {
-  input = job_with(1000, (1500, 20), "{p20}, {p200}, {p1000}", targets(1, "1 mM", 200, "1"))
-  times = each(0, 101)
-  with_tool(() => {
-    expect run_command("", input: mixed(input, times))
-      == refused(2, `"tube.mix_times": must be 1 to 100`)
-  })
-}
 
 fn titer_job(unit: Str) -> Text {
   job_with(1000, (1500, 20), "{p20}, {p200}", targets(1, "6 {unit}", 100, "0"))
