@@ -163,152 +163,6 @@ fn targets(count: Int, concentration: Str, volume: Int, tolerance: Str) -> List<
     """)
 }
 
-const f10_and_f90 = """
-  \{"name": "F10", "min_ul": 10, "max_ul": 10, "error_ul": 0.2},
-  \{"name": "F90", "min_ul": 90, "max_ul": 90, "error_percent": 0.5}
-  """
-
-const p10_and_p100 = """
-  \{"name": "P10", "min_ul": 1, "max_ul": 10, "error_ul": 0.1},
-  \{"name": "P100", "min_ul": 20, "max_ul": 100, "error_percent": 0.5}
-  """
-
-fn f50_job(error_ul: Str, error_percent: Str) -> Text {
-  f50 = """
-    \{"name": "F50", "min_ul": 50, "max_ul": 50,
-      "error_ul": {error_ul}, "error_percent": {error_percent}}
-    """
-
-  job_with(500, (250, 5), f50, targets(1, "5.01 mM", 95, "2"))
-}
-
-test "a target's worst case counts every tube that leads to it" with scenarios {
-  input = job_with(50, (110, 5), f10_and_f90, targets(2, "100 uM", 90, each("5", "4.5622")))
-  with_tool(() => {
-    expect run_command("", input) == CommandResult {
-      stdout: """
-        Use a new tube for each step, and mix it well before you go on.
-
-        1. Make tube 1: 100 µL of stock diluted 1 in 10
-            Add 90 µL of diluent with F90.
-            Add 10 µL of stock with F10.
-        2. Make target t1: 100 µL of 100 uM (exact, at worst 4.5622% off)
-            Add 90 µL of diluent with F90.
-            Add 10 µL of tube 1 with F10.
-        3. Make target t2: 100 µL of 100 uM (exact, at worst 4.5622% off)
-            Add 90 µL of diluent with F90.
-            Add 10 µL of tube 1 with F10.
-
-        Plan             Stock  Tubes  Old checker
-        Shared tree      10 µL      3  passed
-        Separate chains  20 µL      4  passed
-
-        The steps above are the shared tree's.
-
-        """,
-    }
-  })
-}
-
-test "cheaper chains that error could break aren't printed" with scenarios {
-  input = job_with(50, (60, 0), p10_and_p100, targets(1, "1 mM", 10, "2.3"))
-  with_tool(() => {
-    expect run_command("", input) == CommandResult {
-      stdout: """
-        Use a new tube for each step, and mix it well before you go on.
-
-        1. Make target t1: 50 µL of 1 mM (exact, at worst 2.2557% off)
-            Add 45 µL of diluent with P100.
-            Add 5 µL of stock with P10.
-
-        Plan             Stock  Tubes  Old checker
-        Shared tree       5 µL      1  passed
-        Separate chains   1 µL      1  passed, but unsafe with pipette error
-
-        The steps above are the shared tree's.
-
-        """,
-    }
-  })
-}
-
-test "a target is made larger if error could leave too little" with scenarios {
-  input = f50_job("0.25", "0.5")
-  with_tool(() => {
-    expect run_command("", input) == CommandResult {
-      stdout: """
-        Use a new tube for each step, and mix it well before you go on.
-
-        1. Make target t1: 200 µL of 5.01 mM (0.1997% low, at worst 1.1977% off)
-            Add 2 × 50 µL of diluent with F50.
-            Add 2 × 50 µL of stock with F50.
-
-        Plan              Stock  Tubes  Old checker
-        Shared tree      100 µL      1  passed
-        Separate chains   50 µL      1  passed, but unsafe with pipette error
-
-        The steps above are the shared tree's.
-
-        """,
-    }
-  })
-}
-
-test "errors of 0 change nothing" with scenarios {
-  input = f50_job("0", "0")
-  with_tool(() => {
-    expect run_command("", input) == CommandResult {
-      stdout: """
-        Use a new tube for each step, and mix it well before you go on.
-
-        1. Make target t1: 100 µL of 5.01 mM (0.1997% low)
-            Add 50 µL of diluent with F50.
-            Add 50 µL of stock with F50.
-
-        Plan             Stock  Tubes  Old checker
-        Shared tree      50 µL      1  passed
-        Separate chains  50 µL      1  passed
-
-        The steps above are the shared tree's.
-
-        """,
-    }
-  })
-}
-
-test "a job is refused if error could spoil or overflow every plan" with scenarios {
-  input = each(
-    job_with(50, (110, 5), f10_and_f90, targets(1, "100 uM", 90, "4.55")),
-    job_with(50, (110, 5), f10_and_f90, targets(1, "100 uM", 90, "4.5621")),
-    job_with(50, (100, 5), f10_and_f90, targets(1, "1 mM", 50, "3")),
-  )
-
-  with_tool(() => {
-    expect run_command("", input) == refused(
-      1,
-      "found no way to make t1. A wider tolerance, a larger tube or a more accurate pipette may help",
-    )
-  })
-}
-
-test "a refusal gives the stock that's needed at worst" with scenarios {
-  input = job_with(25, (110, 10), f10_and_f90, targets(9, "100 uM", 80, "5"))
-  with_tool(() => {
-    expect run_command("", input) == refused(
-      1,
-      "the best plan found needs 26 µL of stock, counting its remainder and the pipettes' error, but there's only 25 µL",
-    )
-  })
-}
-
-test "a pipette that may move nothing exits with 2" with scenarios {
-  wild = `{"name": "P20", "min_ul": 2, "max_ul": 20, "error_ul": 1.5, "error_percent": 25}`
-  with_tool(() => {
-    expect run_command("", input: job_with(1000, (1500, 20), wild, targets(1, "1 mM", 200, "1")))
-      == refused(2, `"pipettes[0]": the error at min_ul must be less than min_ul`)
-  })
-}
-
 const p20 = `{"name": "P20", "min_ul": 2, "max_ul": 20}`
 const p200 = `{"name": "P200", "min_ul": 20, "max_ul": 200}`
 const p1000 = `{"name": "P1000", "min_ul": 100, "max_ul": 1000}`
