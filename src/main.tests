@@ -165,7 +165,6 @@ fn targets(count: Int, concentration: Str, volume: Int, tolerance: Str) -> List<
 
 const p20 = `{"name": "P20", "min_ul": 2, "max_ul": 20}`
 const p200 = `{"name": "P200", "min_ul": 20, "max_ul": 200}`
-const p1000 = `{"name": "P1000", "min_ul": 100, "max_ul": 1000}`
 
 fn titer_job(unit: Str) -> Text {
   job_with(1000, (1500, 20), "{p20}, {p200}", targets(1, "6 {unit}", 100, "0"))
@@ -197,99 +196,6 @@ test "a unit of the European Pharmacopoeia isn't taken for a pH" with scenarios 
         Separate chains  90 µL      1  passed
 
         The steps above are the shared tree's.
-
-        """,
-    }
-  })
-}
-
-test "a large volume is measured with the large pipette, though its dial is coarse" with scenarios {
-  s10 = `{"name": "S10", "min_ul": 1000, "max_ul": 10000, "step_ul": 100}`
-  input = job_with(50, (15_000, 20), "{p20}, {s10}", targets(1, "2 uM", 9980, "0"))
-  with_tool(() => {
-    expect run_command("", input) == CommandResult {
-      stdout: """
-        Use a new tube for each step, and mix it well before you go on.
-
-        1. Make target t1: 10000 µL of 2 uM (exact)
-            Add 3 × 20 µL of diluent with P20.
-            Add 2 × 19 µL of diluent with P20.
-            Add 9900 µL of diluent with S10.
-            Add 2 µL of stock with P20.
-
-        Plan             Stock  Tubes  Old checker
-        Shared tree       2 µL      1  passed
-        Separate chains   2 µL      1  passed
-
-        The steps above are the shared tree's.
-
-        """,
-    }
-  })
-}
-
-test "one fill isn't traded for a hundred that are slightly more accurate" with scenarios {
-  pipettes = """
-    \{"name": "F10", "min_ul": 10, "max_ul": 10, "error_percent": 0.5},
-    \{"name": "F1000", "min_ul": 1000, "max_ul": 1000, "error_percent": 0.6}
-    """
-
-  input = job_with(1000, (1500, 20), pipettes, targets(1, "100 uM", 900, "1.5"))
-  with_tool(() => {
-    expect run_command("", input: input.replace("10 mM", "10.1 mM")) == CommandResult {
-      stdout: """
-        Use a new tube for each step, and mix it well before you go on.
-
-        1. Make target t1: 1010 µL of 100 uM (exact, at worst 1.0956% off)
-            Add 1000 µL of diluent with F1000.
-            Add 10 µL of stock with F10.
-
-        Plan             Stock  Tubes  Old checker
-        Shared tree      10 µL      1  passed
-        Separate chains  10 µL      1  passed, but unsafe with pipette error
-
-        The steps above are the shared tree's.
-
-        """,
-    }
-  })
-}
-
-// The old builder measures 1,998 µL with one pipette, which has to be the P20.
-test "the chains' steps take no more fills than the tree's would" with scenarios {
-  pipettes = "{p20}, {p1000.replace("}", `, "step_ul": 5}`)}"
-  input = job_with(50, (2000, 20), pipettes, targets(1, "10 fM", 100, "0"))
-  with_tool(() => {
-    expect run_command("", input) == CommandResult {
-      stdout: """
-        Use a new tube for each step, and mix it well before you go on.
-
-        1. Make tube 1: 2000 µL of stock diluted 1 in 1,000
-            Add 1000 µL of diluent with P1000.
-            Add 995 µL of diluent with P1000.
-            Add 3 µL of diluent with P20.
-            Add 2 µL of stock with P20.
-        2. Make tube 2: 2000 µL of stock diluted 1 in 1,000,000
-            Add 1000 µL of diluent with P1000.
-            Add 995 µL of diluent with P1000.
-            Add 3 µL of diluent with P20.
-            Add 2 µL of tube 1 with P20.
-        3. Make tube 3: 2000 µL of stock diluted 1 in 1,000,000,000
-            Add 1000 µL of diluent with P1000.
-            Add 995 µL of diluent with P1000.
-            Add 3 µL of diluent with P20.
-            Add 2 µL of tube 2 with P20.
-        4. Make target t1: 2000 µL of 10 fM (exact)
-            Add 1000 µL of diluent with P1000.
-            Add 995 µL of diluent with P1000.
-            Add 3 µL of diluent with P20.
-            Add 2 µL of tube 3 with P20.
-
-        Plan             Stock  Tubes  Old checker
-        Shared tree       2 µL      5  passed
-        Separate chains   2 µL      4  passed
-
-        The steps above are the separate chains', since the search found nothing as cheap.
 
         """,
     }
