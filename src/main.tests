@@ -1,16 +1,17 @@
-// These tests run the real main, and the real Python, on a simulated machine.
+// These tests run the real main, and the real Python, on a simulated machine. Those of what it
+// answers for a job are in end_to_end/.
 import server/scenarios { CommandResult, run_command, start_command }
 import ./old_module { OldModule, Replay }
 import ./plan { Plan }
 
-const job_text = """
-  \{
-    "stock": \{"concentration": "1 mM", "volume_ul": 50, "remainder_ul": 5},
-    "tube": \{"capacity_ul": 1500, "remainder_ul": 20},
-    "pipettes": [\{"name": "P200", "min_ul": 2, "max_ul": 200}],
-    "targets": [\{"name": "A", "concentration": "5 uM", "volume_ul": 100, "tolerance_percent": 0}]
+const job_text = `
+  {
+    "stock": {"concentration": "1 mM", "volume_ul": 50, "remainder_ul": 5},
+    "tube": {"capacity_ul": 1500, "remainder_ul": 20},
+    "pipettes": [{"name": "P200", "min_ul": 2, "max_ul": 200}],
+    "targets": [{"name": "A", "concentration": "5 uM", "volume_ul": 100, "tolerance_percent": 0}]
   }
-  """
+  `
 
 const steps_text = """
   Use a new tube for each step, and mix it well before you go on.
@@ -27,14 +28,21 @@ const steps_text = """
 
   """
 
-fn with_tool(scene: fn()) {
-  scenarios.run(main, autostart: false, files: [("job.json", job_text)], scene)
+// The machine has the job in job.json.
+fn with_job_file(job: Str, scene: fn()) {
+  scenarios.run(main, autostart: false, files: [("job.json", job)], scene)
 }
 
 // Runs the command with this job on its standard input.
 pub fn run_job(job: Str) -> CommandResult {
   var ended = CommandResult {}
   scenarios.run(main, autostart: false, () => { ended = run_command("", input: job) })
+  ended
+}
+
+pub fn run_file(job: Str) -> CommandResult {
+  var ended = CommandResult {}
+  with_job_file(job, () => { ended = run_command("job.json") })
   ended
 }
 
@@ -45,23 +53,19 @@ pub fn refused(exit_code: u8, message: Str) -> CommandResult {
 }
 
 test "a job is read from a file or from standard input" with scenarios {
-  with_tool(() => {
-    expect run_command("job.json") == CommandResult { stdout: steps_text }
-    expect run_command("", input: job_text) == CommandResult { stdout: steps_text }
-  })
+  expect run_file(job_text) == printed(steps_text)
+  expect run_job(job_text) == printed(steps_text)
 }
 
-test "bad input exits with 2" with scenarios {
-  with_tool(() => {
+test "a missing file or an extra argument exits with 2" with scenarios {
+  with_job_file(job_text, () => {
     expect run_command("x") == refused(2, `"x": no such file or folder`)
-    expect run_command("", input: job_text.replace("5 uM", "5 M"))
-      == refused(2, "target A: 5 M is stronger than the stock")
     expect run_command("job.json extra").exit_code == 2
   })
 }
 
 test "lost output exits with 3" with scenarios {
-  with_tool(() => {
+  with_job_file(job_text, () => {
     process = start_command("job.json")
     process.close_output()
     expect process.wait_for_exit(1m) == 3
@@ -70,10 +74,8 @@ test "lost output exits with 3" with scenarios {
 
 test "a plan that the old checker rejects isn't printed" with scenarios {
   OldModule.replay.answer_next(Replay { problems: ["no"], stock_used: 2, tubes_used: 1 })
-  with_tool(() => {
-    expect run_command("job.json")
-      == refused(4, "the old checker rejected the plan, so it isn't shown: no")
-  })
+  expect run_file(job_text)
+    == refused(4, "the old checker rejected the plan, so it isn't shown: no")
 }
 
 type BrokenModule {}
@@ -92,62 +94,4 @@ test "no steps are printed if the old checker fails" with scenarios {
       expect run_command("", input: job_text) == refused(4, "the old module failed: it crashed")
     })
   }
-}
-
-// The stock is 10 mM, with a remainder of 5 µL. `tube` is its capacity and its remainder.
-fn job_with(stock: Int, tube: (Int, Int), pipettes: Str, targets: [Text]) -> Text {
-  """
-    \{
-      "stock": \{"concentration": "10 mM", "volume_ul": {stock}, "remainder_ul": 5},
-      "tube": \{"capacity_ul": {tube.0}, "remainder_ul": {tube.1}},
-      "pipettes": [{pipettes}],
-      "targets": [{targets.join(", ")}]
-    }
-    """
-}
-
-fn targets(count: Int, concentration: Str, volume: Int, tolerance: Str) -> List<Text> {
-  List.filled_by(count, at => """
-    \{"name": "t{at + 1}", "concentration": "{concentration}", "volume_ul": {volume},
-      "tolerance_percent": {tolerance}}
-    """)
-}
-
-const p20 = `{"name": "P20", "min_ul": 2, "max_ul": 20}`
-const p200 = `{"name": "P200", "min_ul": 20, "max_ul": 200}`
-
-fn titer_job(unit: Str) -> Text {
-  job_with(1000, (1500, 20), "{p20}, {p200}", targets(1, "6 {unit}", 100, "0"))
-    .replace("10 mM", "8 {unit}")
-}
-
-test "a logarithm exits with 2" with scenarios {
-  unit = each("Lg CFU/mL", "LG CFU/mL", "Ln CFU/mL", "pH units")
-  with_tool(() => {
-    expect run_command("", input: titer_job(unit)) == refused(
-      2,
-      "stock: \"8 {unit}\" isn't an amount above zero and a linear unit, such as \"2.5 nM\"",
-    )
-  })
-}
-
-test "a unit of the European Pharmacopoeia isn't taken for a pH" with scenarios {
-  with_tool(() => {
-    expect run_command("", input: titer_job("Ph. Eur. U/mL")) == CommandResult {
-      stdout: """
-        Use a new tube for each step, and mix it well before you go on.
-
-        1. Make target t1: 120 µL of 6 Ph. Eur. U/mL (exact)
-            Add 30 µL of diluent with P200.
-            Add 90 µL of stock with P200.
-
-        Plan             Stock  Tubes  Old checker
-        Shared tree      90 µL      1  passed
-        Separate chains  90 µL      1  passed
-
-        The steps above are the shared tree's.
-
-        """,
-    }
-  })
 }
