@@ -66,6 +66,36 @@ test "one fill isn't traded for a hundred that are slightly more accurate" with 
     """)
 }
 
+test "the smaller pipette comes first if the larger adds only its least" with scenarios {
+  job = `
+    {
+      "stock": {"concentration": "105 uM", "volume_ul": 1000, "remainder_ul": 5},
+      "tube": {"capacity_ul": 1500, "remainder_ul": 20},
+      "pipettes": [
+        {"name": "P20", "min_ul": 2, "max_ul": 20},
+        {"name": "P1000", "min_ul": 100, "max_ul": 1000, "step_ul": 2}
+      ],
+      "targets": [{"name": "t1", "concentration": "2 uM", "volume_ul": 50, "tolerance_percent": 0}]
+    }
+    `
+
+  expect run_job(job) == printed("""
+    Use a new tube for each step, and mix it well before you go on.
+
+    1. Make target t1: 105 µL of 2 uM (exact)
+        Add 3 µL of diluent with P20.
+        Add 100 µL of diluent with P1000.
+        Add 2 µL of stock with P20.
+
+    Plan             Stock  Tubes  Old checker
+    Shared tree       2 µL      1  passed
+    Separate chains   2 µL      1  passed
+
+    The steps above are the shared tree's.
+
+    """)
+}
+
 // The old builder measures 1,998 µL with one pipette, which has to be the P20.
 test "the chains' steps take no more fills than the tree's would" with scenarios {
   job = `

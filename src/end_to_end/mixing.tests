@@ -196,6 +196,68 @@ test "of two pipettes of a size, the first listed mixes" with scenarios {
     """)
 }
 
+test "a stroke is rounded down to a setting on the dial" with scenarios {
+  job = `
+    {
+      "stock": {"concentration": "371 uM", "volume_ul": 1000, "remainder_ul": 5},
+      "tube": {"capacity_ul": 1500, "remainder_ul": 20, "mix_times": 5},
+      "pipettes": [
+        {"name": "P20", "min_ul": 2, "max_ul": 20},
+        {"name": "P200", "min_ul": 20, "max_ul": 200},
+        {"name": "P1000", "min_ul": 100, "max_ul": 1000, "step_ul": 2}
+      ],
+      "targets": [{"name": "t1", "concentration": "1 uM", "volume_ul": 200, "tolerance_percent": 0}]
+    }
+    `
+
+  expect run_job(job) == printed("""
+    Use a new tube for each step, and mix it well before you go on.
+
+    1. Make target t1: 742 µL of 1 uM (exact)
+        Add 740 µL of diluent with P1000.
+        Add 2 µL of stock with P20.
+        Mix by drawing 370 µL up and down 5 times with P1000.
+
+    Plan             Stock  Tubes  Old checker
+    Shared tree       2 µL      1  passed
+    Separate chains   2 µL      1  passed
+
+    The steps above are the shared tree's.
+
+    """)
+}
+
+test "a tube with too little above its remainder is mixed without a pipette" with scenarios {
+  job = `
+    {
+      "stock": {"concentration": "7 mM", "volume_ul": 1000, "remainder_ul": 5},
+      "tube": {"capacity_ul": 1500, "remainder_ul": 20, "mix_times": 3},
+      "pipettes": [
+        {"name": "P20", "min_ul": 2, "max_ul": 20},
+        {"name": "P200", "min_ul": 20, "max_ul": 200},
+        {"name": "P1000", "min_ul": 100, "max_ul": 1000}
+      ],
+      "targets": [{"name": "t1", "concentration": "1 mM", "volume_ul": 1, "tolerance_percent": 0}]
+    }
+    `
+
+  expect run_job(job) == printed("""
+    Use a new tube for each step, and mix it well before you go on.
+
+    1. Make target t1: 21 µL of 1 mM (exact)
+        Add 18 µL of diluent with P20.
+        Add 3 µL of stock with P20.
+        Mix without a pipette, since there's too little to draw.
+
+    Plan             Stock  Tubes  Old checker
+    Shared tree       3 µL      1  passed
+    Separate chains   3 µL      1  passed
+
+    The steps above are the shared tree's.
+
+    """)
+}
+
 test "a mix_times that's out of range exits with 2" with scenarios {
   times = each(0, 101)
   job = """

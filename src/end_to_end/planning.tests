@@ -126,6 +126,53 @@ test "two tubes are found though the first has no round concentration" with scen
     """)
 }
 
+test "two routes each have their own tubes, if a tube can only serve one other" with scenarios {
+  job = `
+    {
+      "stock": {"concentration": "10 mM", "volume_ul": 1000, "remainder_ul": 5},
+      "tube": {"capacity_ul": 200, "remainder_ul": 20},
+      "pipettes": [{"name": "F100", "min_ul": 100, "max_ul": 100}],
+      "targets": [
+        {"name": "t1", "concentration": "313 uM", "volume_ul": 150, "tolerance_percent": 1},
+        {"name": "t2", "concentration": "2.5 mM", "volume_ul": 150, "tolerance_percent": 1}
+      ]
+    }
+    `
+
+  expect run_job(job) == printed("""
+    Use a new tube for each step, and mix it well before you go on.
+
+    1. Make tube 1: 200 µL of stock diluted 1 in 2
+        Add 100 µL of diluent with F100.
+        Add 100 µL of stock with F100.
+    2. Make tube 2: 200 µL of stock diluted 1 in 2
+        Add 100 µL of diluent with F100.
+        Add 100 µL of stock with F100.
+    3. Make tube 3: 200 µL of stock diluted 1 in 4
+        Add 100 µL of diluent with F100.
+        Add 100 µL of tube 1 with F100.
+    4. Make tube 4: 200 µL of stock diluted 1 in 8
+        Add 100 µL of diluent with F100.
+        Add 100 µL of tube 3 with F100.
+    5. Make tube 5: 200 µL of stock diluted 1 in 16
+        Add 100 µL of diluent with F100.
+        Add 100 µL of tube 4 with F100.
+    6. Make target t1: 200 µL of 313 uM (0.1598% low)
+        Add 100 µL of diluent with F100.
+        Add 100 µL of tube 5 with F100.
+    7. Make target t2: 200 µL of 2.5 mM (exact)
+        Add 100 µL of diluent with F100.
+        Add 100 µL of tube 2 with F100.
+
+    Plan              Stock  Tubes  Old checker
+    Shared tree      200 µL      7  passed
+    Separate chains       -      -  no plan for t1
+
+    The steps above are the shared tree's.
+
+    """)
+}
+
 test "a job with too little stock prints no steps" with scenarios {
   job = `
     {
@@ -155,5 +202,24 @@ test "a job with no plan prints no steps" with scenarios {
   expect run_job(job) == refused(
     1,
     "found no way to make A. A wider tolerance, a larger tube or a finer pipette may help",
+  )
+}
+
+test "a refusal names only the target that has no route" with scenarios {
+  job = `
+    {
+      "stock": {"concentration": "10 mM", "volume_ul": 1000, "remainder_ul": 5},
+      "tube": {"capacity_ul": 200, "remainder_ul": 20},
+      "pipettes": [{"name": "F100", "min_ul": 100, "max_ul": 100}],
+      "targets": [
+        {"name": "t1", "concentration": "39.1 uM", "volume_ul": 150, "tolerance_percent": 1},
+        {"name": "t2", "concentration": "3.33 mM", "volume_ul": 150, "tolerance_percent": 1}
+      ]
+    }
+    `
+
+  expect run_job(job) == refused(
+    1,
+    "found no way to make t2. A wider tolerance, a larger tube or a finer pipette may help",
   )
 }
