@@ -1,6 +1,4 @@
-import ./samples { bench, erring_bench, tight_erring_job }
-
-fn mix(solution: PositiveVolume, total: PositiveVolume) -> Mix { Mix { solution, total } }
+import ./samples { bench, erring_bench, mix, tight_erring_job }
 
 fn ul(volume: Int) -> Int { volume * picoliters_per_ul }
 

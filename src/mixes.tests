@@ -1,7 +1,5 @@
 import ./job { Tolerance }
-import ./samples { AnyPipette, bench, target }
-
-fn mix(solution: PositiveVolume, total: PositiveVolume) -> Mix { Mix { solution, total } }
+import ./samples { AnyPipette, bench, mix, target }
 
 fn from_stock(wanted: Target) -> Mix? { for_target(bench([]), wanted, ratio(1, 1)) }
 

@@ -1,8 +1,7 @@
 import ./fraction { ratio }
 import ./job { Microliters, Percent, Tolerance }
 import ./plan { Plan, Tube }
-import ./safety
-import ./samples { AnyPipette, bench, erring, erring_bench, target, tight_erring_job }
+import ./samples { AnyPipette, bench, erring, erring_bench, is_safe, target, tight_erring_job }
 
 fn from_stock(job: Job, wanted: Target) -> List<Offer> {
   for_target(job, Gauge(job), wanted, ratio(1, 1))
@@ -38,8 +37,7 @@ fn least_solution(job: Job) -> Int? {
     for diluent_volume in 0..=job.tube_capacity - solution_volume {
       diluent = pipetting.transfers_for(job.pipettes, diluent_volume) else continue
       plan = Plan { intermediates: [], targets: [Tube { source: :stock, diluent, solution }] }
-      _ = safety.check(job, plan) catch _ { continue }
-      return solution_volume
+      if is_safe(job, plan) { return solution_volume }
     }
   }
 

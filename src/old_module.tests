@@ -1,8 +1,7 @@
 // These tests call the real Python, in its sandbox.
 import ./fraction { ratio }
 import ./job { PositiveVolume }
-import ./safety
-import ./samples { Flaw, bench, once, target, tight_job, tight_plan, tube, with_flaw }
+import ./samples { Flaw, bench, is_safe, once, target, tight_job, tight_plan, tube, with_flaw }
 
 test "the old checker passes a plan at the limit of every rule, and counts what it uses" {
   expect OldModule.replay(tight_job(), tight_plan())
@@ -33,11 +32,6 @@ test "the old checker reports each broken rule" {
 }
 
 type Nudge = Int where -2 <= it <= 2
-
-fn is_safe(job: Job, plan: Plan) -> Bool {
-  _ = safety.check(job, plan) catch _ { return false }
-  true
-}
 
 test "the old checker and the proved one agree on plans near the limits" (nudges: [(u8, Nudge)]) {
   var volumes: List<PositiveVolume> = [2, 198, 2, 198, 178, 322], plan = tight_plan()

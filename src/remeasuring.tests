@@ -1,6 +1,6 @@
 import ./fraction { ratio }
 import ./job { Tolerance }
-import ./samples { bench, erring, once, pipette, target }
+import ./samples { bench, erring, is_safe, once, pipette, target }
 
 // 10 µL of stock, and 990 of diluent in 99 fills of the first pipette.
 fn patient_chains() -> Plan {
@@ -10,11 +10,6 @@ fn patient_chains() -> Plan {
 
 fn job_with(small: Pipette, large: Pipette, tolerance: Tolerance) -> Job {
   Job { ..bench([target(ratio(1, 100), 100, tolerance)]), pipettes: [small, large] }
-}
-
-fn is_safe(job: Job, plan: Plan) -> Bool {
-  _ = safety.check(job, plan) catch _ { return false }
-  true
 }
 
 test "chains are measured in few fills, even if there's too little stock for them" {

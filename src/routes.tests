@@ -1,7 +1,5 @@
 import ./job { PositiveVolume, Tolerance }
-import ./samples { AnyChain, AnyFixedBench, bench, erring, pipette, stock_needed, target }
-
-fn mix(solution: PositiveVolume, total: PositiveVolume) -> Mix { Mix { solution, total } }
+import ./samples { AnyChain, AnyFixedBench, bench, erring, mix, pipette, stock_needed, target }
 
 fn fixed_bench(volumes: [PositiveVolume], capacity: Volume) -> Job {
   Job { ..bench([]), tube_capacity: capacity, pipettes: volumes.map(each => pipette(each, each)) }

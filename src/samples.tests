@@ -1,6 +1,7 @@
 // Jobs and plans that several modules' tests use.
 import ./fraction { Fraction, ratio }
 import ./job { FixedError, Job, Microliters, Percent, Pipette, PositiveVolume, Target, Tolerance }
+import ./mixes { Mix }
 import ./pipetting
 import ./plan { Plan, Source, Transfer, Tube }
 import ./safety
@@ -41,6 +42,8 @@ pub fn erring_bench(targets: [Target]) -> Job {
   }
 }
 
+pub fn mix(solution: PositiveVolume, total: PositiveVolume) -> Mix { Mix { solution, total } }
+
 // One transfer, with the smallest of the bench's pipettes that's large enough.
 pub fn once(volume: PositiveVolume) -> List<Transfer> {
   [
@@ -54,6 +57,11 @@ pub fn once(volume: PositiveVolume) -> List<Transfer> {
 
 pub fn tube(source: Source, solution: PositiveVolume, diluent: PositiveVolume) -> Tube {
   Tube { source, diluent: once(diluent), solution: once(solution) }
+}
+
+pub fn is_safe(job: Job, plan: Plan) -> Bool {
+  _ = safety.check(job, plan) catch _ { return false }
+  true
 }
 
 // This job and its plan are at the very limit of every rule. The stock and the intermediate are
