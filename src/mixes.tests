@@ -1,5 +1,6 @@
+import ./drawn { AnyPipette }
 import ./job { Tolerance }
-import ./samples { AnyPipette, bench, mix, target }
+import ./samples { bench, mix, target }
 
 fn from_stock(wanted: Target) -> Mix? { for_target(bench([]), wanted, ratio(1, 1)) }
 

@@ -1,5 +1,6 @@
+import ./drawn { AnyPipette }
 import ./job { Volume }
-import ./samples { AnyPipette, bench, erring, pipette }
+import ./samples { bench, erring, pipette }
 
 // Returns the amount and the pipette's index. Only the total matters if the fills are exact.
 fn stroke_in(volume: Int, remainder: Volume, pipettes: [Pipette]) -> (Int, Int)? {

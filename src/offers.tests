@@ -1,7 +1,8 @@
+import ./drawn { AnyErringPipette }
 import ./fraction { ratio }
-import ./job { Microliters, Percent, Tolerance }
+import ./job { Tolerance }
 import ./plan { Plan, Tube }
-import ./samples { AnyPipette, bench, erring, erring_bench, is_safe, target, tight_erring_job }
+import ./samples { bench, erring_bench, is_safe, target, tight_erring_job }
 
 fn from_stock(job: Job, wanted: Target) -> List<Offer> {
   for_target(job, Gauge(job), wanted, ratio(1, 1))
@@ -45,10 +46,9 @@ fn least_solution(job: Job) -> Int? {
 }
 
 type Small = Int where 1 <= it <= 30
-type Digit = Int where 0 <= it <= 9
 
 test "the first offer takes the least solution that any safe pair of volumes does" (
-  pipettes: [(AnyPipette, Digit, Digit); 2],
+  pipettes: [AnyErringPipette; 2],
   shares: (Small, Small),
   volume: Small,
 ) {
@@ -58,13 +58,7 @@ test "the first offer takes the least solution that any safe pair of volumes doe
     ..bench([target(share, volume, tolerance)]),
     tube_capacity: 50,
     tube_remainder: 3,
-    pipettes: pipettes.map(
-      ((any_pipette, tenths, percent)) => erring(
-        any_pipette.pipette(),
-        Microliters.units(1000 * tenths),
-        Percent.units(10_000 * percent),
-      )
-    ),
+    pipettes: pipettes.map(each => each.pipette()),
   }
 
   expect from_stock(job, job.targets[0]).first()?.batch.mix.solution == least_solution(job)

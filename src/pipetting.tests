@@ -1,5 +1,6 @@
+import ./drawn { AnyError, AnyErringPipette, AnyPipette, Digit }
 import ./plan { error_in, volume_of }
-import ./samples { AnyPipette, bench, erring, erring_bench, pipette }
+import ./samples { bench, erring, erring_bench, pipette }
 
 fn describe(pipettes: [Pipette], volume: Volume) -> Text {
   transfers = transfers_for(pipettes, volume) else return "can't"
@@ -120,15 +121,11 @@ test "a slightly better pipette isn't filled hundreds of times" {
   expect describe(pipettes, 141) == "6x20 P20, 1x21 P200"
 }
 
-type Digit = Int where 0 <= it <= 9
-data AnyErring { least: Digit, spread: u8, tenths: Digit, percent: Digit }
+// Its dial has every microliter, and a wider range than an AnyPipette's.
+data AnyFinePipette { least: Digit, span: u8, error: AnyError }
 
-fn AnyErring.pipette(self) -> Pipette {
-  erring(
-    pipette(@least + 1, @least + 1 + @spread % 64),
-    job.Microliters.units(1000 * @tenths),
-    job.Percent.units(10_000 * @percent),
-  )
+fn AnyFinePipette.pipette(self) -> Pipette {
+  @error.added_to(pipette(@least + 1, @least + 1 + @span % 64), :large)
 }
 
 fn chosen_way(pipettes: [Pipette], volume: Volume) -> Way? {
@@ -145,23 +142,16 @@ fn best_way(pipettes: [Pipette], volume: Volume) -> Way? {
 }
 
 test "of the ways that take few enough fills, the most accurate and then the quickest is chosen" (
-  first: AnyErring,
-  others: [AnyErring],
+  first: AnyFinePipette,
+  others: [AnyFinePipette],
   volume: u8,
 ) {
   pipettes = [first.pipette()] + others.first_items(2).map(other => other.pipette())
   expect chosen_way(pipettes, volume) == best_way(pipettes, volume)
 }
 
-test "the same goes for coarse dials and fixed volumes" (drawn: [(AnyPipette, Digit, Digit); 3]) {
-  pipettes = drawn.map(
-    ((any_pipette, tenths, percent)) => erring(
-      any_pipette.pipette(),
-      job.Microliters.units(1000 * tenths),
-      job.Percent.units(10_000 * percent),
-    )
-  )
-
+test "the same goes for coarse dials and fixed volumes" (kinds: [AnyErringPipette; 3]) {
+  pipettes = kinds.map(kind => kind.pipette())
   for volume in 0..=150 {
     expect chosen_way(pipettes, volume) == best_way(pipettes, volume)
   }

@@ -1,5 +1,6 @@
+import ./drawn { AnyChain, AnyFixedBench, stock_needed }
 import ./job { PositiveVolume, Tolerance }
-import ./samples { AnyChain, AnyFixedBench, bench, erring, mix, pipette, stock_needed, target }
+import ./samples { bench, erring, mix, pipette, target }
 
 fn fixed_bench(volumes: [PositiveVolume], capacity: Volume) -> Job {
   Job { ..bench([]), tube_capacity: capacity, pipettes: volumes.map(each => pipette(each, each)) }

@@ -1,8 +1,7 @@
 // Jobs and plans that several modules' tests use.
 import ./fraction { Fraction, ratio }
-import ./job { FixedError, Job, Microliters, Percent, Pipette, PositiveVolume, Target, Tolerance }
+import ./job { FixedError, Job, Pipette, PositiveVolume, Target, Tolerance }
 import ./mixes { Mix }
-import ./pipetting
 import ./plan { Plan, Source, Transfer, Tube }
 import ./safety
 
@@ -144,98 +143,4 @@ pub fn tight_erring_plan() -> Plan {
   }
 
   Plan { intermediates: [first], targets: [Tube { ..first, source: :intermediate(0) }] }
-}
-
-type Few = Int where 1 <= it <= 6
-type Spread = Int where 0 <= it <= 12
-
-// A small pipette for generated tests, which may have a coarse dial or a fixed volume.
-pub data AnyPipette { step: Few, lowest: Few, spread: Spread }
-
-pub fn AnyPipette.pipette(self) -> Pipette {
-  pipette(@lowest * @step, (@lowest + @spread) * @step, @step)
-}
-
-type FixedVolume = Int where 5 <= it <= 20
-type Digit = Int where 0 <= it <= 9
-
-// Pipettes with fixed volumes, and a tube that holds at most twenty of the smallest.
-pub data AnyFixedBench {
-  first: FixedVolume,
-  others: [FixedVolume?; 2],
-  errors: [(Digit, Digit); 3]?,
-  smaller_by: u8,
-  remainder: Digit,
-}
-
-pub fn AnyFixedBench.job(self) -> Job {
-  var pipettes = [pipette(@first, @first)].list()
-  for other in @others {
-    if other is some(volume) { pipettes.push(pipette(volume, volume)) }
-  }
-
-  if @errors is some(errors) {
-    for at, edit each in pipettes {
-      each = erring(each, Microliters.units(200 * errors[at].0), Percent.units(3000 * errors[at].1))
-    }
-  }
-
-  smallest = pipetting.least_volume(pipettes)
-  Job {
-    ..bench([]),
-    tube_capacity: 20 * smallest - @smaller_by % (17 * smallest),
-    tube_remainder: @remainder,
-    pipettes,
-  }
-}
-
-type Pick = Int where 0 <= it <= 255
-
-// Either two tubes, or the first step repeated. A step picks its solution and its diluent.
-pub data AnyChain { first: (Pick, Pick), second: (Pick, Pick)?, repeats: Digit, is_rounded: Bool }
-
-fn any_tube(job: Job, picks: (Pick, Pick)) -> Tube {
-  ways = List
-    .filled_by(job.tube_capacity + 1, volume => pipetting.transfers_for(job.pipettes, volume))
-    .filter_map(way => way)
-
-  solution = ways[1 + picks.0 % (ways.size - 1)]
-  diluents = ways.filter(way => plan.volume_of(way + solution) <= job.tube_capacity)
-  Tube { source: :stock, diluent: diluents[(picks.1 + 1) % diluents.size], solution }
-}
-
-// Returns a target that the chain only just makes safely, and the stock that this needs.
-pub fn AnyChain.target(self, job: Job) -> (Target, Int)? {
-  first = any_tube(job, @first)
-  var tubes = List.filled(@repeats + 1, first)
-  if @second is some(picks) { tubes = [first, any_tube(job, picks)] }
-
-  var share = ratio(1, 1)
-  for at, edit each in tubes {
-    if at > 0 { each.source = :intermediate(at - 1) }
-    share = share.mul(ratio(plan.volume_of(each.solution), each.volume()))
-  }
-
-  if @is_rounded { share = share.mul(ratio(9973, 10_000)) }
-
-  last = tubes.pop() else panic("there's a tube")
-  room = Int(safety.least_filled(job, last) / 1_000_000) - job.tube_remainder
-  chain = Plan { intermediates: tubes, targets: [last] }
-  var wanted = target(share, try PositiveVolume.of(room), 99.9999)
-  needed = try stock_needed(job, wanted, chain)
-
-  // This halves the range of tolerances until it has the tightest.
-  var too_tight = -1
-  while too_tight + 1 < wanted.tolerance.units {
-    middle = (too_tight + wanted.tolerance.units) / 2
-    stricter = Target { ..wanted, tolerance: Percent.units(middle) }
-    if stock_needed(job, stricter, chain) is none { too_tight = middle } else { wanted = stricter }
-  }
-
-  (wanted, needed)
-}
-
-// Returns the stock that the plan needs above the remainder, if that's all that it lacks.
-pub fn stock_needed(job: Job, wanted: Target, plan: Plan) -> Int? {
-  safety.stock_lacking(Job { ..job, stock_volume: 0, stock_remainder: 0, targets: [wanted] }, plan)
 }

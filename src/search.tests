@@ -1,9 +1,8 @@
-import ./job { Microliters, Tolerance }
+import ./drawn { AnyChain, AnyError, AnyFixedBench, AnyPipette }
+import ./job { Tolerance }
 import ./old_module { OldModule, Replay }
 import ./safety
-import ./samples {
-  AnyChain, AnyFixedBench, AnyPipette, bench, erring, erring_bench, pipette, target, tube,
-}
+import ./samples { bench, erring, erring_bench, pipette, target, tube }
 
 // Returns the stock and the tubes that the plan uses, once it has passed the check.
 fn usage(job: Job) -> (Int, Int) {
@@ -132,11 +131,9 @@ test "any plan that it finds is safe, and it finds one if the old builder does" 
     == Replay { problems: [], stock_used: plan.drawn_from(:stock), tubes_used: plan.tube_count() }
 }
 
-type Digit = Int where 0 <= it <= 9
-
 test "any plan that it finds is safe however the pipettes err, and passes the old checker" (
   pipettes: (AnyPipette, AnyPipette?),
-  errors: [(Digit, Digit); 2],
+  errors: [AnyError; 2],
   targets: (AnyTarget, [AnyTarget]),
   remainder: Small?,
   spare: Spare,
@@ -144,9 +141,7 @@ test "any plan that it finds is safe however the pipettes err, and passes the ol
   set_time_limit(120s)
   var job = any_job(pipettes, targets, remainder, spare)
   for at, edit each_pipette in job.pipettes {
-    (fixed, percent) = errors[at]
-    each_pipette =
-      erring(each_pipette, Microliters.units(fixed.pow(4)), Percent.units(percent.pow(6)))
+    each_pipette = errors[at].added_to(each_pipette, :mixed)
   }
 
   plan = shared_plan(job, effort: 20) catch _ { return }
