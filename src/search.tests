@@ -1,8 +1,9 @@
 import ./drawn { AnyChain, AnyError, AnyFixedBench, AnyPipette }
-import ./job { Tolerance }
+import ./job { Target, Tolerance, max_volume }
 import ./old_module { OldModule, Replay }
 import ./safety
 import ./samples { bench, erring, erring_bench, pipette, target, tube }
+import ./supplies { Pick }
 
 // Returns the stock and the tubes that the plan uses, once it has passed the check.
 fn usage(job: Job) -> (Int, Int) {
