@@ -16,10 +16,20 @@ const space_prices: [F64] = [1e-1, 1e-2, 1e-3, 1e-4, 1e-5, 1e-6, 1e-8, 1e-12]
 
 const history_size = 100
 
-type Change = add | drop | move | move_with_weaker | reprice | resize | reroute
+// Some changes only affect how accurate a level is, so they're no use with exact pipettes.
+table Change       | needs_error: Bool {
+  add              | false
+  drop             | false
+  move             | false
+  move_with_weaker | false
+  reprice          | false
+  resize           | true
+  reroute          | true
+}
 
-// These two only matter if the pipettes have error. They come last.
-const accuracy_changes = 2
+fn useful_changes(job: Job) -> List<Change> {
+  Change.all.filter(kind => not kind.needs_error or have_error(job.pipettes))
+}
 
 // Every order of magnitude is as likely.
 fn any_aliquot(job: Job, edit rng: Rng) -> PositiveVolume {
@@ -39,9 +49,8 @@ fn new_pick(job: Job, menu: Menu, edit rng: Rng) -> Pick {
   Pick { level, source: rng.below(2 * level + 1), aliquot: any_aliquot(job, edit rng) }
 }
 
-fn change(edit choice: Choice, job: Job, menu: Menu, edit rng: Rng) {
-  kinds = Change.all.size - if have_error(job.pipettes) { 0 } else { accuracy_changes }
-  kind = if choice.picks.size == 1 { Change.add } else { Change.all[rng.below(kinds)] }
+fn change(edit choice: Choice, job: Job, menu: Menu, kinds: [Change], edit rng: Rng) {
+  kind = if choice.picks.size == 1 { Change.add } else { kinds[rng.below(kinds.size)] }
   at = 1 + rng.below(max(choice.picks.size - 1, 1))
   distance = rng.below(2 * levels.per_decade + 1) - levels.per_decade
   match kind {
@@ -63,13 +72,14 @@ fn climb(job: Job, menu: Menu, start: Choice, effort: Int, edit rng: Rng) -> Lay
   proved require menu.is_right(job)
   claim result.is_right(job)
 
+  kinds = useful_changes(job)
   var best = Layout(job, menu, start)
   var current = best.used, cost = best.cost()
   var history = List.filled(history_size, cost)
 
   for step in 0..effort {
     var choice = copy current
-    for _ in 0..=rng.below(3) { change(edit choice, job, menu, edit rng) }
+    for _ in 0..=rng.below(3) { change(edit choice, job, menu, kinds, edit rng) }
 
     // The path doesn't depend on how much stock there is, so a refusal's amount will be enough.
     tried = Layout(job, menu, choice)
