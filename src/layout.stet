@@ -241,9 +241,25 @@ pub type Cost = (Int, Int, Int)
 
 pub fn Layout.cost(self) -> Cost { (@unserved.size, @stock_used, @drafts.size) }
 
-// The same, except that a plan that may run out of stock loses to one that can't, even if its
-// settings take less.
-pub fn Layout.rank(self) -> (Int, i128, Cost) { (@unserved.size, @shortfall, @cost()) }
+// Lower is better, and the fields count in this order. It's like a Cost, except that a plan that
+// may run out of stock loses to one that can't, even if its settings take less.
+pub data Rank {
+  unserved: Int,
+  shortfall: i128,  // the picoliters of stock that are lacking, at worst
+  stock_used: Int,
+  tubes: Int,
+}
+
+Rank is Ordered
+
+pub fn Layout.rank(self) -> Rank {
+  Rank {
+    unserved: @unserved.size,
+    shortfall: @shortfall,
+    stock_used: @stock_used,
+    tubes: @drafts.size,
+  }
+}
 
 fn transfers_for(job: Job, volume: Int) -> List<Transfer> {
   proved require pipetting.is_measurable(job.pipettes, volume)

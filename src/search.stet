@@ -3,8 +3,8 @@
 import ./bridges
 import ./climbing { best_tree }
 import ./fraction { ratio }
-import ./job { Job }
-import ./layout { Choice, Layout }
+import ./job { Job, picoliters_per_ul }
+import ./layout { Choice, Layout, Rank }
 import ./levels { Menu }
 import ./pipetting { has_few_fills }
 import ./plan { Plan }
@@ -66,12 +66,17 @@ fn tree_beside(job: Job, menu: Menu, given: [Route?], effort: Int) -> Plan {
   plan
 }
 
-// Checks a plan, and ranks it as a layout is: by the stock that it lacks, its stock and its tubes.
-fn checked_rank(job: Job, plan: Plan) -> (Int, Int, Int) {
+// A plan with routes isn't proved safe as a tree is, so this checks it, and panics if it isn't.
+fn checked_rank(job: Job, plan: Plan) -> Rank {
   claim is_workable(job, plan)
 
   lacking = safety.stock_lacking(job, plan) else panic("a route and a tree are safe side by side")
-  (lacking, plan.drawn_from(:stock), plan.tube_count())
+  Rank {
+    unserved: 0,
+    shortfall: i128(lacking) * picoliters_per_ul,
+    stock_used: plan.drawn_from(:stock),
+    tubes: plan.tube_count(),
+  }
 }
 
 pub fn shared_plan(job: Job, effort: Int = default_effort) -> Plan {
