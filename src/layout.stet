@@ -9,7 +9,7 @@ import ./levels { Level, Menu }
 import ./mixes { Mix }
 import ./offers
 import ./pipetting
-import ./plan { Extreme, Plan, Source, Transfer, Tube }
+import ./plan { Extreme, Plan, Source, Tube }
 import ./ruled_out { ruled_out }
 import ./safety_rules as rules
 import ./supplies { Pick, Supply, have_their_room, supplies_for }
@@ -261,19 +261,6 @@ pub fn Layout.rank(self) -> Rank {
   }
 }
 
-fn transfers_for(job: Job, volume: Int) -> List<Transfer> {
-  proved require pipetting.is_measurable(job.pipettes, volume)
-  claim pipetting.are_transfers_for(result, job.pipettes, volume)
-  claim pipetting.are_few(result, job.pipettes)
-  claim every error: Int {
-    if pipetting.has_error(job.pipettes, volume, error) {
-      rules.total_leeway(job.pipettes, result) == error
-    }
-  }
-
-  pipetting.transfers_for(job.pipettes, volume) else ruled_out("a mix can't be measured")
-}
-
 fn Layout.tube(self, job: Job, draft: Draft) -> Tube {
   proved require draft.batch.can_be_made(job)
   claim draft.is_made_by(result, job, @drafts.size)
@@ -286,11 +273,7 @@ fn Layout.tube(self, job: Job, draft: Draft) -> Tube {
     :stock
   }
 
-  Tube {
-    source,
-    diluent: transfers_for(job, draft.batch.mix.total - draft.batch.mix.solution),
-    solution: transfers_for(job, draft.batch.mix.solution),
-  }
+  draft.batch.mix.tube(job, source) else ruled_out("a mix can't be measured")
 }
 
 pub fn Layout.plan(self, job: Job) -> Plan {

@@ -2,6 +2,7 @@
 import ./fraction { Fraction, ratio }
 import ./job { Job, PositiveVolume, Target, Tolerance, hundred_percent, max_volume }
 import ./pipetting { can_measure, grain, least_volume }
+import ./plan { Source, Transfer, Tube }
 import ./safety_rules { is_close, is_near }
 
 // `solution` is diluted to `total`.
@@ -29,8 +30,34 @@ pub spec fn Mix.is_as_strong_as(self, other: Mix) -> Bool {
   @solution * other.total == other.solution * @total
 }
 
+// Whether the transfers move the volume, with just the error that the search expects of it.
+spec fn measures(transfers: [Transfer], job: Job, volume: Int) -> Bool {
+  pipetting.are_transfers_for(transfers, job.pipettes, volume) and every error: Int {
+    if pipetting.has_error(job.pipettes, volume, error) {
+      safety_rules.total_leeway(job.pipettes, transfers) == error
+    }
+  }
+}
+
 fn is_measurable(job: Job, solution: Int, total: Int) -> Bool {
   can_measure(job.pipettes, solution) and can_measure(job.pipettes, total - solution)
+}
+
+// Returns the tube that makes this mix of `source`, unless one of its volumes can't be measured.
+pub fn Mix.tube(self, job: Job, source: Source) -> Tube? {
+  claim if @can_be_made(job) { result is not none }
+  claim if result is some(tube) {
+    tube.source == source
+      and measures(tube.solution, job, @solution)
+      and measures(tube.diluent, job, @total - @solution)
+      and pipetting.tube_has_few_fills(tube, job.pipettes)
+  }
+
+  Tube {
+    source,
+    diluent: try pipetting.transfers_for(job.pipettes, @total - @solution),
+    solution: try pipetting.transfers_for(job.pipettes, @solution),
+  }
 }
 
 // Returns a dilution in lowest terms, if that fits in a tube. Every exact mix is a multiple of it.

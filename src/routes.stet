@@ -8,8 +8,8 @@ import ./fraction { Fraction, ratio }
 import ./gauge { Gauge }
 import ./job { Job, Target, Volume, hundred_percent, picoliters_per_ul }
 import ./mixes { Mix }
-import ./pipetting { can_measure, has_few_fills, tube_has_few_fills }
-import ./plan { Plan, Source, Tube }
+import ./pipetting { can_measure, has_few_fills }
+import ./plan { Plan, Source }
 import ./safety
 
 // Routes are looked for if a tube holds at most this many fills of the smallest pipette.
@@ -39,27 +39,19 @@ pub fn Route.shares(self) -> List<Fraction> {
   shares
 }
 
-fn tube_of(job: Job, mix: Mix, source: Source) -> Tube {
-  claim tube_has_few_fills(result, job.pipettes)
-
-  diluent = pipetting.transfers_for(job.pipettes, mix.total - mix.solution)
-    else panic("a route's diluent can be measured")
-  solution = pipetting.transfers_for(job.pipettes, mix.solution)
-    else panic("a route's solution can be measured")
-  Tube { source, diluent, solution }
-}
-
 // Adds its intermediates to the plan, and its target at this index.
 pub fn Route.add_to(self, edit plan: Plan, job: Job, at: Size) {
   claim if has_few_fills(old plan, job.pipettes) { has_few_fills(plan, job.pipettes) }
 
   var source: Source = :stock
   for _ in 0..@repeats {
-    plan.intermediates.push(tube_of(job, @step, source))
+    tube = @step.tube(job, source) else panic("a route's step can be measured")
+    plan.intermediates.push(tube)
     source = :intermediate(plan.intermediates.size - 1)
   }
 
-  plan.targets.insert(at, tube_of(job, @last, source))
+  last = @last.tube(job, source) else panic("a route's last step can be measured")
+  plan.targets.insert(at, last)
 }
 
 fn Route.is_workable(self, job: Job, target: Target) -> Bool {
