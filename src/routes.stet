@@ -17,16 +17,15 @@ const most_fills = 20
 
 pub data Route { step: Mix, repeats: Size, last: Mix }
 
+// Each key is the index of the target that the route makes.
+pub type Routes = Map<Size, Route>
+
 // `weakest` and `strongest` are the logarithms of the dilution at its extremes.
 data Step { batch: Batch, weakest: F64, strongest: F64 }
 
 // More than those logarithms can be off. A route that's this near to its tolerance is checked
 // exactly.
 const slack = 1e-9
-
-pub fn Route.stock_used(self) -> Int {
-  if @repeats == 0 { @last.solution } else { @step.solution }
-}
 
 // Returns the shares of its intermediates.
 pub fn Route.shares(self) -> List<Fraction> {
@@ -161,24 +160,26 @@ fn Step.can_follow(self, job: Job, source: Step) -> Bool {
 
 // Returns the route for each target that takes the least stock at worst, then the fewest tubes, and
 // then comes closest. There are none unless the pipettes are fixed and the tubes are small.
-pub fn for_targets(job: Job) -> List<Route?> {
-  claim result.size == job.targets.size
+pub fn for_targets(job: Job) -> Routes {
+  claim every at, _ in result { at < job.targets.size }
 
+  var found = Routes()
   if job.pipettes.any(pipette => pipette.min != pipette.max)
       or job.tube_capacity / pipetting.least_volume(job.pipettes) > most_fills {
-    return List.filled(job.targets.size, none)
+    return found
   }
 
   steps = all_steps(job)
   by_stock = steps.sorted_by(step => step.batch.most_solution())
   groups = by_stock.chunks_by(step => step.batch.most_solution())
   by_dilution = steps.sorted_by(step => step.weakest)
-  job.targets.map(target => {
+  for at, target in job.targets {
     lasts = by_dilution.filter(step => step.is_enough_for(job, target))
     for firsts in groups {
-      if shortest(job, target, firsts, lasts) is some(route) { return route }
+      found[at] = shortest(job, target, firsts, lasts) else continue
+      break
     }
+  }
 
-    none
-  })
+  found
 }

@@ -6,7 +6,9 @@ fn fixed_bench(volumes: [PositiveVolume], capacity: Volume) -> Job {
   Job { ..bench([]), tube_capacity: capacity, pipettes: volumes.map(each => pipette(each, each)) }
 }
 
-fn route_to(job: Job, wanted: Target) -> Route? { for_targets(Job { ..job, targets: [wanted] })[0] }
+fn route_to(job: Job, wanted: Target) -> Route? {
+  for_targets(Job { ..job, targets: [wanted] }).get(0)
+}
 
 expect route_to(fixed_bench([100], 200), target(ratio(391, 100_000), 150, 20))
   == Route { step: mix(100, 200), repeats: 7, last: mix(100, 200) }
@@ -55,5 +57,8 @@ test "a route is safe, and takes no more stock than any other" (
   var plan = Plan { intermediates: [], targets: [] }
   route.add_to(edit plan, job, 0)
   expect stock_needed(job, wanted, plan) is some(least) and least <= needed
-  expect route.stock_used() == plan.drawn_from(:stock)
+
+  // Only its first tube draws from the stock.
+  first = if route.repeats == 0 { route.last } else { route.step }
+  expect first.solution == plan.drawn_from(:stock)
 }

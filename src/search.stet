@@ -8,7 +8,7 @@ import ./layout { Choice, Layout, Rank }
 import ./levels { Menu }
 import ./pipetting { has_few_fills }
 import ./plan { Plan }
-import ./routes { Route }
+import ./routes { Routes }
 import ./safety
 import ./safety_rules { is_workable }
 import ./supplies { every_level }
@@ -29,7 +29,7 @@ fn unserved_by(job: Job, menu: Menu) -> List<Size> {
 }
 
 // Returns a menu of the round levels, with more for any targets that those can't reach.
-fn menu_for(job: Job, own_routes: [Route?]) -> Menu {
+fn menu_for(job: Job, found: Routes) -> Menu {
   claim result.is_right(job)
 
   var shares = levels.round_shares(job)
@@ -39,7 +39,7 @@ fn menu_for(job: Job, own_routes: [Route?]) -> Menu {
 
   for target in unserved {
     if bridges.shares_for(job, job.targets[target]) is some(bridge) { shares.append(bridge) }
-    if own_routes[target] is some(route) { shares.append(route.shares()) }
+    if found.get(target) is some(route) { shares.append(route.shares()) }
   }
 
   shares.sort_with((a, b) => not a.is_at_most(b))
@@ -48,19 +48,25 @@ fn menu_for(job: Job, own_routes: [Route?]) -> Menu {
   Menu(job, [whole].list() + shares.filter(share => share != whole))
 }
 
-// Makes each target by the route that it's given, and those that have none from one tree.
-fn tree_beside(job: Job, menu: Menu, given: [Route?], effort: Int) -> Plan {
+// Each change takes longer as routes add levels to the menu, so fewer are tried.
+fn eased(job: Job, menu: Menu, effort: Int) -> Int {
+  added = menu.levels.size - levels.round_shares(job).size
+  effort * levels_at_full_effort / max(added, levels_at_full_effort)
+}
+
+// Gives each of these routes tubes of its own, and makes the other targets from one tree.
+fn tree_beside(job: Job, menu: Menu, apart: Routes, effort: Int) -> Plan {
   proved require menu.is_right(job)
   claim has_few_fills(result, job.pipettes)
 
   var rest = Job { ..job, targets: [] }
-  for at, route in given {
-    if route is none { rest.targets.push(job.targets[at]) }
+  for at, target in job.targets {
+    if not apart.has(at) { rest.targets.push(target) }
   }
 
   var plan = best_tree(rest, Menu(rest, menu.levels.map(level => level.share)), effort)
-  for at, route in given {
-    if route is some(own) { own.add_to(edit plan, job, at) }
+  for at in 0..job.targets.size {
+    if apart.get(at) is some(route) { route.add_to(edit plan, job, at) }
   }
 
   plan
@@ -79,27 +85,29 @@ fn checked_rank(job: Job, plan: Plan) -> Rank {
   }
 }
 
+// A tree usually saves stock, so one plan has routes only for the targets that no tree serves. But
+// a tree can take more than the routes would, so the other has them all.
+fn best_with_routes(job: Job, menu: Menu, found: Routes, unserved: [Size], effort: Int) -> Plan {
+  proved require menu.is_right(job)
+  claim is_workable(job, result) and has_few_fills(result, job.pipettes)
+
+  fewest = tree_beside(job, menu, found.filter((target, _) => unserved.has(target)), effort)
+  most = tree_beside(job, menu, found, effort)
+  if checked_rank(job, fewest) <= checked_rank(job, most) { fewest } else { most }
+}
+
 pub fn shared_plan(job: Job, effort: Int = default_effort) -> Plan {
   // **Sound.** Whatever it finds keeps every rule, as long as there's enough stock.
   claim if succeeds {
     is_workable(job, result) and has_few_fills(result, job.pipettes)
   }
 
-  own_routes = routes.for_targets(job)
-  menu = menu_for(job, own_routes)
+  found = routes.for_targets(job)
+  menu = menu_for(job, found)
   unserved = unserved_by(job, menu)
-  unreachable = unserved.filter(target => own_routes[target] is none)
+  unreachable = unserved.filter(target => not found.has(target))
   if not unreachable.is_empty() { fail Unreachable { targets: unreachable } }
-  if own_routes.all(route => route is none) { return best_tree(job, menu, effort) }
+  if found.is_empty() { return best_tree(job, menu, effort) }
 
-  // Each change takes longer as routes add levels, so fewer are tried.
-  added = menu.levels.size - levels.round_shares(job).size
-  eased = effort * levels_at_full_effort / max(added, levels_at_full_effort)
-
-  // A tree usually saves stock. But it can miss a target, or take more than the routes would.
-  needed =
-    List.filled_by(own_routes.size, at => if unserved.has(at) { own_routes[at] } else { none })
-  shared = tree_beside(job, menu, needed, eased)
-  apart = tree_beside(job, menu, own_routes, eased)
-  if checked_rank(job, shared) <= checked_rank(job, apart) { shared } else { apart }
+  best_with_routes(job, menu, found, unserved, eased(job, menu, effort))
 }

@@ -221,8 +221,7 @@ test "a rounded series shares its tubes, beside a target that only the round lev
   halvings = [1, 8, 9, 10, 11].map(count => target(ratio(10_001, 10_000 << count), 150, 0.1))
   other = target(ratio(1, 3 * 4 * 4 * 5 * 5), 150, 0)
   job = Job { ..bench(halvings + [other]), tube_capacity: 500, pipettes: [pipette(100, 100)] }
-  expect routes.for_targets(job).map(route => route is none)
-    == [false, false, false, false, false, true]
+  expect routes.for_targets(job).keys() == [0, 1, 2, 3, 4]
 
   // The strongest takes one fill of stock, and all of the others share another.
   expect usage(job).0 == 200
