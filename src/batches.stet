@@ -3,7 +3,7 @@ import ./fraction { Fraction, in_order }
 import ./gauge { Gauge }
 import ./job { Job, PositiveVolume, picoliters_per_ul }
 import ./mixes { Mix }
-import ./pipetting { has_error }
+import ./pipetting { is_error_for }
 
 pub const billion = 1_000_000_000
 
@@ -47,8 +47,8 @@ pub fn Batch.fits(self, job: Job) -> Bool { @most_total() <= job.tube_capacity *
 
 pub spec fn Batch.is_measured(self, job: Job) -> Bool {
   @mix.can_be_made(job)
-    and has_error(job.pipettes, @mix.solution, @solution_error)
-    and has_error(job.pipettes, @mix.total - @mix.solution, @diluent_error)
+    and is_error_for(job.pipettes, @mix.solution, @solution_error)
+    and is_error_for(job.pipettes, @mix.total - @mix.solution, @diluent_error)
 }
 
 pub spec fn Batch.can_be_made(self, job: Job) -> Bool { @is_measured(job) and @fits(job) }

@@ -1,6 +1,6 @@
 // Remembers each volume's error, which the search asks for millions of times.
 import ./job { Job, Volume, have_error }
-import ./pipetting { can_measure, error_for, has_error, is_measurable }
+import ./pipetting { can_measure, error_for, is_error_for, is_measurable }
 
 // A liter, which takes under a second to fill in. A larger volume's error is worked out each time.
 const largest_remembered = 1_000_000
@@ -12,7 +12,7 @@ pub spec fn Gauge.is_for(self, job: Job) -> Bool {
   opaque
   every volume, known in @errors {
     if known is some(error) {
-      volume <= largest_remembered and has_error(job.pipettes, volume, error)
+      volume <= largest_remembered and is_error_for(job.pipettes, volume, error)
     }
   }
 }
@@ -32,7 +32,7 @@ pub fn Gauge.new(job: Job) -> Gauge {
 
 pub fn Gauge.error_for(self, job: Job, volume: Volume) -> Int {
   proved require is_measurable(job.pipettes, volume)
-  claim if @is_for(job) { has_error(job.pipettes, volume, result) }
+  claim if @is_for(job) { is_error_for(job.pipettes, volume, result) }
 
   if volume < @errors.size and @errors[volume] is some(error) { return error }
 

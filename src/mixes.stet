@@ -33,13 +33,13 @@ pub spec fn Mix.is_as_strong_as(self, other: Mix) -> Bool {
 // Whether the transfers move the volume, with just the error that the search expects of it.
 spec fn measures(transfers: [Transfer], job: Job, volume: Int) -> Bool {
   pipetting.are_transfers_for(transfers, job.pipettes, volume) and every error: Int {
-    if pipetting.has_error(job.pipettes, volume, error) {
+    if pipetting.is_error_for(job.pipettes, volume, error) {
       safety_rules.total_leeway(job.pipettes, transfers) == error
     }
   }
 }
 
-fn is_measurable(job: Job, solution: Int, total: Int) -> Bool {
+fn can_measure_both(job: Job, solution: Int, total: Int) -> Bool {
   can_measure(job.pipettes, solution) and can_measure(job.pipettes, total - solution)
 }
 
@@ -74,7 +74,7 @@ pub fn lowest_terms(job: Job, dilution: Fraction) -> Mix? {
 }
 
 fn Mix.times(self, job: Job, count: Int) -> Mix? {
-  if not is_measurable(job, @solution * count, @total * count) { return none }
+  if not can_measure_both(job, @solution * count, @total * count) { return none }
 
   Mix { solution: @solution * count, total: @total * count }
 }

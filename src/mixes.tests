@@ -36,7 +36,7 @@ fn least_solution(job: Job, wanted: Target, numerator: Int, denominator: Int) ->
     for total in max(solution, wanted.volume + job.tube_remainder)..=job.tube_capacity {
       error = (solution * denominator - numerator * total).abs()
       if error * 1_000_000 <= numerator * total * wanted.tolerance.units
-          and is_measurable(job, solution, total) {
+          and can_measure_both(job, solution, total) {
         return solution
       }
     }

@@ -109,19 +109,19 @@ fn offer_of(job: Job, target: Target, source: Fraction, batch: Batch) -> Offer? 
   Offer { batch, allows }
 }
 
-// The dilutions that a target allows, and the least error that any volume has for its size. These
-// floats only say where to look.
-data Window { low: F64, high: F64, least_error: F64 }
+// Estimates, in floats, which batches are worth checking exactly. `low` and `high` are the
+// dilutions that a target allows, and `least_error` is the least that any volume has for its size.
+data Estimator { low: F64, high: F64, least_error: F64 }
 
 // Returns by what factor the source could be off, either way. Below 1, the batch itself misses.
-fn Window.margin(self, batch: Batch) -> F64 {
+fn Estimator.margin(self, batch: Batch) -> F64 {
   weakest = F64(batch.least_solution()) / F64(batch.total_when_weakest())
   strongest = F64(batch.most_solution()) / F64(batch.total_when_strongest())
   min(weakest / @low, @high / strongest)
 }
 
 // Returns the least and the most diluent that could give this margin. `error` is the solution's.
-fn Window.diluents(
+fn Estimator.diluents(
   self,
   job: Job,
   target: Target,
@@ -154,7 +154,7 @@ fn widest(
   job: Job,
   gauge: Gauge,
   target: Target,
-  window: Window,
+  estimator: Estimator,
   solution: PositiveVolume,
   margin: F64,
 ) -> Batch? {
@@ -163,12 +163,12 @@ fn widest(
   claim if result is some(batch) { batch.is_measured(job) }
 
   // Most volumes can be ruled out before their own error is worked out.
-  at_best = window.diluents(job, target, solution, F64(solution) * window.least_error, margin)
+  at_best = estimator.diluents(job, target, solution, F64(solution) * estimator.least_error, margin)
   if at_best.0 > at_best.1 or not can_measure(job.pipettes, solution) { return none }
 
   solution_error = gauge.error_for(job, solution)
   error = F64(solution_error) / F64(picoliters_per_ul)
-  (first, last) = window.diluents(job, target, solution, error, margin)
+  (first, last) = estimator.diluents(job, target, solution, error, margin)
   stride = stride_for(job, last, last - first)
 
   var best: Batch? = none, to_beat = margin
@@ -181,11 +181,11 @@ fn widest(
       diluent_error: gauge.error_for(job, diluent),
     }
 
-    if window.margin(batch) > to_beat
+    if estimator.margin(batch) > to_beat
         and batch.fits(job)
         and batch.room(job) >= target.volume * picoliters_per_ul {
       best = batch
-      to_beat = window.margin(batch)
+      to_beat = estimator.margin(batch)
     }
   }
 
@@ -210,20 +210,20 @@ pub fn for_target(job: Job, gauge: Gauge, target: Target, source: Fraction) -> L
 
   dilution = target.share.div(source).to_float()
   tolerance = F64(target.tolerance.units) / F64(hundred_percent)
-  window = Window {
+  estimator = Estimator {
     low: dilution * (1 - tolerance),
     high: dilution * (1 + tolerance),
     least_error: pipetting.least_relative_error(job.pipettes, job.tube_capacity),
   }
 
-  last = (F64(job.tube_capacity) * window.high).ceil().to_int_clamped(0, job.tube_capacity)
+  last = (F64(job.tube_capacity) * estimator.high).ceil().to_int_clamped(0, job.tube_capacity)
   var found = List<Offer>(), solution: Int = first.solution, margin = 1 - 1e-12
   while solution <= last {
-    if widest(job, gauge, target, window, solution, margin) is some(batch)
+    if widest(job, gauge, target, estimator, solution, margin) is some(batch)
         and offer_of(job, target, source, batch) is some(offer) {
       found.push(offer)
       if tolerance == 0 { break }
-      margin = window.margin(batch) + least_gain * tolerance
+      margin = estimator.margin(batch) + least_gain * tolerance
     }
 
     solution += stride_for(job, solution, solution - first.solution)

@@ -259,18 +259,18 @@ fn quickest_splits(pipettes: [Pipette], volume: Volume) -> List<Split> {
 // The least error comes first, and then fewer fills.
 fn Split.cost(self, pipettes: [Pipette]) -> (Int, Int) { (@error(pipettes), @fills()) }
 
-// Returns the best split between the same pipettes that takes at most `most_fills`. For each count
+// Returns the best split between the same pipettes that takes at most `fill_limit`. For each count
 // of fills, the error is least when the rest is as large or as small as it can be.
-fn most_accurate(pipettes: [Pipette], quickest: Split, volume: Volume, most_fills: Int) -> Split {
-  proved require quickest.is_right(pipettes, volume) and quickest.fills() <= most_fills
-  claim result.is_right(pipettes, volume) and result.fills() <= most_fills
+fn most_accurate(pipettes: [Pipette], quickest: Split, volume: Volume, fill_limit: Int) -> Split {
+  proved require quickest.is_right(pipettes, volume) and quickest.fills() <= fill_limit
+  claim result.is_right(pipettes, volume) and result.fills() <= fill_limit
   claim if not have_error(pipettes) { result.cost(pipettes) <= (0, quickest.fills()) }
 
   bulk_at = quickest.bulk.pipette
   rest_at = quickest.rest?.pipette else return quickest
-  var best = quickest, bulk_fills = most_fills - 1
+  var best = quickest, bulk_fills = fill_limit - 1
   while bulk_fills >= quickest.bulk.fills {
-    invariant bulk_fills < most_fills and best.fills() <= most_fills
+    invariant bulk_fills < fill_limit and best.fills() <= fill_limit
 
     least = max(volume - bulk_fills * pipettes[bulk_at].max, 0)
     found = split_with_rest(pipettes, bulk_at, rest_at, volume, least) else break
@@ -312,10 +312,10 @@ fn best_split(pipettes: [Pipette], volume: Volume) -> Split? {
   claim if result is some(split) { are_few_enough(split.fills(), pipettes, volume) }
 
   quickest = quickest_splits(pipettes, volume)
-  most_fills = fills_allowed((try quickest.min_by(split => split.fills())).fills())
+  fill_limit = fills_allowed((try quickest.min_by(split => split.fills())).fills())
   splits = quickest
-    .filter(split => split.fills() <= most_fills)
-    .map(split => most_accurate(pipettes, split, volume, most_fills))
+    .filter(split => split.fills() <= fill_limit)
+    .map(split => most_accurate(pipettes, split, volume, fill_limit))
 
   try splits.min_by(split => rank(pipettes, split, volume))
 }
@@ -325,7 +325,7 @@ fn chosen_error(pipettes: [Pipette], volume: Volume) -> Int? {
 }
 
 // Whether the transfers that are chosen for this volume can be off by this many picoliters in all.
-pub spec fn has_error(pipettes: [Pipette], volume: Volume, error: Int) -> Bool {
+pub spec fn is_error_for(pipettes: [Pipette], volume: Volume, error: Int) -> Bool {
   opaque
   if volume == 0 or not have_error(pipettes) { return error == 0 }
 
@@ -335,7 +335,7 @@ pub spec fn has_error(pipettes: [Pipette], volume: Volume, error: Int) -> Bool {
 // Returns the error of a volume that can be measured, without working out its transfers.
 pub fn error_for(pipettes: [Pipette], volume: Volume) -> Int {
   proved require is_measurable(pipettes, volume)
-  claim has_error(pipettes, volume, result)
+  claim is_error_for(pipettes, volume, result)
 
   if volume == 0 or not have_error(pipettes) { return 0 }
 
@@ -414,7 +414,7 @@ pub fn transfers_for(pipettes: [Pipette], volume: Volume) -> List<Transfer>? {
   claim (result is not none) == is_measurable(pipettes, volume)
   claim if result is some(transfers) { are_transfers_for(transfers, pipettes, volume) }
   claim every error: Int {
-    if result is some(transfers) and has_error(pipettes, volume, error) {
+    if result is some(transfers) and is_error_for(pipettes, volume, error) {
       total_leeway(pipettes, transfers) == error
     }
   }
@@ -461,7 +461,7 @@ pub fn least_relative_error(pipettes: [Pipette], most: Volume) -> F64 {
 // Whether the most accurate pipette is too small to measure `most` in the fills that are allowed.
 pub fn favors_small_volumes(pipettes: [Pipette], most: Volume) -> Bool {
   largest = pipettes.max_by(pipette => pipette.max) else panic("a job has a pipette")
-  most_fills = fills_allowed(most.ceil_div(largest.max))
-  large = pipettes.filter(pipette => most.ceil_div(pipette.max) <= most_fills)
+  fill_limit = fills_allowed(most.ceil_div(largest.max))
+  large = pipettes.filter(pipette => most.ceil_div(pipette.max) <= fill_limit)
   least_relative_error(pipettes, most) < least_relative_error(large, most)
 }

@@ -12,8 +12,8 @@ import ./pipetting { can_measure, has_few_fills }
 import ./plan { Plan, Source }
 import ./safety
 
-// Routes are looked for if a tube holds at most this many fills of the smallest pipette.
-const most_fills = 20
+// Routes are only looked for in small tubes, which hold at most this many of the smallest fill.
+const small_tube_in_fills = 20
 
 pub data Route { step: Mix, repeats: Size, last: Mix }
 
@@ -165,7 +165,7 @@ pub fn for_targets(job: Job) -> Routes {
 
   var found = Routes()
   if job.pipettes.any(pipette => pipette.min != pipette.max)
-      or job.tube_capacity / pipetting.least_volume(job.pipettes) > most_fills {
+      or job.tube_capacity / pipetting.least_volume(job.pipettes) > small_tube_in_fills {
     return found
   }
 

@@ -14,7 +14,7 @@ pub type Violation =
   | bad_target(Size)
   | too_little_stock(needed: Int)
 
-fn is_measurable(job: Job, transfer: Transfer) -> Bool {
+fn suits_its_pipette(job: Job, transfer: Transfer) -> Bool {
   pipette = job.pipettes.get(transfer.pipette) else return false
   pipette.min <= transfer.volume <= pipette.max and transfer.volume % pipette.step == 0
 }
@@ -52,8 +52,8 @@ fn is_fillable(job: Job, tube: Tube, made: Int) -> Bool {
 
   if tube.source is :intermediate(at) and at >= made { return false }
 
-  tube.diluent.all(transfer => is_measurable(job, transfer))
-    and tube.solution.all(transfer => is_measurable(job, transfer))
+  tube.diluent.all(transfer => suits_its_pipette(job, transfer))
+    and tube.solution.all(transfer => suits_its_pipette(job, transfer))
     and volume_of(tube.solution) > 0
     and most_moved(job, tube.diluent) + most_moved(job, tube.solution)
       <= in_picoliters(job.tube_capacity)
