@@ -17,9 +17,10 @@ pub const picoliters_per_ul = 1_000_000
 
 pub type Microliters = Decimal(4)
 pub type FixedError = Microliters where 0 <= it <= max_volume, "must be from 0 to less than min_ul"
+pub type PercentError = Percent where 0 <= it < 100, "must be at least 0 and less than 100"
 
 // In picoliters, for one fill at this setting.
-pub fn fill_error(fixed: FixedError, percent: Tolerance, setting: Volume) -> Int {
+pub fn fill_error(fixed: FixedError, percent: PercentError, setting: Volume) -> Int {
   100 * fixed.units + percent.units * setting
 }
 
@@ -31,7 +32,7 @@ pub data Pipette {
   max: PositiveVolume,
   step: PositiveVolume,
   fixed_error: FixedError = 0,
-  percent_error: Tolerance = 0,
+  percent_error: PercentError = 0,
 }
   where min <= max,
     min % step == 0 and max % step == 0,

@@ -5,8 +5,8 @@ import ./concentration { Concentration }
 import ./concentration_rules { is_share }
 import ./fraction
 import ./job {
-  FixedError, Job, MixTimes, Pipette, PositiveVolume, Target, Tolerance, Volume, fill_error,
-  picoliters_per_ul,
+  FixedError, Job, MixTimes, PercentError, Pipette, PositiveVolume, Target, Tolerance, Volume,
+  fill_error, picoliters_per_ul,
 }
 
 // Returns the same text for names that differ only in spacing, in invisible characters, or in how
@@ -33,7 +33,7 @@ data PipetteEntry {
   max_ul: PositiveVolume,
   step_ul: PositiveVolume = 1,
   error_ul: FixedError = 0,
-  error_percent: Tolerance = 0,
+  error_percent: PercentError = 0,
 }
   where min_ul <= max_ul, "min_ul can't be above max_ul",
     min_ul % step_ul == 0 and max_ul % step_ul == 0,

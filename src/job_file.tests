@@ -64,7 +64,7 @@ test "a field that's wrong is named" {
 fn with_error(fields: Str) -> Text { valid.replace(`"max_ul": 20`, "\"max_ul\": 20, {fields}") }
 
 test "a pipette's error is read, and either part may be left out" {
-  (fields, fixed, percent): (Str, FixedError, Tolerance) = each(
+  (fields, fixed, percent): (Str, FixedError, PercentError) = each(
     (`"error_ul": 0.1234, "error_percent": 0.5678`, 0.1234, 0.5678),
     (`"error_ul": 1.9999`, 1.9999, 0),
     (`"error_percent": 99.9999`, 0, 99.9999),

@@ -1,5 +1,5 @@
 // The rules that a plan has to keep, in exact arithmetic. Only claims use them.
-import ./job { FixedError, Job, Pipette, Target, Tolerance }
+import ./job { FixedError, Job, PercentError, Pipette, Target, Tolerance }
 import ./plan { Extreme, Plan, Source, Transfer, Tube }
 
 pub spec fn moved(transfers: [Transfer]) -> Int {
@@ -19,6 +19,9 @@ pub spec fn taken(plan: Plan, source: Source) -> Int {
 // Those go by the pipettes' settings, in microliters. What follows allows for their error, and is
 // in picoliters. It depends on `units` being ten-thousandths of a microliter, or 100 pL.
 claim every error: FixedError { (error == 1) == (error.units == 10_000) }
+
+// And on a percentage being counted in millionths of the whole, or 1 pL for each microliter.
+claim every error: PercentError { (error == 1) == (error.units == 10_000) }
 
 // How far one fill can be from its setting.
 pub spec fn leeway(pipettes: [Pipette], transfer: Transfer) -> Int {

@@ -1,6 +1,6 @@
 // Jobs and plans that several modules' tests use.
 import ./fraction { Fraction, ratio }
-import ./job { FixedError, Job, Pipette, PositiveVolume, Target, Tolerance }
+import ./job { FixedError, Job, PercentError, Pipette, PositiveVolume, Target, Tolerance }
 import ./mixes { Mix }
 import ./plan { Plan, Source, Transfer, Tube }
 import ./safety
@@ -9,7 +9,7 @@ pub fn pipette(min: PositiveVolume, max: PositiveVolume, step: PositiveVolume = 
   Pipette { name: "P{max}", min, max, step }
 }
 
-pub fn erring(take exact: Pipette, fixed: FixedError, percent: Tolerance = 0) -> Pipette {
+pub fn erring(take exact: Pipette, fixed: FixedError, percent: PercentError = 0) -> Pipette {
   Pipette { ..exact, fixed_error: fixed, percent_error: percent }
 }
 
