@@ -86,7 +86,11 @@ fn Mix.least_count(self, job: Job) -> Int {
 }
 
 // Whether one of the counts that are tried leaves `usable`, and takes at most `available`.
-pub spec fn Mix.can_leave(self, job: Job, usable: Int, available: Int) -> Bool {
+//
+// The two searches below skip counts, and their claims use this to show that they agree. If
+// `largest_multiple` finds a mix, `smallest_multiple` finds one for any amount that it would leave,
+// from no more solution. So a level that can fill a large tube can always make a smaller one.
+spec fn Mix.can_leave(self, job: Job, usable: Int, available: Int) -> Bool {
   opaque
   any count in 1..=job.tube_capacity {
     @is_tried(job, count)
