@@ -6,7 +6,8 @@ import random { Rng }
 import ./job { Job, Percent, PositiveVolume, have_error, max_volume }
 import ./layout { Choice, Layout }
 import ./levels { Menu }
-import ./pipetting { has_few_fills }
+import ./pipetting
+import ./pipetting_rules { has_few_fills }
 import ./plan { Plan }
 import ./safety_rules { is_workable }
 import ./supplies { Pick, every_level }

@@ -2,7 +2,7 @@
 import glue
 import ./job { Job, have_error }
 import ./old_module { OldModule, Replay }
-import ./pipetting
+import ./pipetting_rules { has_few_fills }
 import ./plan { Plan }
 import ./remeasuring { remeasured }
 import ./ruled_out { ruled_out }
@@ -129,7 +129,7 @@ pub fn compare(job: Job) -> Comparison fails Refusal | glue.LibraryError {
   claim if succeeds { result.chosen.job == job }
 
   // **Few fills.** Whoever built the chosen plan, none of its volumes takes too many.
-  claim if succeeds { pipetting.has_few_fills(result.chosen.plan, job.pipettes) }
+  claim if succeeds { has_few_fills(result.chosen.plan, job.pipettes) }
 
   // **Replayed.** The old checker was given the chosen plan, and found nothing wrong with it.
   claim if succeeds {

@@ -1,6 +1,7 @@
 // Remembers each volume's error, which the search asks for millions of times.
 import ./job { Job, Volume, have_error }
-import ./pipetting { can_measure, error_for, is_error_for, is_measurable }
+import ./pipetting { can_measure, error_for, is_error_for }
+import ./pipetting_rules { is_measurable }
 
 // A liter, which takes under a second to fill in. A larger volume's error is worked out each time.
 const largest_remembered = 1_000_000

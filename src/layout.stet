@@ -8,7 +8,7 @@ import ./job { Job, Target, picoliters_per_ul }
 import ./levels { Level, Menu }
 import ./mixes { Mix }
 import ./offers
-import ./pipetting
+import ./pipetting_rules { are_transfers_for, has_few_fills, tube_has_few_fills }
 import ./plan { Extreme, Plan, Source, Tube }
 import ./ruled_out { ruled_out }
 import ./safety_rules as rules
@@ -264,7 +264,7 @@ pub fn Layout.rank(self) -> Rank {
 fn Layout.tube(self, job: Job, draft: Draft) -> Tube {
   proved require draft.batch.can_be_made(job)
   claim draft.is_made_by(result, job, @drafts.size)
-  claim pipetting.tube_has_few_fills(result, job.pipettes)
+  claim tube_has_few_fills(result, job.pipettes)
 
   // A plan has its intermediates in the opposite order.
   source: Source = if draft.source is some(at) {
@@ -280,7 +280,7 @@ pub fn Layout.plan(self, job: Job) -> Plan {
   require @unserved.is_empty()
   proved require @is_right(job)
   claim rules.is_workable(job, result)
-  claim pipetting.has_few_fills(result, job.pipettes)
+  claim has_few_fills(result, job.pipettes)
 
   tubes = @drafts.map(draft => @tube(job, draft))
   plan = Plan {

@@ -106,12 +106,8 @@ pub spec fn Layout.is_right(self, job: Job) -> Bool {
 
 // `count` is how many drafts there are.
 spec fn Draft.is_made_by(self, tube: Tube, job: Job, count: Int) -> Bool {
-  pipetting.are_transfers_for(tube.solution, job.pipettes, @batch.mix.solution)
-    and pipetting.are_transfers_for(
-      tube.diluent,
-      job.pipettes,
-      @batch.mix.total - @batch.mix.solution,
-    )
+  are_transfers_for(tube.solution, job.pipettes, @batch.mix.solution)
+    and are_transfers_for(tube.diluent, job.pipettes, @batch.mix.total - @batch.mix.solution)
     and rules.total_leeway(job.pipettes, tube.solution) == @batch.solution_error
     and rules.total_leeway(job.pipettes, tube.diluent) == @batch.diluent_error
     and match tube.source {

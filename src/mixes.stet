@@ -2,6 +2,7 @@
 import ./fraction { Fraction, ratio }
 import ./job { Job, PositiveVolume, Target, Tolerance, hundred_percent, max_volume }
 import ./pipetting { can_measure, grain, least_volume }
+import ./pipetting_rules { are_transfers_for, is_measurable, tube_has_few_fills }
 import ./plan { Source, Transfer, Tube }
 import ./safety_rules { is_close, is_near }
 
@@ -10,8 +11,8 @@ pub data Mix { solution: PositiveVolume, total: PositiveVolume } where solution 
 
 pub spec fn Mix.can_be_made(self, job: Job) -> Bool {
   @total <= job.tube_capacity
-    and pipetting.is_measurable(job.pipettes, @solution)
-    and pipetting.is_measurable(job.pipettes, @total - @solution)
+    and is_measurable(job.pipettes, @solution)
+    and is_measurable(job.pipettes, @total - @solution)
 }
 
 // Whether this mix of `source` is exactly `share`. Both are shares of the stock.
@@ -32,7 +33,7 @@ pub spec fn Mix.is_as_strong_as(self, other: Mix) -> Bool {
 
 // Whether the transfers move the volume, with just the error that the search expects of it.
 spec fn measures(transfers: [Transfer], job: Job, volume: Int) -> Bool {
-  pipetting.are_transfers_for(transfers, job.pipettes, volume) and every error: Int {
+  are_transfers_for(transfers, job.pipettes, volume) and every error: Int {
     if pipetting.is_error_for(job.pipettes, volume, error) {
       safety_rules.total_leeway(job.pipettes, transfers) == error
     }
@@ -50,7 +51,7 @@ pub fn Mix.tube(self, job: Job, source: Source) -> Tube? {
     tube.source == source
       and measures(tube.solution, job, @solution)
       and measures(tube.diluent, job, @total - @solution)
-      and pipetting.tube_has_few_fills(tube, job.pipettes)
+      and tube_has_few_fills(tube, job.pipettes)
   }
 
   Tube {
@@ -104,8 +105,8 @@ spec fn Mix.is_tried(self, job: Job, count: Int) -> Bool {
     and count % grain(job.pipettes) == 0
     and count >= @least_count(job)
     and @total * count <= job.tube_capacity
-    and pipetting.is_measurable(job.pipettes, @solution * count)
-    and pipetting.is_measurable(job.pipettes, (@total - @solution) * count)
+    and is_measurable(job.pipettes, @solution * count)
+    and is_measurable(job.pipettes, (@total - @solution) * count)
 }
 
 // Returns the smallest measurable multiple that fits in a tube and leaves `usable` to be drawn. The
@@ -212,8 +213,8 @@ fn Window.least_solution(self, job: Job, least: Int) -> PositiveVolume {
 fn best_total(job: Job, window: Window, solution: PositiveVolume, least: Int) -> Int? {
   claim if result is some(total) {
     max(least, solution) <= total <= job.tube_capacity
-      and pipetting.is_measurable(job.pipettes, solution)
-      and pipetting.is_measurable(job.pipettes, total - solution)
+      and is_measurable(job.pipettes, solution)
+      and is_measurable(job.pipettes, total - solution)
       and window.covers(solution, total)
   }
 

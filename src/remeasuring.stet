@@ -1,13 +1,14 @@
 // The old builder measures each volume with one pipette, which can take hundreds of fills. This
 // keeps its tubes and volumes, and measures them as the tree's are.
 import ./job { Job, Pipette, Volume, have_error }
-import ./pipetting { are_few, has_few_fills, tube_has_few_fills }
+import ./pipetting
+import ./pipetting_rules { are_few, are_transfers_for, has_few_fills, tube_has_few_fills }
 import ./plan { Extreme, Plan, Source, Transfer, Tube, volume_of }
 import ./safety
 import ./safety_rules as rules { can_be_measured, moved }
 
 spec fn can_stand_for(transfers: [Transfer], others: [Transfer], pipettes: [Pipette]) -> Bool {
-  pipetting.are_transfers_for(transfers, pipettes, moved(others))
+  are_transfers_for(transfers, pipettes, moved(others))
 }
 
 spec fn is_same_tube(tube: Tube, other: Tube, pipettes: [Pipette]) -> Bool {

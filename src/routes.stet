@@ -8,7 +8,8 @@ import ./fraction { Fraction, ratio }
 import ./gauge { Gauge }
 import ./job { Job, Target, Volume, hundred_percent, picoliters_per_ul }
 import ./mixes { Mix }
-import ./pipetting { can_measure, has_few_fills }
+import ./pipetting { can_measure }
+import ./pipetting_rules { has_few_fills }
 import ./plan { Plan, Source }
 import ./safety
 

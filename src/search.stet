@@ -6,7 +6,7 @@ import ./fraction { ratio }
 import ./job { Job, picoliters_per_ul }
 import ./layout { Choice, Layout, Rank }
 import ./levels { Menu }
-import ./pipetting { has_few_fills }
+import ./pipetting_rules { has_few_fills }
 import ./plan { Plan }
 import ./routes { Routes }
 import ./safety
