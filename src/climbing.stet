@@ -6,7 +6,7 @@ import random { Rng }
 import ./job { Job, Percent, PositiveVolume, have_error, max_volume }
 import ./layout { Choice, Layout }
 import ./levels { Menu }
-import ./pipetting
+import ./pipette_hints
 import ./pipetting_rules { has_few_fills }
 import ./plan { Plan }
 import ./safety_rules { is_workable }
@@ -34,7 +34,7 @@ fn useful_changes(job: Job) -> List<Change> {
 
 // Every order of magnitude is as likely.
 fn any_aliquot(job: Job, edit rng: Rng) -> PositiveVolume {
-  least = F64(pipetting.least_volume(job.pipettes))
+  least = F64(pipette_hints.least_volume(job.pipettes))
   (least * (F64(job.tube_capacity) / least).pow(rng.float())).round().to_int_clamped(1, max_volume)
 }
 

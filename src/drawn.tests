@@ -1,6 +1,7 @@
 // What the generated tests draw: pipettes, their errors, benches and chains of dilutions.
 import ./fraction { ratio }
 import ./job { Job, Microliters, Percent, Pipette, PositiveVolume, Target }
+import ./pipette_hints
 import ./pipetting
 import ./plan { Plan, Tube }
 import ./safety
@@ -59,7 +60,7 @@ pub fn AnyFixedBench.job(self) -> Job {
     for at, edit each in pipettes { each = errors[at].added_to(each, :slight) }
   }
 
-  smallest = pipetting.least_volume(pipettes)
+  smallest = pipette_hints.least_volume(pipettes)
   Job {
     ..bench([]),
     tube_capacity: 20 * smallest - @smaller_by % (17 * smallest),

@@ -1,7 +1,8 @@
 // Chooses the volumes for one dilution.
 import ./fraction { Fraction, ratio }
 import ./job { Job, PositiveVolume, Target, Tolerance, hundred_percent, max_volume }
-import ./pipetting { can_measure, grain, least_volume }
+import ./pipette_hints { grain, least_volume }
+import ./pipetting { can_measure }
 import ./pipetting_rules { are_transfers_for, is_measurable, tube_has_few_fills }
 import ./plan { Source, Transfer, Tube }
 import ./safety_rules { is_close, is_near }

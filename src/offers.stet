@@ -6,6 +6,7 @@ import ./fraction { Fraction }
 import ./gauge { Gauge }
 import ./job { Job, PositiveVolume, Target, have_error, hundred_percent, picoliters_per_ul }
 import ./mixes { Mix }
+import ./pipette_hints
 import ./pipetting { can_measure }
 import ./safety_rules
 
@@ -145,7 +146,7 @@ const all_tried_up_to = 2000
 
 // Returns how far apart the volumes are tried around `volume`, to cover `span` in a few tries.
 fn stride_for(job: Job, volume: Int, span: Int) -> Int {
-  grain = pipetting.grain(job.pipettes)
+  grain = pipette_hints.grain(job.pipettes)
   if volume <= all_tried_up_to * grain { grain } else { max(span / 32, 1).round_up(grain) }
 }
 
@@ -172,7 +173,7 @@ fn widest(
   stride = stride_for(job, last, last - first)
 
   var best: Batch? = none, to_beat = margin
-  for diluent in first.round_up(pipetting.grain(job.pipettes))..=last by stride {
+  for diluent in first.round_up(pipette_hints.grain(job.pipettes))..=last by stride {
     if not can_measure(job.pipettes, diluent) { continue }
 
     batch = Batch {
@@ -213,7 +214,7 @@ pub fn for_target(job: Job, gauge: Gauge, target: Target, source: Fraction) -> L
   estimator = Estimator {
     low: dilution * (1 - tolerance),
     high: dilution * (1 + tolerance),
-    least_error: pipetting.least_relative_error(job.pipettes, job.tube_capacity),
+    least_error: pipette_hints.least_relative_error(job.pipettes, job.tube_capacity),
   }
 
   last = (F64(job.tube_capacity) * estimator.high).ceil().to_int_clamped(0, job.tube_capacity)

@@ -8,6 +8,7 @@ import ./fraction { Fraction, ratio }
 import ./gauge { Gauge }
 import ./job { Job, Target, Volume, hundred_percent, picoliters_per_ul }
 import ./mixes { Mix }
+import ./pipette_hints
 import ./pipetting { can_measure }
 import ./pipetting_rules { has_few_fills }
 import ./plan { Plan, Source }
@@ -166,7 +167,7 @@ pub fn for_targets(job: Job) -> Routes {
 
   var found = Routes()
   if job.pipettes.any(pipette => pipette.min != pipette.max)
-      or job.tube_capacity / pipetting.least_volume(job.pipettes) > small_tube_in_fills {
+      or job.tube_capacity / pipette_hints.least_volume(job.pipettes) > small_tube_in_fills {
     return found
   }
 

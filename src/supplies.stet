@@ -5,7 +5,7 @@ import ./batches { Batch, Spread, no_spread }
 import ./job { Job, PositiveVolume, have_error, max_volume, picoliters_per_ul }
 import ./levels { Menu }
 import ./mixes { Mix }
-import ./pipetting
+import ./pipette_hints
 
 // A chosen level. If the pipettes have error, it's also chosen how accurate the level is: as much
 // as a tube that's made from `aliquot` microliters of the level that's nearest to `source`.
@@ -188,8 +188,8 @@ fn most_accurate_pick(job: Job, menu: Menu, earlier: [Supply], level: Int) -> Pi
   var best = Pick { level }, narrowest = F64.infinity()
   if not have_error(job.pipettes) { return best }
 
-  error = pipetting.least_relative_error(job.pipettes, job.tube_capacity)
-  favors_small = pipetting.favors_small_volumes(job.pipettes, job.tube_capacity)
+  error = pipette_hints.least_relative_error(job.pipettes, job.tube_capacity)
+  favors_small = pipette_hints.favors_small_volumes(job.pipettes, job.tube_capacity)
   for source in earlier {
     dilution = menu.levels[level].dilution_from(source.pick.level) else continue
 
