@@ -1,5 +1,5 @@
 // Finds the ways to split a volume between the fills of one pipette, and one fill of a second.
-import ./job { Pipette, PositiveVolume, Volume }
+import ./job { Pipette, PositiveVolume, Volume, fill_error }
 import ./pipetting_rules { can_fill, can_lead, can_lead_in, can_move, can_share, can_share_in }
 
 // `volume` is shared evenly among `fills` fills of one pipette.
@@ -20,10 +20,11 @@ pub spec fn Split.is_right(self, pipettes: [Pipette], volume: Int) -> Bool {
 
 pub fn Split.fills(self) -> Int { @bulk.fills + (@rest?.fills else 0) }
 
-// In picoliters. It doesn't depend on how the volume is shared among the fills.
+// In picoliters. Each fill has the fixed error, and the percentage is of them all, so it doesn't
+// matter how the volume is shared among them.
 pub fn Portion.error(self, pipettes: [Pipette]) -> Int {
   pipette = pipettes.get(@pipette) else return 0
-  100 * pipette.fixed_error.units * @fills + pipette.percent_error.units * @volume
+  @fills * fill_error(pipette.fixed_error, 0, 0) + fill_error(0, pipette.percent_error, @volume)
 }
 
 pub fn Split.error(self, pipettes: [Pipette]) -> Int {
