@@ -1,7 +1,7 @@
 // Facts about a set of pipettes that tell the planner which volumes are worth trying. A wrong one
 // could make it miss a plan, but couldn't make a plan unsafe.
 import ./job { Pipette, PositiveVolume, Volume, fill_error, picoliters_per_ul }
-import ./pipetting { fills_allowed }
+import ./split_choice { fills_allowed }
 
 // No smaller volume can be measured, apart from none at all.
 pub fn least_volume(pipettes: [Pipette]) -> PositiveVolume {
