@@ -32,26 +32,38 @@ fn most_accurate(pipettes: [Pipette], quickest: Split, volume: Volume, fill_limi
   best
 }
 
-// Whether the rest does more than top the bulk up, and is no more accurate for it. To top up is to
-// cover the bulk's last, partial fill, or else to add as little as possible.
-fn has_long_rest(pipettes: [Pipette], split: Split, volume: Volume) -> Bool {
+// Returns the split between these pipettes whose rest only tops the bulk up. That rest covers the
+// bulk's last, partial fill if it can, and otherwise is as small as it can be.
+fn topped_up(pipettes: [Pipette], bulk_at: Size, rest_at: Size, volume: Volume) -> Split? {
+  partial_fill = volume % pipettes[bulk_at].max
+  with_smallest_rest(pipettes, bulk_at, rest_at, volume, partial_fill)
+    else with_smallest_rest(pipettes, bulk_at, rest_at, volume, 0)
+}
+
+// Whether the rest is really the main amount. It is if a mere top-up would leave the bulk more
+// fills, for the same error.
+//
+// The bulk is printed first, and a person expects the main amount and then its top-up. So 739 µL
+// should be 736 + 3 and not 3 + 736, though both are found. Comparing the two amounts would be
+// simpler, but would change some steps: 103 µL is 3 + 100, if 100 is the larger pipette's least.
+fn is_back_to_front(pipettes: [Pipette], split: Split, volume: Volume) -> Bool {
   rest = split.rest else return false
-  partial_fill = volume % pipettes[split.bulk.pipette].max
-  topped_up = with_smallest_rest(pipettes, split.bulk.pipette, rest.pipette, volume, partial_fill)
-    else with_smallest_rest(pipettes, split.bulk.pipette, rest.pipette, volume, 0)
-  topped_up is some(other)
+  topped_up(pipettes, split.bulk.pipette, rest.pipette, volume) is some(other)
     and other.fills() > split.fills()
     and other.error(pipettes) == split.error(pipettes)
 }
 
-// In a tie, one pipette comes before two, 736 + 3 before 3 + 736, and then the smaller pipette.
-fn rank(pipettes: [Pipette], split: Split, volume: Volume) -> ((Int, Int), Bool, Bool, Int) {
-  (
-    cost(pipettes, split),
-    split.rest is not none,
-    has_long_rest(pipettes, split, volume),
-    pipettes[split.bulk.pipette].max,
-  )
+// Orders splits that cost the same. Lower is better, and the fields count in this order.
+data TieBreak { has_second_pipette: Bool, is_back_to_front: Bool, bulk_pipette_max: Int }
+
+TieBreak is Ordered
+
+fn tie_break(pipettes: [Pipette], split: Split, volume: Volume) -> TieBreak {
+  TieBreak {
+    has_second_pipette: split.rest is not none,
+    is_back_to_front: is_back_to_front(pipettes, split, volume),
+    bulk_pipette_max: pipettes[split.bulk.pipette].max,
+  }
 }
 
 pub fn best_split(pipettes: [Pipette], volume: Volume) -> Split? {
@@ -61,9 +73,11 @@ pub fn best_split(pipettes: [Pipette], volume: Volume) -> Split? {
 
   quickest = quickest_splits(pipettes, volume)
   fill_limit = fills_allowed((try quickest.min_by(split => split.fills())).fills())
-  splits = quickest
+  var found = quickest
     .filter(split => split.fills() <= fill_limit)
     .map(split => most_accurate(pipettes, split, volume, fill_limit))
 
-  try splits.min_by(split => rank(pipettes, split, volume))
+  least_cost = cost(pipettes, try found.min_by(split => cost(pipettes, split)))
+  found.retain(split => cost(pipettes, split) == least_cost)
+  try found.min_by(split => tie_break(pipettes, split, volume))
 }
