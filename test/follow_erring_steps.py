@@ -4,21 +4,19 @@ import math
 import random
 import re
 
-from following import MOLAR, check, check_with_error, dilute, job_for, random_job
+from following import check, check_with_error, dilute
+from jobs import MOLAR, job_for, random_job, with_stock
+from printed import read_steps
 
 
 def check_to_the_last_drop_with_error(job):
     """Checks that the stock that a refusal asks for is enough at worst, and a microliter less isn't."""
-
-    def with_stock(volume):
-        return {**job, "stock": {**job["stock"], "volume_ul": volume}}
-
     remainder = job["stock"]["remainder_ul"]
-    needed = int(re.search(r"needs (\d+) µL", dilute(with_stock(remainder + 1)).stderr)[1])
-    check(with_stock(needed))
-    steps = dilute(with_stock(needed)).stdout.split("\n\n")[1].splitlines()
+    needed = int(re.search(r"needs (\d+) µL", dilute(with_stock(job, remainder + 1)).stderr)[1])
+    check(with_stock(job, needed))
+    steps = read_steps(job, dilute(with_stock(job, needed)).stdout.split("\n\n")[1])
     assert math.ceil(check_with_error(job, steps)[1]) + remainder == needed, job
-    assert f"needs {needed} µL" in dilute(with_stock(needed - 1)).stderr, job
+    assert f"needs {needed} µL" in dilute(with_stock(job, needed - 1)).stderr, job
 
 
 def with_errors(job, errors):

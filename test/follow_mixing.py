@@ -1,10 +1,11 @@
 #!/usr/bin/env python3
 """Checks the built program's mixing lines, and that mix_times changes nothing else."""
 import random
-import re
 from collections import Counter
 
-from following import ADD, MAKE, MOLAR, dilute, error_of, job_for, random_job
+from following import dilute
+from jobs import MOLAR, can_measure, error_of, job_for, random_job
+from printed import read_steps
 
 NO_PIPETTE = "    Mix without a pipette, since there's too little to draw."
 seen = Counter()
@@ -13,9 +14,6 @@ seen = Counter()
 def expected_mixing(job, volume, least):
     """Returns the line for a tube of `volume` that holds `least` at worst, and why it's that."""
     pipettes, times = job["pipettes"], job["tube"]["mix_times"]
-
-    def can_measure(pipette, amount):
-        return pipette["min_ul"] <= amount <= pipette["max_ul"] and amount % pipette.get("step_ul", 1) == 0
 
     def leaves_remainder(pipette, amount):
         return least - amount - error_of(pipette, amount) >= job["tube"]["remainder_ul"]
@@ -40,18 +38,14 @@ def expected_mixing(job, volume, least):
 
 def with_mixing(job, step):
     """Returns the text of a step, with the line that it should gain."""
-    pipettes = {pipette["name"]: pipette for pipette in job["pipettes"]}
-    heading, *lines = step.splitlines()
-    adds = [ADD.fullmatch(line).groups() for line in lines]
-    if all(source != "diluent" for _, _, source, _ in adds):
+    if all(add.source != "diluent" for add in step.adds):
         seen["no diluent"] += 1
-        return step
+        return step.text
 
-    volume = int(MAKE.fullmatch(heading)[2])
-    error = sum(int(times or 1) * error_of(pipettes[name], int(each)) for times, each, _, name in adds)
-    line, reason = expected_mixing(job, volume, volume - error)
+    error = sum(add.times * error_of(add.pipette, add.setting) for add in step.adds)
+    line, reason = expected_mixing(job, step.volume, step.volume - error)
     seen[reason] += 1
-    return f"{step}\n{line}"
+    return f"{step.text}\n{line}"
 
 
 def check_mixing(job, times):
@@ -62,7 +56,7 @@ def check_mixing(job, times):
 
     parts = plain.stdout.split("\n\n")
     if plain.returncode == 0:
-        parts[1] = "\n".join(with_mixing(mixed, step) for step in re.split(r"\n(?=\d)", parts[1]))
+        parts[1] = "\n".join(with_mixing(mixed, step) for step in read_steps(job, parts[1]))
     assert run.stdout == "\n\n".join(parts), (run.stdout, mixed)
     return run.stdout
 

@@ -3,7 +3,8 @@
 import random
 from decimal import Decimal
 
-from following import MASS, MOLAR, check, check_to_the_last_drop, job_for, random_concentrations, random_job, scaled
+from following import check, check_to_the_last_drop
+from jobs import MASS, MOLAR, job_for, random_concentrations, random_job, scaled
 
 random.seed(1)
 for _ in range(20):
