@@ -1,22 +1,9 @@
 #!/usr/bin/env python3
 """Follows the built program's steps with pipettes that err as badly as they may."""
-import math
 import random
-import re
 
-from following import check, check_with_error, dilute
-from jobs import MOLAR, job_for, random_job, with_stock
-from printed import read_steps
-
-
-def check_to_the_last_drop_with_error(job):
-    """Checks that the stock that a refusal asks for is enough at worst, and a microliter less isn't."""
-    remainder = job["stock"]["remainder_ul"]
-    needed = int(re.search(r"needs (\d+) µL", dilute(with_stock(job, remainder + 1)).stderr)[1])
-    check(with_stock(job, needed))
-    steps = read_steps(job, dilute(with_stock(job, needed)).stdout.split("\n\n")[1])
-    assert math.ceil(check_with_error(job, steps)[1]) + remainder == needed, job
-    assert f"needs {needed} µL" in dilute(with_stock(job, needed - 1)).stderr, job
+from checking import check, check_to_the_last_drop, dilute
+from jobs import MOLAR, job_for, random_job
 
 
 def with_errors(job, errors):
@@ -48,7 +35,7 @@ for _ in range(10):
     for target in job["targets"]:
         target["tolerance_percent"] = random.choice([20, 33.3333, 90])
     errors = [(random.choice([0.0001, 0.05, 0.2]), random.choice([0, 0.3, 1])) for _ in job["pipettes"]]
-    check_to_the_last_drop_with_error(with_errors(job, errors))
+    check_to_the_last_drop(with_errors(job, errors))
 
     # Errors of 0 are the same as none.
     assert dilute(with_errors(job, [(0, 0)] * 3)).stdout == dilute(job).stdout, job

@@ -3,7 +3,7 @@
 import random
 from collections import Counter
 
-from following import dilute
+from checking import dilute
 from jobs import MOLAR, can_measure, error_of, job_for, random_job
 from printed import read_steps
 

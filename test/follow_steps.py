@@ -3,7 +3,7 @@
 import random
 from decimal import Decimal
 
-from following import check, check_to_the_last_drop
+from checking import check, check_to_the_last_drop
 from jobs import MASS, MOLAR, job_for, random_concentrations, random_job, scaled
 
 random.seed(1)

@@ -2,7 +2,7 @@
 """Checks that jobs with large tubes and pipettes that err are planned in seconds."""
 import random
 
-from following import check, dilute
+from checking import check, dilute
 
 FIELDS = "name min_ul max_ul step_ul error_ul error_percent".split()
 PIPETTES = [
