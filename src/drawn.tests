@@ -32,8 +32,13 @@ pub fn AnyError.added_to(self, exact: Pipette, scale: ErrorScale) -> Pipette {
     :mixed => (@fixed.pow(4), @percent.pow(6))
   }
 
-  erring(exact, Microliters.units(fixed), Percent.units(percent))
+  // A job is refused unless every fill moves something, which limits a tiny pipette's error.
+  most_fixed = (exact.min * (1_000_000 - percent) - 1) / 100
+  erring(exact, Microliters.units(min(fixed, most_fixed)), Percent.units(percent))
 }
+
+expect AnyError { fixed: 9, percent: 9 }.added_to(pipette(1, 1), :mixed)
+  == erring(pipette(1, 1), 0.4685, 53.1441)
 
 pub data AnyErringPipette { exact: AnyPipette, error: AnyError }
 
